@@ -1,0 +1,21 @@
+# Notes
+
+## Open questions
+- **Who is turned away when there isn't room for everyone?** The spec doesn't say. The planner
+  accepts as many customers as it can, so it tends to turn away those who take the most time, who
+  may be the ones who pay the most.
+- **How long does a drive take?** The spec gives locations but no roads. A drive is estimated from
+  the straight line, so a river or a traffic jam can make a real round longer than the planned one.
+- **Should a new plan keep the last one's days?** The spec describes one plan, so each run starts
+  afresh, and one new customer can change other people's days.
+- **Is "once a month" once in four weeks?** It's taken to be, which makes 13 visits a year.
+
+## Rules that must always hold
+1. If I'm accepted, I get exactly the visits in my contract. If I'm not, nobody comes, and the
+   company is told why.
+2. The same driver comes every time.
+3. I'm visited only on weekdays that I allow, and on the same ones each week or fortnight if my
+   number of visits divides that way.
+4. My visits are never too close together or too far apart, even from one cycle into the next.
+5. As a driver, I'm home by the end of my hours, and I have no round on a day off.
+6. My notice names the driver and the days that the rounds do.
