@@ -1,0 +1,3 @@
+# Recurring Service Rounds
+
+Gives repeat customers regular visiting days over a four-week cycle. See SPEC.md.

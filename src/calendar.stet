@@ -1,0 +1,19 @@
+// The four-week cycle. Day 0 is the Monday of week 1, and day 27 is followed by day 0 again.
+
+pub const cycle_days = 28
+
+pub type Day = Int where 0 <= it < cycle_days
+
+pub table Weekday | short: Str | long: Str {
+  monday          | "Mon"      | "Monday"
+  tuesday         | "Tue"      | "Tuesday"
+  wednesday       | "Wed"      | "Wednesday"
+  thursday        | "Thu"      | "Thursday"
+  friday          | "Fri"      | "Friday"
+  saturday        | "Sat"      | "Saturday"
+  sunday          | "Sun"      | "Sunday"
+}
+
+pub fn weekday_of(day: Day) -> Weekday { Weekday.all[day % 7] }
+
+expect weekday_of(0) == :monday and weekday_of(9) == :wednesday and weekday_of(27) == :sunday
