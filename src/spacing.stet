@@ -1,0 +1,41 @@
+// Proofs that a pattern which a contract allows is well spaced as the customer lives it: on a
+// calendar where one cycle follows another forever. A date counts days from the first Monday.
+import ./calendar { Day }
+import ./contract { Contract }
+
+pub spec fn is_visited(days: [Day], date: Int) -> Bool {
+  any day in days { day == date % 28 }
+}
+
+proof fn days_are_apart(contract: Contract, days: [Day], first: Int, second: Int) {
+  require contract.allows(days), 0 <= first < second < days.size
+  claim days[second] - days[first] >= contract.min_gap
+
+  if first + 1 < second { days_are_apart(contract, days, first, second - 1) }
+}
+
+pub proof fn visits_are_never_too_close(contract: Contract, days: [Day], date: Int, later: Int) {
+  require contract.allows(days), 0 <= date < later, is_visited(days, date), is_visited(days, later)
+  claim later - date >= contract.min_gap
+
+  prove every first in 0..days.size {
+    every second in first + 1..days.size { days[second] - days[first] >= contract.min_gap }
+  } by {
+    days_are_apart(contract, days, first, second)
+  }
+}
+
+// The position of the first visit after this day, or the number of visits if there's none.
+spec fn next_visit(days: [Day], day: Int) -> Int {
+  days.find_where(each => each > day) else days.size
+}
+
+pub proof fn nobody_waits_too_long(contract: Contract, days: [Day], date: Int) {
+  require contract.allows(days), date >= 0
+  claim any wait in 1..=contract.max_gap { is_visited(days, date + wait) }
+
+  spec next = next_visit(days, date % 28)
+  spec until_next = if next < days.size { days[next] - date % 28 } else { days[0] + 28 - date % 28 }
+  prove 1 <= until_next <= contract.max_gap
+  prove is_visited(days, date + until_next)
+}
