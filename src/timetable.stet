@@ -1,0 +1,48 @@
+// When a driver reaches each stop of a round, and gets home again.
+import ./company { Company, CustomerId }
+import ./travel { Place, drive_seconds }
+
+// All of these are in seconds, counted from when the driver leaves home.
+pub data Timetable { arrivals: List<Int>, back_home: Int }
+
+// Where the driver is after these stops.
+spec fn place_after(company: Company, home: Place, stops: [CustomerId]) -> Place {
+  last = stops.last() else return home
+  customer = company.customers.get(last) else return home
+  customer.place
+}
+
+// The seconds from leaving home until these visits are done.
+spec fn seconds_until_done(company: Company, home: Place, stops: [CustomerId]) -> Int {
+  last = stops.last() else return 0
+  customer = company.customers.get(last) else return 0
+  earlier = stops[..stops.size - 1]
+  seconds_until_done(company, home, earlier)
+    + drive_seconds(place_after(company, home, earlier), customer.place, company.speed)
+    + customer.minutes * 60
+}
+
+// The whole of a round: each drive, each visit and the trip home.
+pub spec fn round_seconds(company: Company, home: Place, stops: [CustomerId]) -> Int {
+  seconds_until_done(company, home, stops)
+    + drive_seconds(place_after(company, home, stops), home, company.speed)
+}
+
+pub fn timetable(company: Company, home: Place, stops: [CustomerId]) -> Timetable {
+  claim result.back_home == round_seconds(company, home, stops)
+  claim result.arrivals.size == stops.size
+
+  var arrivals = List<Int>(), here = home, seconds = 0
+  for at, stop in stops {
+    invariant here == place_after(company, home, stops[..at])
+    invariant seconds == seconds_until_done(company, home, stops[..at])
+
+    customer = company.customers[stop]
+    seconds += drive_seconds(here, customer.place, company.speed)
+    arrivals.push(seconds)
+    seconds += customer.minutes * 60
+    here = customer.place
+  }
+
+  Timetable { arrivals, back_home: seconds + drive_seconds(here, home, company.speed) }
+}
