@@ -23,8 +23,19 @@ fn gap_after(days: [Day], at: Size) -> Int {
   if at + 1 < days.size { days[at + 1] - days[at] } else { days[0] + cycle_days - days[at] }
 }
 
+// The rule for a pattern of days, which are listed in order.
+pub spec fn Contract.is_kept_by(self, days: [Day]) -> Bool {
+  days.size == @visits
+    and every day in days { @weekdays.has(weekday_of(day)) }
+    and every day in days { days.has((day + @period()) % 28) }
+    and every at in 1..days.size { @min_gap <= days[at] - days[at - 1] <= @max_gap }
+    and @min_gap <= days[0] + 28 - days[days.size - 1] <= @max_gap
+}
+
 // Whether visits on these days, in this order, keep the contract.
 pub fn Contract.allows(self, days: [Day]) -> Bool {
+  claim result == @is_kept_by(days)
+
   days.size == @visits
     and days.all(day => @weekdays.has(weekday_of(day)))
     and days.all(day => days.has((day + @period()) % cycle_days))

@@ -8,14 +8,17 @@ pub spec fn is_visited(days: [Day], date: Int) -> Bool {
 }
 
 proof fn days_are_apart(contract: Contract, days: [Day], first: Int, second: Int) {
-  require contract.allows(days), 0 <= first < second < days.size
+  require contract.is_kept_by(days), 0 <= first < second < days.size
   claim days[second] - days[first] >= contract.min_gap
 
   if first + 1 < second { days_are_apart(contract, days, first, second - 1) }
 }
 
 pub proof fn visits_are_never_too_close(contract: Contract, days: [Day], date: Int, later: Int) {
-  require contract.allows(days), 0 <= date < later, is_visited(days, date), is_visited(days, later)
+  require contract.is_kept_by(days),
+    0 <= date < later,
+    is_visited(days, date),
+    is_visited(days, later)
   claim later - date >= contract.min_gap
 
   prove every first in 0..days.size {
@@ -31,7 +34,7 @@ spec fn next_visit(days: [Day], day: Int) -> Int {
 }
 
 pub proof fn nobody_waits_too_long(contract: Contract, days: [Day], date: Int) {
-  require contract.allows(days), date >= 0
+  require contract.is_kept_by(days), date >= 0
   claim any wait in 1..=contract.max_gap { is_visited(days, date + wait) }
 
   spec next = next_visit(days, date % 28)

@@ -1,0 +1,164 @@
+// A finished plan. The only way to get one is through the check here, so whatever the search does,
+// a plan that's printed keeps the rules.
+import ./calendar { Day, cycle_days }
+import ./company { Company, CustomerId, DriverId }
+import ./timetable { round_seconds, timetable }
+
+pub data Service { driver: DriverId, days: List<Day> }
+
+pub type Refusal =
+  | no_days       // No pattern keeps the contract, whoever drives.
+  | no_driver     // No driver who may come works on all the days of a pattern.
+  | out_of_reach  // Even a round with this one stop wouldn't fit in their hours.
+  | no_room       // The rounds are full.
+
+pub type Outcome = accepted(Service) | declined(Refusal)
+
+// One driver's stops on each day of the cycle, in order.
+pub type Rounds = [List<CustomerId>; cycle_days]
+
+pub type Plan {
+  pub readonly company: Company,
+  pub readonly outcomes: List<Outcome>,  // One for each customer.
+  pub readonly rounds: List<Rounds>,     // One for each driver.
+}
+  claim @outcomes.size == @company.customers.size and @rounds.size == @company.drivers.size
+
+  // Whoever is accepted is promised days that keep their contract, and a driver whom they accept.
+  claim every customer, outcome in @outcomes { keeps_contract(@company, customer, outcome) }
+
+  // Each promised visit is made once, and there are no others.
+  claim every driver in 0..@rounds.size {
+    every day in 0..cycle_days {
+      every customer, outcome in @outcomes {
+        @rounds[driver][day].count(stop => stop == customer)
+          == if outcome.is_due(driver, day) { 1 } else { 0 }
+      }
+    }
+  }
+
+  // A driver who goes out is at work that day, and is home in time.
+  claim every driver, person in @company.drivers {
+    every day in 0..cycle_days {
+      @rounds[driver][day].is_empty()
+        or (person.shifts[day % 7] is some(shift)
+          and shift.start * 60 + round_seconds(@company, person.home, @rounds[driver][day])
+            <= shift.end * 60)
+    }
+  }
+
+spec fn keeps_contract(company: Company, id: Int, outcome: Outcome) -> Bool {
+  :accepted(service) = outcome else return true
+  customer = company.customers.get(id) else return false
+  customer.contract.is_kept_by(service.days)
+    and service.driver < company.drivers.size
+    and if customer.required_driver is some(required) { service.driver == required }
+}
+
+fn Outcome.is_due(self, driver: DriverId, day: Day) -> Bool {
+  self is :accepted(service) and service.driver == driver and service.days.has(day)
+}
+
+// Returns none if the plan would break a rule.
+pub fn Plan.checked(company: Company, outcomes: [Outcome], rounds: [Rounds]) -> Plan? {
+  if outcomes.size != company.customers.size or rounds.size != company.drivers.size { return none }
+  if not promises_keep_contracts(company, outcomes) { return none }
+  if not promised_visits_are_made(outcomes, rounds) { return none }
+  if not stops_were_promised(outcomes, rounds) { return none }
+  if not rounds_fit_shifts(company, rounds) { return none }
+
+  prove every driver in 0..rounds.size {
+    every day in 0..cycle_days {
+      every customer, outcome in outcomes {
+        rounds[driver][day].count(stop => stop == customer)
+          == if outcome.is_due(driver, day) { 1 } else { 0 }
+      }
+    }
+  } by {
+    prove is_made_once(rounds, customer, outcome)
+    prove are_due(outcomes, driver, day, rounds[driver][day])
+    count_range(rounds[driver][day], stop => stop == customer)
+  }
+
+  Plan { company, outcomes: copy outcomes, rounds: copy rounds }
+}
+
+fn promises_keep_contracts(company: Company, outcomes: [Outcome]) -> Bool {
+  require outcomes.size == company.customers.size
+  claim if result {
+    every customer, outcome in outcomes { keeps_contract(company, customer, outcome) }
+  }
+
+  for id, outcome in outcomes {
+    invariant every earlier in 0..id { keeps_contract(company, earlier, outcomes[earlier]) }
+
+    :accepted(service) = outcome else continue
+    customer = company.customers[id]
+    if service.driver >= company.drivers.size { return false }
+    if not customer.accepts(service.driver) { return false }
+    if not customer.contract.allows(service.days) { return false }
+  }
+
+  true
+}
+
+fn promised_visits_are_made(outcomes: [Outcome], rounds: [Rounds]) -> Bool {
+  claim if result {
+    every customer, outcome in outcomes { is_made_once(rounds, customer, outcome) }
+  }
+
+  for customer, outcome in outcomes {
+    invariant every earlier in 0..customer { is_made_once(rounds, earlier, outcomes[earlier]) }
+
+    :accepted(service) = outcome else continue
+    of_driver = rounds[service.driver]
+    if not service.days.all(day => of_driver[day].count(stop => stop == customer) == 1) {
+      return false
+    }
+  }
+
+  true
+}
+
+spec fn is_made_once(rounds: [Rounds], customer: Int, outcome: Outcome) -> Bool {
+  :accepted(service) = outcome else return true
+  of_driver = rounds.get(service.driver) else return false
+  every day in service.days { of_driver[day].count(stop => stop == customer) == 1 }
+}
+
+fn stops_were_promised(outcomes: [Outcome], rounds: [Rounds]) -> Bool {
+  claim if result {
+    every driver in 0..rounds.size {
+      every day in 0..cycle_days { are_due(outcomes, driver, day, rounds[driver][day]) }
+    }
+  }
+
+  for driver, of_driver in rounds {
+    for day in 0..cycle_days {
+      if not of_driver[day].all(
+        stop => stop < outcomes.size and outcomes[stop].is_due(driver, day)
+      ) {
+        return false
+      }
+    }
+  }
+
+  true
+}
+
+spec fn are_due(outcomes: [Outcome], driver: DriverId, day: Day, stops: [CustomerId]) -> Bool {
+  every stop in stops { stop < outcomes.size and outcomes[stop].is_due(driver, day) }
+}
+
+fn rounds_fit_shifts(company: Company, rounds: [Rounds]) -> Bool {
+  every driver in 0..rounds.size {
+    every day in 0..cycle_days { fits_shift(company, driver, day, rounds[driver][day]) }
+  }
+}
+
+fn fits_shift(company: Company, driver: DriverId, day: Day, stops: [CustomerId]) -> Bool {
+  if stops.is_empty() { return true }
+  person = company.drivers[driver]
+  shift = person.shift_on(day) else return false
+  timetable(company, person.home, stops).back_home <= (shift.end - shift.start) * 60
+}
