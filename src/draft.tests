@@ -1,0 +1,63 @@
+import ./plan { Outcome, Plan }
+import ./samples { customer, driver, place }
+
+test "a customer is booked on a neighbor's day, with the neighbor's driver" {
+  var first = customer(place(20, 0), 4)
+  first.contract.weekdays = [:thursday]
+  first.required_driver = 1
+  person = driver(place(0, 0), [:monday, :thursday])
+  business = samples.company([first, customer(place(20, 1), 2)], [person, person])
+
+  var draft = Draft(business)
+  expect draft.book(0, [0, 1]) and draft.book(1, [0, 1])
+  expect draft.services[1] == Service { driver: 1, days: [3, 17] }
+}
+
+test "one full day rules out a weekly customer, until it's freed" {
+  business = samples.company(
+    [customer(place(1, 0), 1, 40), customer(place(1, 0), 4, 40)],
+    [driver(place(0, 0), [:monday], 60)],
+  )
+
+  var draft = Draft(business)
+  expect draft.book(0, [0]) and not draft.book(1, [0])
+  expect draft.score == Score { accepted: 1, driving_seconds: 120 }
+  draft.cancel(0)
+  expect draft.book(1, [0])
+}
+
+type FewCustomers = Int where 0 <= it < 8
+type Step = book(FewCustomers) | cancel(FewCustomers) | tighten | keep | undo
+
+test "any steps leave a valid plan and a true score, and undo goes back to what was kept" (
+  seed: u32,
+  steps: List<Step>,
+) {
+  business = samples.random_company(seed, 8, 2)
+  var draft = Draft(business), kept = Draft(business)
+  for step in steps {
+    match step {
+      :book(id) => if draft.services[id] is none { _ = draft.book(id, [0, 1]) }
+      :cancel(id) => draft.cancel(id)
+      :tighten => draft.tighten_routes()
+      :keep => {
+        draft.keep()
+        kept = draft
+      }
+      :undo => {
+        draft.undo()
+        expect draft.services == kept.services
+        expect draft.rounds(0) == kept.rounds(0) and draft.rounds(1) == kept.rounds(1)
+      }
+    }
+
+    expect draft.score.accepted == draft.services.count(service => service is not none)
+    expect draft.score.driving_seconds == draft.routes.sum(route => route.driving_seconds)
+  }
+
+  outcomes: List<Outcome> = draft.services.map(service => {
+    if service is some(booked) { :accepted(booked) } else { :declined(:no_room) }
+  })
+
+  expect Plan.checked(business, outcomes, [draft.rounds(0), draft.rounds(1)]) is not none
+}
