@@ -1,0 +1,81 @@
+// Makes a plan for a company.
+import ./calendar { Day, cycle_days }
+import ./company { Company, Customer, CustomerId, DriverId }
+import ./draft { Draft, empty_route }
+import ./patterns { DayCosts, cheapest_pattern }
+import ./plan { Outcome, Plan, Refusal }
+import ./route { Stop }
+
+pub fn make_plan(company: Company) -> Plan {
+  claim identical(result.company, company)
+
+  obstacles = List.filled_by(company.customers.size, id => obstacle(company, id))
+  var candidates = List<CustomerId>()
+  for id, refusal in obstacles {
+    if refusal is none { candidates.push(id) }
+  }
+
+  // Those who take the least time go first, so that as many as possible get in.
+  candidates.sort_by(id => company.customers[id].minutes * company.customers[id].contract.visits)
+
+  var draft = Draft(company)
+  fill(edit draft, candidates)
+
+  var outcomes = List<Outcome>()
+  for id, service in draft.services {
+    outcomes.push(
+      if service is some(booked) {
+        :accepted(booked)
+      } else {
+        :declined(obstacles[id] else :no_room)
+      }
+    )
+  }
+
+  rounds = List.filled_by(company.drivers.size, driver => draft.rounds(driver))
+  Plan.checked(company, outcomes, rounds) else panic("the planner broke one of its rules")
+}
+
+// Tightens the routes and books whoever fits, until nobody else does.
+fn fill(edit draft: Draft, candidates: [CustomerId]) {
+  drivers: List<DriverId> = List.filled_by(draft.company.drivers.size, driver => driver)
+  loop {
+    draft.tighten_routes()
+    before = draft.score.accepted
+    for id in candidates {
+      if draft.services[id] is none { _ = draft.book(id, drivers) }
+    }
+
+    draft.keep()
+    if draft.score.accepted == before { return }
+  }
+}
+
+// Why this customer couldn't be served even if there were no others.
+fn obstacle(company: Company, id: CustomerId) -> Refusal? {
+  customer = company.customers[id]
+  if not has_pattern(customer, _ => true) { return :no_days }
+
+  var refusal = Refusal.no_driver
+  for driver_id, driver in company.drivers {
+    if not customer.accepts(driver_id) { continue }
+    if not has_pattern(customer, day => driver.shift_on(day) is not none) { continue }
+    is_in_reach = has_pattern(customer, day => {
+      empty_route(driver, day, company.speed).best_opening(Stop(id, customer)) is not none
+    })
+
+    if is_in_reach { return none }
+    refusal = :out_of_reach
+  }
+
+  refusal
+}
+
+fn has_pattern(customer: Customer, is_open: fn(Day) -> Bool) -> Bool {
+  var costs: DayCosts = [none; cycle_days]
+  for day in 0..cycle_days {
+    if is_open(day) { costs[day] = 0 }
+  }
+
+  cheapest_pattern(customer.contract, costs) is not none
+}
