@@ -1,0 +1,77 @@
+import ./sheet { Mistake }
+
+const drivers_file =
+  "name,latitude,longitude,mon,tue,sun\nAnn,51,-2,8:00-16:00,Off,9:30-12:00\nBo,51,-2,,,\n"
+
+const heading = "name,address,latitude,longitude,minutes,visits,days,min_gap,max_gap,driver\n"
+
+fn customers_in(rows: Str) -> List<Customer> {
+  read_customers("{heading}{rows}", read_drivers(drivers_file))
+}
+
+fn mistake_in(rows: Str) -> Text {
+  _ = customers_in(rows) catch e { return "{e.line}: {e.message}" }
+  "no mistake"
+}
+
+test "a driver's hours are read for each weekday" {
+  ann = read_drivers(drivers_file)[0]
+  expect ann.name == "Ann" and ann.home == Place(51.0, -2.0)
+  expect ann.shifts[0] == Shift { start: 480, end: 960 }
+  expect ann.shifts[6] == Shift { start: 570, end: 720 }
+  expect ann.shifts[1..6].all(shift => shift is none)
+}
+
+test "mistakes in the drivers' file" {
+  expect read_drivers("{drivers_file}ANN,0,0,,,\n") fails Mistake {
+    line: 4,
+    message: "ANN is listed twice",
+  }
+
+  expect read_drivers("{drivers_file}Cy,0,0,22:00-06:00,,\n") fails Mistake { line: 4, .. }
+}
+
+test "each of a customer's columns is read" {
+  contract = Contract { visits: 8, weekdays: [:monday, :wednesday], min_gap: 2, max_gap: 5 }
+  expect customers_in("Cafe,1 High St,51.5,-2.5,45,8,Mon Wed,2,5,bo\n") == [
+    Customer {
+      name: "Cafe",
+      address: "1 High St",
+      place: Place(51.5, -2.5),
+      minutes: 45,
+      contract,
+      required_driver: 1,
+    },
+  ]
+}
+
+test "blank cells allow any day and driver, and gaps default only if both are blank" {
+  customers = customers_in("A,,0,0,5,8,,,,\nB,,0,0,5,8,,2,,\nC,,0,0,5,8,,,5,\n")
+  expect customers[0].contract.weekdays.size == 7 and customers[0].required_driver is none
+  expect customers.map(each_one => (each_one.contract.min_gap, each_one.contract.max_gap))
+    == [(3, 4), (2, 28), (1, 5)]
+}
+
+test "mistakes in the customers' file" {
+  expect mistake_in(",,0,0,5,8,,,,") == "2: name is blank"
+  expect mistake_in("A,,91,0,5,8,,,,") == "2: latitude must be degrees from -90 to 90, not \"91\""
+  expect mistake_in("A,,0,nan,5,8,,,,").starts_with("2: longitude must be")
+  expect mistake_in("A,,0,0,{each("0", "1441", "1.5")},8,,,,").starts_with("2: minutes must be")
+  expect mistake_in("A,,0,0,5,29,,,,").starts_with("2: visits must be")
+  expect mistake_in("A,,0,0,5,8,Someday,,,").starts_with("2: days must be")
+  expect mistake_in("A,,0,0,5,8,,0,,").starts_with("2: min_gap must be")
+  expect mistake_in("A,,0,0,5,8,,4,,") == "2: min_gap can't be over 3 for 8 visits in four weeks"
+  expect mistake_in("A,,0,0,5,1,,,27,") == "2: max_gap can't be under 28 for 1 visit in four weeks"
+  expect mistake_in("A,,0,0,5,8,,,,Cy").starts_with("2: driver must be")
+}
+
+test "two customers may share a name only at different addresses" {
+  expect mistake_in("A,North,0,0,5,8,,,,\nA,South,0,0,5,8,,,,") == "no mistake"
+  expect mistake_in("A,,0,0,5,8,,,,\na,,1,1,5,8,,,,").starts_with("3: a is listed twice")
+}
+
+test "damaged input is read or refused, and never crashes" (position: u16, new_text: Text) {
+  row = "Cafe,1 High St,51.5,-2.5,45,8,Mon-Wed,2,5,Bo\n"
+  at = Int(position) % row.size
+  _ = mistake_in("{row[..at]}{new_text}{row[at + 1..]}")
+}
