@@ -16,4 +16,8 @@ pub table Weekday | short: Str | long: Str {
 
 pub fn weekday_of(day: Day) -> Weekday { Weekday.all[day % 7] }
 
+// From 1 to 4.
+pub fn week_of(day: Day) -> Int { day / 7 + 1 }
+
 expect weekday_of(0) == :monday and weekday_of(9) == :wednesday and weekday_of(27) == :sunday
+expect week_of(6) == 1 and week_of(7) == 2 and week_of(27) == 4

@@ -1,0 +1,92 @@
+// These tests run the real main on a simulated machine.
+import server/scenarios { CommandResult, run_command }
+
+const heading = "name,address,latitude,longitude,minutes,visits,days,driver\n"
+const cafe = "Cafe,1 High St,51.5,-2.6,45,2,Tue,\n"
+const drivers = "name,latitude,longitude,tue,wed\nAnn,51.4,-2.6,08:00-09:30,08:00-09:30\n"
+
+fn with_customers(rows: Str, scene: fn()) {
+  customers = "{heading}{rows}"
+  scenarios.run(main, autostart: false, files: [("c.csv", customers), ("d.csv", drivers)], scene)
+}
+
+test "the whole report" with scenarios {
+  // The cafe is 21 minutes and 41 seconds from Ann's home.
+  expected = """
+    Accepted 1 of 1 customer.
+    Each cycle has 2 visits in 2 rounds, with 1 h 27 min of driving.
+
+    == ROUNDS ==
+
+    Week 1, Tuesday: Ann, until 09:30
+      08:00          Leave home
+      08:22  45 min  Cafe, 1 High St
+      09:29          Back home
+
+    Week 3, Tuesday: Ann, until 09:30
+      08:00          Leave home
+      08:22  45 min  Cafe, 1 High St
+      09:29          Back home
+
+    == NOTICES ==
+
+    Cafe, 1 High St
+      Your driver is Ann.
+      We come on Tuesday of weeks 1 and 3.
+      That's 2 visits in each four-week cycle.
+
+    """
+
+  with_customers(
+    cafe,
+    () => expect run_command("c.csv d.csv") == CommandResult { stdout: expected },
+  )
+}
+
+test "at a lower speed there's no time for the trip home" with scenarios {
+  with_customers(cafe, () => {
+    result = run_command("c.csv d.csv --speed 38")
+    expect result.exit_code == 1 and not result.stdout.contains("ROUNDS")
+    expect result.stdout.contains(
+      "the trip there and back don't fit in the hours of any one driver"
+    )
+  })
+}
+
+test "declined customers are listed with the reason, and the rest are still planned"
+    with scenarios {
+  rows = "{cafe}Gym,,51.4,-2.6,5,8,Tue Wed,\nInn,,51.4,-2.6,5,4,Sun,Ann\nSpa,,51.4,-2.6,80,4,Tue,\n"
+  expected = """
+    == DECLINED ==
+
+    Gym
+      8 visits can't be 3 to 4 days apart on only Tuesday and Wednesday.
+
+    Inn
+      The visits don't fall within the working days of Ann.
+
+    Spa
+      No room was found for all of the visits in the rounds of any one driver.
+
+    == ROUNDS ==
+    """
+
+  with_customers("{rows}Vet,,51.5,-2.6,45,2,Tue,\n", () => {
+    result = run_command("c.csv d.csv")
+    expect result.exit_code == 1 and result.stdout.starts_with("Accepted 2 of 5 customers.")
+    expect result.stdout.contains(expected)
+  })
+}
+
+test "a mistake in the input prints no plan" with scenarios {
+  with_customers("{cafe}Gym,,51.4,-2.6,5,8,,Bo\n", () => {
+    expect run_command("c.csv d.csv") == CommandResult {
+      exit_code: 2,
+      stderr: "rounds: c.csv: line 3: driver must be a name from the drivers' file, not \"Bo\"\n",
+    }
+
+    expect run_command("c.csv x.csv")
+      == CommandResult { exit_code: 2, stderr: "rounds: x.csv: no such file or folder\n" }
+    expect run_command("c.csv d.csv --speed 0").exit_code == 2
+  })
+}

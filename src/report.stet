@@ -1,0 +1,141 @@
+// Words a plan for people: a summary, who was declined, each day's rounds, and the notices.
+import unicode
+import ./calendar { Day, Weekday, cycle_days, week_of, weekday_of }
+import ./company { Company, Customer, DriverId }
+import ./plan { Plan, Refusal, Service }
+import ./timetable { timetable }
+
+pub fn report(plan: Plan) -> Text {
+  var declined = List<Text>(), notices = List<Text>(), rounds = List<Text>()
+  for id, customer in plan.company.customers {
+    match plan.outcomes[id] {
+      :accepted(service) => notices.push(notice(plan.company, customer, service))
+      :declined(refusal) => declined.push(explanation(plan.company, customer, refusal))
+    }
+  }
+
+  for day in 0..cycle_days {
+    for driver, of_driver in plan.rounds {
+      if not of_driver[day].is_empty() { rounds.push(round_sheet(plan, driver, day)) }
+    }
+  }
+
+  summary(plan)
+    + section("DECLINED", declined)
+    + section("ROUNDS", rounds)
+    + section("NOTICES", notices)
+}
+
+fn section(title: Str, entries: [Text]) -> Text {
+  if entries.is_empty() { "" } else { "\n== {title} ==\n\n{entries.join("\n")}" }
+}
+
+fn summary(plan: Plan) -> Text {
+  var rounds = 0, visits = 0, driving_seconds = 0
+  for id, driver in plan.company.drivers {
+    for stops in plan.rounds[id] {
+      if stops.is_empty() { continue }
+      rounds += 1
+      visits += stops.size
+      driving_seconds += timetable(plan.company, driver.home, stops).back_home
+        - stops.sum(stop => plan.company.customers[stop].minutes * 60)
+    }
+  }
+
+  accepted = plan.outcomes.count(outcome => outcome is :accepted(_))
+  minutes = driving_seconds.ceil_div(60)
+  "Accepted {accepted} of {plan.outcomes.size.with_noun("customer", "customers")}.\n"
+    + "Each cycle has {visits.with_noun("visit", "visits")} in {rounds.with_noun("round", "rounds")}, "
+    + "with {minutes / 60} h {minutes % 60} min of driving.\n"
+}
+
+fn explanation(company: Company, customer: Customer, refusal: Refusal) -> Text {
+  contract = customer.contract
+  who = if customer.required_driver is some(id) {
+    company.drivers[id].name
+  } else {
+    "any one driver"
+  }
+
+  reason = match refusal {
+    :no_days => {
+      weekdays = listed(contract.weekdays.map(weekday => weekday.long))
+      "{contract.visits} visits can't be {contract.min_gap} to {contract.max_gap} days apart on only {weekdays}."
+    }
+    :no_driver => "The visits don't fall within the working days of {who}."
+    :out_of_reach => "A visit and the trip there and back don't fit in the hours of {who}."
+    :no_room => "No room was found for all of the visits in the rounds of {who}."
+  }
+
+  "{name_and_address(customer)}\n  {reason}\n"
+}
+
+fn round_sheet(plan: Plan, id: DriverId, day: Day) -> Text {
+  driver = plan.company.drivers[id]
+  shift = driver.shift_on(day) else panic("a plan has no round on a day off")
+  stops = plan.rounds[id][day]
+  times = timetable(plan.company, driver.home, stops)
+  start = shift.start * 60
+
+  // The empty first column indents the table.
+  var rows: List<List<Text>> = [["", clock(start), "", "Leave home"]]
+  for at, stop in stops {
+    customer = plan.company.customers[stop]
+    rows.push([
+      "",
+      clock(start + times.arrivals[at]),
+      "{customer.minutes} min",
+      name_and_address(customer),
+    ])
+  }
+
+  rows.push(["", clock(start + times.back_home), "", "Back home"])
+  "Week {week_of(day)}, {weekday_of(day).long}: {driver.name}, until {clock(shift.end * 60)}\n"
+    + unicode.format_table(rows, [:left, :left, :right])
+}
+
+fn notice(company: Company, customer: Customer, service: Service) -> Text {
+  "{name_and_address(customer)}\n"
+    + "  Your driver is {company.drivers[service.driver].name}.\n"
+    + "  We come {regular_days(service.days)}.\n"
+    + "  That's {service.days.size.with_noun("visit", "visits")} in each four-week cycle.\n"
+}
+
+// For example, "every Monday and Thursday" or "on Friday of weeks 2 and 4".
+fn regular_days(days: [Day]) -> Text {
+  var weeks = Map<Weekday, List<Text>>()
+  for day in days {
+    weeks.get_or_insert(weekday_of(day), []).push("{week_of(day)}")
+  }
+
+  if weeks.all((_, numbers) => numbers.size == 4) {
+    return "every {listed(weeks.keys().map(weekday => weekday.long))}"
+  }
+
+  parts = weeks.map((weekday, numbers) => {
+    "{weekday.long} of {if numbers.size == 1 { "week" } else { "weeks" }} {listed(numbers.map(number => number[..]))}"
+  })
+
+  "on {parts.join("; ")}"
+}
+
+fn name_and_address(customer: Customer) -> Text {
+  if customer.address.is_empty() { customer.name } else { "{customer.name}, {customer.address}" }
+}
+
+// As in "a, b and c".
+fn listed(words: [Str]) -> Text {
+  if words.size < 2 { return words.join("") }
+  "{words[..words.size - 1].join(", ")} and {words[words.size - 1]}"
+}
+
+// Rounds up to the minute, so that nobody is told a time that they can't make.
+fn clock(second_of_day: Int) -> Text {
+  minute = second_of_day.ceil_div(60)
+  "{(minute / 60).zero_pad(2)}:{(minute % 60).zero_pad(2)}"
+}
+
+expect regular_days([0, 3, 7, 10, 14, 17, 21, 24]) == "every Monday and Thursday"
+expect regular_days([11, 25]) == "on Friday of weeks 2 and 4"
+expect regular_days([0, 9, 18]) == "on Monday of week 1; Wednesday of week 2; Friday of week 3"
+expect clock(8 * 3600 + 1) == "08:01" and clock(24 * 3600) == "24:00"
