@@ -1,6 +1,6 @@
 // A plan that's being worked on. Customers are booked and canceled whole, with all of their visits,
 // and the changes since the last `keep` can be undone.
-import ./calendar { Day, cycle_days }
+import ./calendar { Day, cycle_days, weekday_of }
 import ./company { Company, CustomerId, Driver, DriverId }
 import ./patterns { DayCosts, Pattern, cheapest_pattern }
 import ./plan { Rounds, Service }
@@ -21,6 +21,9 @@ pub type Draft {
   pub readonly services: List<Service?>,  // One for each customer.
   pub readonly score: Score,
   routes: List<Route>,  // By `route_index`.
+
+  // The days and positions that bookings have considered, which is about what they take in time.
+  pub readonly work: Int = 0,
 
   // How things stood at the last `keep`, for whatever has changed since.
   kept_score: Score,
@@ -81,14 +84,18 @@ pub fn Draft.book(edit self, id: CustomerId, drivers: [DriverId]) -> Bool {
   true
 }
 
-fn Draft.best_pattern(self, id: CustomerId, driver: DriverId) -> Pattern? {
+fn Draft.best_pattern(edit self, id: CustomerId, driver: DriverId) -> Pattern? {
   customer = @company.customers[id]
+  @work += cycle_days
   if not customer.accepts(driver) { return none }
 
   stop = Stop(id, customer)
   var detours: DayCosts = [none; cycle_days]
   for day in 0..cycle_days {
-    detours[day] = @routes[route_index(driver, day)].best_opening(stop)?.detour
+    if not customer.contract.weekdays.has(weekday_of(day)) { continue }
+    route = @routes[route_index(driver, day)]
+    detours[day] = route.best_opening(stop)?.detour
+    @work += route.stops.size
   }
 
   cheapest_pattern(customer.contract, detours)

@@ -9,6 +9,7 @@ import ./company { Company }
 import ./input
 import ./planner
 import ./report { report }
+import ./search { Effort }
 import ./sheet { Mistake }
 import ./travel { Speed }
 
@@ -17,12 +18,13 @@ import ./travel { Speed }
 data Options {
   // name, latitude, longitude, minutes, visits; optional: address, days, min_gap, max_gap, driver
   customers: cli.File,
-  drivers: cli.File,  // name, latitude, longitude; hours such as 08:00-16:30 under mon to sun
-  speed: Speed = 40,  // the average speed on the road, in km/h
+  drivers: cli.File,     // name, latitude, longitude; hours such as 08:00-16:30 under mon to sun
+  speed: Speed = 40,     // the average speed on the road, in km/h
+  effort: Effort = 100,  // how long to search for better rounds, from 0 to 10000
 }
 
 Options is cli.Cli {
-  customers as "CUSTOMERS", drivers as "DRIVERS", speed as "--speed KMH"
+  customers as "CUSTOMERS", drivers as "DRIVERS", speed as "--speed KMH", effort as "--effort N"
 }
 
 data BadInput { message: Text }
@@ -46,7 +48,7 @@ fn main() -> u8 {
     return io.report(2, "rounds: {system.unquoted_line(e.message)}")
   }
 
-  plan = planner.make_plan(company)
+  plan = planner.make_plan(company, options.effort)
   io.with_stdout(add => add(report(plan))) catch e {
     return io.report(3, "rounds: the output is incomplete: {e}")
   }

@@ -5,8 +5,9 @@ import ./draft { Draft, empty_route }
 import ./patterns { DayCosts, cheapest_pattern }
 import ./plan { Outcome, Plan, Refusal }
 import ./route { Stop }
+import ./search { Effort, improve }
 
-pub fn make_plan(company: Company) -> Plan {
+pub fn make_plan(company: Company, effort: Effort) -> Plan {
   claim identical(result.company, company)
 
   obstacles = List.filled_by(company.customers.size, id => obstacle(company, id))
@@ -15,10 +16,7 @@ pub fn make_plan(company: Company) -> Plan {
     if refusal is none { candidates.push(id) }
   }
 
-  // Those who take the least time go first, so that as many as possible get in.
-  candidates.sort_by(id => company.customers[id].minutes * company.customers[id].contract.visits)
-
-  var draft = Draft(company)
+  var draft = improve(first_draft(company, candidates), candidates, effort)
   fill(edit draft, candidates)
 
   var outcomes = List<Outcome>()
@@ -34,6 +32,23 @@ pub fn make_plan(company: Company) -> Plan {
 
   rounds = List.filled_by(company.drivers.size, driver => draft.rounds(driver))
   Plan.checked(company, outcomes, rounds) else panic("the planner broke one of its rules")
+}
+
+// Frequent customers are the hardest to fit, so they should go first if there's room for everyone.
+// If there isn't, more get in when those who take the least time go first. This tries both.
+fn first_draft(company: Company, candidates: [CustomerId]) -> Draft {
+  customers = company.customers
+  var hardest_first = Draft(company), lightest_first = Draft(company)
+  fill(edit hardest_first, candidates.sorted_by(id => -customers[id].contract.visits))
+  fill(
+    edit lightest_first,
+    candidates.sorted_by(id => customers[id].minutes * customers[id].contract.visits),
+  )
+  if hardest_first.score.is_as_good_as(lightest_first.score) {
+    hardest_first
+  } else {
+    lightest_first
+  }
 }
 
 // Tightens the routes and books whoever fits, until nobody else does.

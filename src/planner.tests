@@ -17,15 +17,15 @@ test "each refusal has its own reason" {
     customer(near, 1, 10),
   ]
 
-  plan = make_plan(samples.company(customers, [driver(place(0, 0), [:monday], 60)]))
+  plan = make_plan(samples.company(customers, [driver(place(0, 0), [:monday], 60)]), 0)
   expect plan.outcomes[..4]
     == [:declined(:no_days), :declined(:no_driver), :declined(:out_of_reach), :declined(:no_room)]
   expect plan.outcomes[4] is :accepted(_)
 }
 
 test "a company may have no customers, or no drivers" {
-  expect make_plan(samples.company([], [driver(place(0, 0), [:monday])])).outcomes.is_empty()
-  expect make_plan(samples.company([customer(place(0, 0), 4)], [])).outcomes
+  expect make_plan(samples.company([], [driver(place(0, 0), [:monday])]), 1).outcomes.is_empty()
+  expect make_plan(samples.company([customer(place(0, 0), 4)], []), 1).outcomes
     == [:declined(:no_driver)]
 }
 
@@ -44,6 +44,7 @@ fn could_join(plan: Plan, id: CustomerId, driver_id: DriverId, day: Day) -> Bool
 }
 
 type CustomerCount = Int where 0 <= it <= 30
+type LittleEffort = Int where 0 <= it <= 1
 type DriverCount = Int where 0 <= it <= 3
 
 // That a plan comes back at all shows that it passed the check of the rules.
@@ -51,8 +52,9 @@ test "nobody is declined who would fit in the finished rounds" (
   seed: u32,
   customer_count: CustomerCount,
   driver_count: DriverCount,
+  effort: LittleEffort,
 ) {
-  plan = make_plan(samples.random_company(seed, customer_count, driver_count))
+  plan = make_plan(samples.random_company(seed, customer_count, driver_count), effort)
   for id, person in plan.company.customers {
     if plan.outcomes[id] is :accepted(_) { continue }
     for driver_id in 0..driver_count {

@@ -44,7 +44,7 @@ fn summary(plan: Plan) -> Text {
 
   accepted = plan.outcomes.count(outcome => outcome is :accepted(_))
   minutes = driving_seconds.ceil_div(60)
-  "Accepted {accepted} of {plan.outcomes.size.with_noun("customer", "customers")}.\n"
+  "Accepted {accepted.with_commas()} of {plan.outcomes.size.with_noun("customer", "customers")}.\n"
     + "Each cycle has {visits.with_noun("visit", "visits")} in {rounds.with_noun("round", "rounds")}, "
     + "with {minutes / 60} h {minutes % 60} min of driving.\n"
 }

@@ -1,0 +1,127 @@
+// Improves a draft by "ruin and recreate": cancel some customers who are near each other, book them
+// again in another order, and keep the result if it's good enough. At first a slightly worse draft
+// will do, which lets the search out of dead ends, and that allowance shrinks in stages.
+import random
+import ./company { CustomerId, DriverId }
+import ./draft { Draft }
+import ./neighbors
+
+// How long to search, in proportion.
+pub type Effort = Int where 0 <= it <= 10_000
+
+// The search is limited by its work and not by the clock, so the same input gives the same plan.
+const work_per_customer = 10_000
+const stages = 40
+
+// The allowance, as a multiple of the first draft's driving for each customer.
+const first_allowance = 2.0
+const last_allowance = 0.01
+
+const neighbor_count = 20
+const max_stretch = 10
+const max_stretches = 3
+
+type Search {
+  candidates: List<CustomerId>,
+  neighbors: Map<CustomerId, List<CustomerId>>,
+  rng: random.Rng,
+}
+
+// Returns the best draft that it finds, which is never worse than the one given.
+pub fn improve(take start: Draft, candidates: [CustomerId], effort: Effort) -> Draft {
+  claim result.score.is_as_good_as(old start.score)
+
+  if start.score.accepted == 0 or effort == 0 { return start }
+
+  var search = Search(start, candidates), current = copy start, best = start
+  typical_seconds = F64(best.score.driving_seconds) / F64(best.score.accepted)
+  work_per_stage = effort * work_per_customer * candidates.size / stages
+  for stage in 0..stages {
+    cooling = (last_allowance / first_allowance).pow(F64(stage) / F64(stages - 1))
+    until = current.work + work_per_stage
+    while current.work < until {
+      search.step(edit current, typical_seconds * first_allowance * cooling)
+    }
+
+    current.tighten_routes()
+    current.keep()
+    if current.score.is_as_good_as(best.score) { best = current }
+  }
+
+  best
+}
+
+fn Search.new(start: Draft, candidates: [CustomerId]) -> Search {
+  places = candidates.map(id => start.company.customers[id].place)
+  var near = Map<CustomerId, List<CustomerId>>()
+  for at, positions in neighbors.nearest(places, neighbor_count) {
+    near[candidates[at]] = positions.map(position => candidates[position])
+  }
+
+  Search { candidates: copy candidates, neighbors: near, rng: random.new(1) }
+}
+
+// `mean_allowance` is in seconds of driving.
+fn Search.step(edit self, edit current: Draft, mean_allowance: F64) {
+  before = current.score
+  center = @candidates[@rng.below(@candidates.size)]
+  area = [center] + (@neighbors.get(center) else panic("each candidate has its neighbors"))
+  var group = if @rng.chance(0.5) {
+    copy area[..@rng.between(1, area.size)]
+  } else {
+    @stretches(current, area)
+  }
+
+  // A declined customer from anywhere gets a chance at the room that this frees.
+  outsider = @candidates[@rng.below(@candidates.size)]
+  if current.services[outsider] is none { group.push_unique(outsider) }
+
+  drivers = @drivers_for(current, group)
+  for id in group { current.cancel(id) }
+
+  @rng.shuffle(edit group)
+  if @rng.chance(0.5) {
+    group.sort_by(id => -current.company.customers[id].contract.visits)
+  }
+
+  for id in group { _ = current.book(id, drivers) }
+
+  allowance = (-mean_allowance * (1.0 - @rng.float()).ln()).to_int() else panic("it's finite")
+  if current.score.is_as_good_as(before, allowance) { current.keep() } else { current.undo() }
+}
+
+// Runs of consecutive stops from a few rounds that pass through the area, and those who are waiting
+// for room there.
+fn Search.stretches(edit self, current: Draft, area: [CustomerId]) -> List<CustomerId> {
+  var group = List<CustomerId>(), wanted = @rng.between(1, max_stretches)
+  for id in area {
+    if group.has(id) { continue }
+    service = current.services[id] else {
+      group.push(id)
+      continue
+    }
+
+    stops = current.stops(service.driver, service.days[@rng.below(service.days.size)])
+    at = stops.find_where(stop => stop.customer == id) else panic("a booked customer has a stop")
+    length = @rng.between(1, min(stops.size, max_stretch))
+    first = @rng.between(max(at + 1 - length, 0), min(at, stops.size - length))
+    for stop in stops[first..first + length] { group.push_unique(stop.customer) }
+
+    wanted -= 1
+    if wanted == 0 { break }
+  }
+
+  group
+}
+
+// Trying every driver would be slow in a large company, so this picks the group's own, and one
+// more.
+fn Search.drivers_for(edit self, current: Draft, group: [CustomerId]) -> List<DriverId> {
+  var drivers: List<DriverId> = [@rng.below(current.company.drivers.size)]
+  for id in group {
+    driver = current.services[id]?.driver else current.company.customers[id].required_driver
+    if driver is some(known) { drivers.push_unique(known) }
+  }
+
+  drivers
+}

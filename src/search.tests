@@ -1,0 +1,103 @@
+import ./calendar { Day }
+import ./company { Company, Customer, Driver }
+import ./draft { Score }
+import ./plan { Rounds }
+import ./planner { make_plan }
+import ./samples { customer, driver, place }
+import ./timetable { timetable }
+
+test "each village gets a day of its own" {
+  // The villages take turns in the list, and a day has time for five visits.
+  var customers = List<Customer>()
+  for house in 0..4 {
+    for (east, north) in [(15, 0), (0, 15), (-15, 0)] {
+      customers.push(customer(place(east + house % 2, north + house / 2), 4, 60))
+    }
+  }
+
+  person = driver(place(0, 0), [:monday, :tuesday, :wednesday], 390)
+  plan = make_plan(samples.company(customers, [person]), 10)
+  for stops in plan.rounds[0] {
+    expect stops.is_empty() or (stops.size == 4 and stops.all(stop => stop % 3 == stops[0] % 3))
+  }
+}
+
+test "the same input gives the same plan" {
+  business = samples.random_company(7, 20, 2)
+  expect make_plan(business, 2).rounds == make_plan(business, 2).rounds
+}
+
+// The driving in these rounds, or none if a driver would be late.
+fn driving_in(business: Company, rounds: [Rounds]) -> Int? {
+  var total = 0
+  for id, person in business.drivers {
+    for day, stops in rounds[id] {
+      if stops.is_empty() { continue }
+      shift = try person.shifts[day % 7]
+      seconds = quickest_order(business, id, [], stops)
+      if seconds > (shift.end - shift.start) * 60 { return none }
+      total += seconds - stops.sum(stop => business.customers[stop].minutes * 60)
+    }
+  }
+
+  total
+}
+
+fn quickest_order(business: Company, id: DriverId, done: [CustomerId], left: [CustomerId]) -> Int {
+  if left.is_empty() {
+    return timetable(business, business.drivers[id].home, done).back_home
+  }
+
+  left
+      .map(next => quickest_order(business, id, done + [next], left.filter(stop => stop != next)))
+      .min()
+    else panic("there's a stop left")
+}
+
+// Every pattern of a fortnightly, weekly or twice-weekly customer on Mondays and Thursdays.
+const patterns: List<List<Day>> = [
+  [0, 14],
+  [3, 17],
+  [7, 21],
+  [10, 24],
+  [0, 7, 14, 21],
+  [3, 10, 17, 24],
+  [0, 3, 7, 10, 14, 17, 21, 24],
+]
+
+// Tries every way to serve or decline the customers from `next` on.
+fn best_score(business: Company, rounds: [Rounds], next: CustomerId, accepted: Int) -> Score? {
+  driving_seconds = try driving_in(business, rounds)
+  if next == business.customers.size { return Score { accepted, driving_seconds } }
+
+  var scores = [best_score(business, rounds, next + 1, accepted)] + List<Score?>()
+  for id in 0..rounds.size {
+    for days in patterns.filter(days => days.size == business.customers[next].contract.visits) {
+      var with_next = copy rounds
+      for day in days { with_next[id][day].push(next) }
+      scores.push(best_score(business, with_next, next + 1, accepted + 1))
+    }
+  }
+
+  scores.filter_map(score => score).min_by(score => (-score.accepted, score.driving_seconds))
+}
+
+test "in a tiny company, the search finds the best plan that there is" {
+  var rng = random.new(each(0..40)), drivers = List<Driver>(), customers = List<Customer>()
+  for _ in 0..rng.between(1, 2) {
+    drivers.push(driver(place(rng.below(20), rng.below(20)), [:monday, :thursday], 120))
+  }
+
+  for _ in 0..7 - drivers.size {
+    customers.push(
+      customer(place(rng.below(20), rng.below(20)), 2 << rng.below(3), rng.between(10, 60))
+    )
+  }
+
+  business = samples.company(customers, drivers)
+  plan = make_plan(business, 10)
+  empty = drivers.map(_ => [List<CustomerId>(); 28])
+  best = best_score(business, empty, 0, 0) else panic("declining everyone is a plan")
+  expect plan.outcomes.count(outcome => outcome is :accepted(_)) == best.accepted
+  expect driving_in(business, plan.rounds) == best.driving_seconds
+}
