@@ -49,13 +49,16 @@ pub fn Draft.new(company: Company) -> Draft {
   Draft { company, services, score, routes, kept_score: score }
 }
 
-pub fn Draft.stops(self, driver: DriverId, day: Day) -> [Stop] {
-  @routes[route_index(driver, day)].stops
+pub fn Draft.route(self, driver: DriverId, day: Day) -> read Route {
+  @routes[route_index(driver, day)]
 }
 
 pub fn Draft.rounds(self, driver: DriverId) -> Rounds {
   var rounds = [List<CustomerId>(); cycle_days]
-  for day in 0..cycle_days { rounds[day] = @stops(driver, day).map(stop => stop.customer) }
+  for day in 0..cycle_days {
+    rounds[day] = @route(driver, day).stops.map(stop => stop.customer)
+  }
+
   rounds
 }
 

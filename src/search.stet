@@ -2,9 +2,12 @@
 // again in another order, and keep the result if it's good enough. At first a slightly worse draft
 // will do, which lets the search out of dead ends, and that allowance shrinks in stages.
 import random
+import ./calendar { cycle_days }
 import ./company { CustomerId, DriverId }
 import ./draft { Draft }
 import ./neighbors
+import ./patterns { DayCosts, cheapest_pattern }
+import ./route { Stop }
 
 // How long to search, in proportion.
 pub type Effort = Int where 0 <= it <= 10_000
@@ -66,7 +69,10 @@ fn Search.step(edit self, edit current: Draft, mean_allowance: F64) {
   before = current.score
   center = @candidates[@rng.below(@candidates.size)]
   area = [center] + (@neighbors.get(center) else panic("each candidate has its neighbors"))
-  var group = if @rng.chance(0.5) {
+  is_waiting = current.services[center] is none
+  var group = if is_waiting and @rng.chance(0.5) {
+    @in_the_way(current, area)
+  } else if @rng.chance(0.5) {
     copy area[..@rng.between(1, area.size)]
   } else {
     @stretches(current, area)
@@ -84,6 +90,7 @@ fn Search.step(edit self, edit current: Draft, mean_allowance: F64) {
     group.sort_by(id => -current.company.customers[id].contract.visits)
   }
 
+  if is_waiting { group.sort_by(id => id != center) }
   for id in group { _ = current.book(id, drivers) }
 
   allowance = (-mean_allowance * (1.0 - @rng.float()).ln()).to_int() else panic("it's finite")
@@ -101,7 +108,7 @@ fn Search.stretches(edit self, current: Draft, area: [CustomerId]) -> List<Custo
       continue
     }
 
-    stops = current.stops(service.driver, service.days[@rng.below(service.days.size)])
+    stops = current.route(service.driver, service.days[@rng.below(service.days.size)]).stops
     at = stops.find_where(stop => stop.customer == id) else panic("a booked customer has a stop")
     length = @rng.between(1, min(stops.size, max_stretch))
     first = @rng.between(max(at + 1 - length, 0), min(at, stops.size - length))
@@ -109,6 +116,35 @@ fn Search.stretches(edit self, current: Draft, area: [CustomerId]) -> List<Custo
 
     wanted -= 1
     if wanted == 0 { break }
+  }
+
+  group
+}
+
+// The declined customer at the center of the area, and enough others to make way for all of their
+// visits. Room on several days at once seldom comes up by chance.
+fn Search.in_the_way(edit self, current: Draft, area: [CustomerId]) -> List<CustomerId> {
+  company = current.company
+  center = area[0]
+  customer = company.customers[center]
+  nearby_driver = current.services[area[@rng.below(area.size)]]?.driver
+  driver = customer.required_driver else nearby_driver else @rng.below(company.drivers.size)
+
+  var costs: DayCosts = [none; cycle_days]
+  for day in 0..cycle_days {
+    if company.drivers[driver].shift_on(day) is not none { costs[day] = @rng.below(1000) }
+  }
+
+  var group: List<CustomerId> = [center]
+  pattern = cheapest_pattern(customer.contract, costs) else return group
+  for day in pattern.days {
+    var route = copy current.route(driver, day)
+    for id in group { route.remove(id) }
+    while not route.stops.is_empty() and route.best_opening(Stop(center, customer)) is none {
+      leaving = route.stops[@rng.below(route.stops.size)].customer
+      route.remove(leaving)
+      group.push(leaving)
+    }
   }
 
   group

@@ -55,7 +55,7 @@ fn quickest_order(business: Company, id: DriverId, done: [CustomerId], left: [Cu
 }
 
 // Every pattern of a fortnightly, weekly or twice-weekly customer on Mondays and Thursdays.
-const patterns: List<List<Day>> = [
+const all_patterns: List<List<Day>> = [
   [0, 14],
   [3, 17],
   [7, 21],
@@ -72,7 +72,7 @@ fn best_score(business: Company, rounds: [Rounds], next: CustomerId, accepted: I
 
   var scores = [best_score(business, rounds, next + 1, accepted)] + List<Score?>()
   for id in 0..rounds.size {
-    for days in patterns.filter(days => days.size == business.customers[next].contract.visits) {
+    for days in all_patterns.filter(days => days.size == business.customers[next].contract.visits) {
       var with_next = copy rounds
       for day in days { with_next[id][day].push(next) }
       scores.push(best_score(business, with_next, next + 1, accepted + 1))
@@ -100,4 +100,17 @@ test "in a tiny company, the search finds the best plan that there is" {
   best = best_score(business, empty, 0, 0) else panic("declining everyone is a plan")
   expect plan.outcomes.count(outcome => outcome is :accepted(_)) == best.accepted
   expect driving_in(business, plan.rounds) == best.driving_seconds
+}
+
+test "canceling those in the way makes room for all eight visits of a declined customer" {
+  // Eight monthly customers fill every Monday and Thursday.
+  customers = List.filled(8, customer(place(1, 0), 1, 50)) + [customer(place(2, 0), 8, 20)]
+  business = samples.company(customers, [driver(place(0, 0), [:monday, :thursday], 60)])
+  var current = Draft(business)
+  for id in 0..8 { expect current.book(id, [0]) }
+  expect not current.book(8, [0])
+
+  var search = Search(current, List.filled_by(9, id => id))
+  for id in search.in_the_way(current, [8, 0]) { current.cancel(id) }
+  expect current.book(8, [0])
 }
