@@ -5,6 +5,7 @@
 import cli
 import io
 import system
+import ./calendar { StartDate }
 import ./company { Company }
 import ./input
 import ./planner
@@ -21,10 +22,15 @@ data Options {
   drivers: cli.File,     // name, latitude, longitude; hours such as 08:00-16:30 under mon to sun
   speed: Speed = 40,     // the average speed on the road, in km/h
   effort: Effort = 100,  // how long to search for better rounds, from 0 to 10000
+  start: StartDate?,     // the Monday of week 1, such as 2027-01-11, to print dates
 }
 
 Options is cli.Cli {
-  customers as "CUSTOMERS", drivers as "DRIVERS", speed as "--speed KMH", effort as "--effort N"
+  customers as "CUSTOMERS",
+  drivers as "DRIVERS",
+  speed as "--speed KMH",
+  effort as "--effort N",
+  start as "--start DATE"
 }
 
 data BadInput { message: Text }
@@ -49,7 +55,7 @@ fn main() -> u8 {
   }
 
   plan = planner.make_plan(company, options.effort)
-  io.with_stdout(add => add(report(plan))) catch e {
+  io.with_stdout(add => add(report(plan, options.start))) catch e {
     return io.report(3, "rounds: the output is incomplete: {e}")
   }
 

@@ -90,3 +90,20 @@ test "a mistake in the input prints no plan" with scenarios {
     expect run_command("c.csv d.csv --speed 0").exit_code == 2
   })
 }
+
+test "a start date puts dates on the rounds and the notices" with scenarios {
+  with_customers(cafe, () => {
+    printed = run_command("c.csv d.csv --start 2027-12-20").stdout
+    expect printed.contains("\nWeek 3, Tuesday 2028-01-04: Ann, until 09:30\n")
+    expect printed.ends_with(
+      "Week 1 begins on 2027-12-20. In that cycle, we come on:\n    Tue 2027-12-21  Tue 2028-01-04\n"
+    )
+  })
+}
+
+test "a start date has to be a Monday, with four weeks after it" with scenarios {
+  with_customers(cafe, () => {
+    result = run_command("c.csv d.csv --start {each("2027-01-06", "9999-12-27")}")
+    expect result.exit_code == 2 and result.stderr.contains("must be a Monday")
+  })
+}

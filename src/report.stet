@@ -1,22 +1,23 @@
 // Words a plan for people: a summary, who was declined, each day's rounds, and the notices.
 import unicode
-import ./calendar { Day, Weekday, cycle_days, week_of, weekday_of }
+import ./calendar { Day, StartDate, Weekday, cycle_days, date_of, week_of, weekday_of }
 import ./company { Company, Customer, DriverId }
 import ./plan { Plan, Refusal, Service }
 import ./timetable { timetable }
 
-pub fn report(plan: Plan) -> Text {
+// With a start date, it also gives the dates of the first cycle.
+pub fn report(plan: Plan, start: StartDate?) -> Text {
   var declined = List<Text>(), notices = List<Text>(), rounds = List<Text>()
   for id, customer in plan.company.customers {
     match plan.outcomes[id] {
-      :accepted(service) => notices.push(notice(plan.company, customer, service))
+      :accepted(service) => notices.push(notice(plan.company, customer, service, start))
       :declined(refusal) => declined.push(explanation(plan.company, customer, refusal))
     }
   }
 
   for day in 0..cycle_days {
     for driver, of_driver in plan.rounds {
-      if not of_driver[day].is_empty() { rounds.push(round_sheet(plan, driver, day)) }
+      if not of_driver[day].is_empty() { rounds.push(round_sheet(plan, driver, day, start)) }
     }
   }
 
@@ -70,35 +71,43 @@ fn explanation(company: Company, customer: Customer, refusal: Refusal) -> Text {
   "{name_and_address(customer)}\n  {reason}\n"
 }
 
-fn round_sheet(plan: Plan, id: DriverId, day: Day) -> Text {
+fn round_sheet(plan: Plan, id: DriverId, day: Day, start: StartDate?) -> Text {
   driver = plan.company.drivers[id]
   shift = driver.shift_on(day) else panic("a plan has no round on a day off")
   stops = plan.rounds[id][day]
   times = timetable(plan.company, driver.home, stops)
-  start = shift.start * 60
+  departure = shift.start * 60
 
   // The empty first column indents the table.
-  var rows: List<List<Text>> = [["", clock(start), "", "Leave home"]]
+  var rows: List<List<Text>> = [["", clock(departure), "", "Leave home"]]
   for at, stop in stops {
     customer = plan.company.customers[stop]
     rows.push([
       "",
-      clock(start + times.arrivals[at]),
+      clock(departure + times.arrivals[at]),
       "{customer.minutes} min",
       name_and_address(customer),
     ])
   }
 
-  rows.push(["", clock(start + times.back_home), "", "Back home"])
-  "Week {week_of(day)}, {weekday_of(day).long}: {driver.name}, until {clock(shift.end * 60)}\n"
+  rows.push(["", clock(departure + times.back_home), "", "Back home"])
+  date = if start is some(first) { " {date_of(first, day)}" } else { "" }
+  "Week {week_of(day)}, {weekday_of(day).long}{date}: {driver.name}, until {clock(shift.end * 60)}\n"
     + unicode.format_table(rows, [:left, :left, :right])
 }
 
-fn notice(company: Company, customer: Customer, service: Service) -> Text {
+fn notice(company: Company, customer: Customer, service: Service, start: StartDate?) -> Text {
   "{name_and_address(customer)}\n"
     + "  Your driver is {company.drivers[service.driver].name}.\n"
     + "  We come {regular_days(service.days)}.\n"
     + "  That's {service.days.size.with_noun("visit", "visits")} in each four-week cycle.\n"
+    + if start is some(first) { first_dates(service.days, first) } else { "" }
+}
+
+fn first_dates(days: [Day], start: StartDate) -> Text {
+  dates = days.map(day => "{weekday_of(day).short} {date_of(start, day)}")
+  lines = dates.chunks(4).map(chunk => "    {chunk.join("  ")}\n")
+  "  Week 1 begins on {start}. In that cycle, we come on:\n{lines.join("")}"
 }
 
 // For example, "every Monday and Thursday" or "on Friday of weeks 2 and 4".
