@@ -33,9 +33,15 @@ pub type Draft {
 
 fn route_index(driver: DriverId, day: Day) -> Size { driver * cycle_days + day }
 
-pub fn empty_route(driver: Driver, day: Day, speed: Speed) -> Route {
+fn empty_route(driver: Driver, day: Day, speed: Speed) -> Route {
   minutes = if driver.shift_on(day) is some(shift) { shift.end - shift.start } else { 0 }
   Route(driver.home, speed, minutes * 60)
+}
+
+// Whether the driver would have time for this customer on this day, with no other stop.
+pub fn is_in_reach(company: Company, id: CustomerId, driver: DriverId, day: Day) -> Bool {
+  route = empty_route(company.drivers[driver], day, company.speed)
+  route.best_opening(Stop(id, company.customers[id])) is not none
 }
 
 pub fn Draft.new(company: Company) -> Draft {

@@ -21,7 +21,7 @@ data Options {
   customers: cli.File,
   drivers: cli.File,     // name, latitude, longitude; hours such as 08:00-16:30 under mon to sun
   speed: Speed = 40,     // the average speed on the road, in km/h
-  effort: Effort = 100,  // how long to search for better rounds, from 0 to 10000
+  effort: Effort = 100,  // how long to search for better rounds
   start: StartDate?,     // the Monday of week 1, such as 2027-01-11, to print dates
 }
 

@@ -1,10 +1,9 @@
 // Makes a plan for a company.
 import ./calendar { Day, cycle_days }
 import ./company { Company, Customer, CustomerId, DriverId }
-import ./draft { Draft, empty_route }
+import ./draft { Draft, is_in_reach }
 import ./patterns { DayCosts, cheapest_pattern }
 import ./plan { Outcome, Plan, Refusal }
-import ./route { Stop }
 import ./search { Effort, improve }
 
 pub fn make_plan(company: Company, effort: Effort) -> Plan {
@@ -75,11 +74,7 @@ fn obstacle(company: Company, id: CustomerId) -> Refusal? {
   for driver_id, driver in company.drivers {
     if not customer.accepts(driver_id) { continue }
     if not has_pattern(customer, day => driver.shift_on(day) is not none) { continue }
-    is_in_reach = has_pattern(customer, day => {
-      empty_route(driver, day, company.speed).best_opening(Stop(id, customer)) is not none
-    })
-
-    if is_in_reach { return none }
+    if has_pattern(customer, day => is_in_reach(company, id, driver_id, day)) { return none }
     refusal = :out_of_reach
   }
 

@@ -3,10 +3,11 @@
 // will do, which lets the search out of dead ends, and that allowance shrinks in stages.
 import random
 import ./calendar { cycle_days }
-import ./company { CustomerId, DriverId }
-import ./draft { Draft }
+import ./company { Company, CustomerId, DriverId }
+import ./draft { Draft, is_in_reach }
 import ./neighbors
 import ./patterns { DayCosts, cheapest_pattern }
+import ./plan { Service }
 import ./route { Stop }
 
 // How long to search, in proportion.
@@ -28,9 +29,11 @@ type Search {
   candidates: List<CustomerId>,
   neighbors: Map<CustomerId, List<CustomerId>>,
   rng: random.Rng,
+  waiting: List<CustomerId> = [],  // The candidates who had no room when this stage began.
 }
 
-// Returns the best draft that it finds, which is never worse than the one given.
+// Returns the best draft that it finds, which is never worse than the one given. The candidates are
+// the customers whom some driver could serve if there were no others.
 pub fn improve(take start: Draft, candidates: [CustomerId], effort: Effort) -> Draft {
   claim result.score.is_as_good_as(old start.score)
 
@@ -41,6 +44,7 @@ pub fn improve(take start: Draft, candidates: [CustomerId], effort: Effort) -> D
   work_per_stage = effort * work_per_customer * candidates.size / stages
   for stage in 0..stages {
     cooling = (last_allowance / first_allowance).pow(F64(stage) / F64(stages - 1))
+    search.waiting = candidates.filter(id => current.services[id] is none)
     until = current.work + work_per_stage
     while current.work < until {
       search.step(edit current, typical_seconds * first_allowance * cooling)
@@ -67,8 +71,8 @@ fn Search.new(start: Draft, candidates: [CustomerId]) -> Search {
 // `mean_allowance` is in seconds of driving.
 fn Search.step(edit self, edit current: Draft, mean_allowance: F64) {
   before = current.score
-  center = @candidates[@rng.below(@candidates.size)]
-  area = [center] + (@neighbors.get(center) else panic("each candidate has its neighbors"))
+  center = @pick_center()
+  area = @area_around(center)
   is_waiting = current.services[center] is none
   var group = if is_waiting and @rng.chance(0.5) {
     @in_the_way(current, area)
@@ -95,6 +99,12 @@ fn Search.step(edit self, edit current: Draft, mean_allowance: F64) {
 
   allowance = (-mean_allowance * (1.0 - @rng.float()).ln()).to_int() else panic("it's finite")
   if current.score.is_as_good_as(before, allowance) { current.keep() } else { current.undo() }
+}
+
+// Those who are waiting get extra turns, or the last few in a large company would hardly get any.
+fn Search.pick_center(edit self) -> CustomerId {
+  if not @waiting.is_empty() and @rng.chance(0.05) { return @waiting[@rng.below(@waiting.size)] }
+  @candidates[@rng.below(@candidates.size)]
 }
 
 // Runs of consecutive stops from a few rounds that pass through the area, and those who are waiting
@@ -128,19 +138,13 @@ fn Search.in_the_way(edit self, current: Draft, area: [CustomerId]) -> List<Cust
   center = area[0]
   customer = company.customers[center]
   nearby_driver = current.services[area[@rng.below(area.size)]]?.driver
-  driver = customer.required_driver else nearby_driver else @rng.below(company.drivers.size)
-
-  var costs: DayCosts = [none; cycle_days]
-  for day in 0..cycle_days {
-    if company.drivers[driver].shift_on(day) is not none { costs[day] = @rng.below(1000) }
-  }
+  service = @possible_service(company, center, nearby_driver else @rng.below(company.drivers.size))
 
   var group: List<CustomerId> = [center]
-  pattern = cheapest_pattern(customer.contract, costs) else return group
-  for day in pattern.days {
-    var route = copy current.route(driver, day)
+  for day in service.days {
+    var route = copy current.route(service.driver, day)
     for id in group { route.remove(id) }
-    while not route.stops.is_empty() and route.best_opening(Stop(center, customer)) is none {
+    while route.best_opening(Stop(center, customer)) is none {
       leaving = route.stops[@rng.below(route.stops.size)].customer
       route.remove(leaving)
       group.push(leaving)
@@ -150,14 +154,50 @@ fn Search.in_the_way(edit self, current: Draft, area: [CustomerId]) -> List<Cust
   group
 }
 
-// Trying every driver would be slow in a large company, so this picks the group's own, and one
-// more.
+// Random days that would suit the customer if there were no others, with the first driver from
+// `preferred` on who has any. That may be a distant one, if the nearby ones work the wrong days.
+fn Search.possible_service(
+  edit self,
+  company: Company,
+  id: CustomerId,
+  preferred: DriverId,
+) -> Service {
+  customer = company.customers[id]
+  for step in 0..company.drivers.size {
+    driver = (preferred + step) % company.drivers.size
+    if not customer.accepts(driver) { continue }
+
+    var costs: DayCosts = [none; cycle_days]
+    for day in 0..cycle_days {
+      if is_in_reach(company, id, driver, day) { costs[day] = @rng.below(1000) }
+    }
+
+    if cheapest_pattern(customer.contract, costs) is some(pattern) {
+      return Service { driver, days: pattern.days }
+    }
+  }
+
+  panic("some driver could serve each candidate")
+}
+
+// Trying every driver would be slow in a large company. So this picks the group's own, those of a
+// few of their neighbors, and one more, who may have no customers yet.
 fn Search.drivers_for(edit self, current: Draft, group: [CustomerId]) -> List<DriverId> {
   var drivers: List<DriverId> = [@rng.below(current.company.drivers.size)]
   for id in group {
-    driver = current.services[id]?.driver else current.company.customers[id].required_driver
-    if driver is some(known) { drivers.push_unique(known) }
+    own = current.services[id]?.driver else current.company.customers[id].required_driver
+    if own is some(driver) { drivers.push_unique(driver) }
+
+    nearby = @area_around(id)
+    if current.services[nearby[@rng.below(nearby.size)]] is some(service) {
+      drivers.push_unique(service.driver)
+    }
   }
 
   drivers
+}
+
+// The customer, and then their neighbors from the nearest on.
+fn Search.area_around(self, id: CustomerId) -> List<CustomerId> {
+  [id] + (@neighbors.get(id) else panic("each candidate has its neighbors"))
 }

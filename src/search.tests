@@ -1,5 +1,5 @@
 import ./calendar { Day }
-import ./company { Company, Customer, Driver }
+import ./company { Customer, Driver }
 import ./draft { Score }
 import ./plan { Rounds }
 import ./planner { make_plan }
@@ -113,4 +113,19 @@ test "canceling those in the way makes room for all eight visits of a declined c
   var search = Search(current, List.filled_by(9, id => id))
   for id in search.in_the_way(current, [8, 0]) { current.cancel(id) }
   expect current.book(8, [0])
+}
+
+test "way is made with a distant driver, if the neighbors' driver works the wrong days" {
+  var on_sunday = customer(place(0, 0), 4, 20)
+  on_sunday.contract.weekdays = [:sunday]
+  business = samples.company(
+    [on_sunday, customer(place(0, 0), 4), customer(place(15, 0), 4, 50)],
+    [driver(place(0, 0), [:monday]), driver(place(15, 0), [:sunday], 60)],
+  )
+
+  var current = Draft(business)
+  expect current.book(1, [0]) and current.book(2, [1]) and not current.book(0, [0, 1])
+
+  var search = Search(current, [0, 1, 2])
+  for _ in 0..10 { expect search.in_the_way(current, [0, 1]) == [0, 2] }
 }
