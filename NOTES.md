@@ -19,3 +19,20 @@
 4. My visits are never too close together or too far apart, even from one cycle into the next.
 5. As a driver, I'm home by the end of my hours, and I have no round on a day off.
 6. My notice names the driver and the days that the rounds do.
+
+## Other rules
+- After accepting the most customers, the planner aims for the least driving. It doesn't share work
+  evenly, so with time to spare some days or drivers are left empty.
+- The same files and options give the same plan.
+- Visits repeat each week if their number is a multiple of 4, and each fortnight if it's otherwise
+  even, however wide the gaps are. Nobody is visited twice in a day.
+- With no gaps stated, 1, 2, 4, 8 and 12 visits are as evenly spaced as whole days allow, and other
+  numbers get one more day each way. If just one gap is stated, it's the only limit.
+- Gaps that can't add up to four weeks are a mistake in the file. Gaps that just don't suit the
+  allowed weekdays get that customer declined.
+- A driver leaves at the start of their hours and takes no break. Hours can't run past midnight.
+- Each drive is rounded up to the second, and each printed time up to the minute.
+- An unknown column is refused, in case it's a misspelled limit. Headings, weekdays and drivers'
+  names may be in either case.
+- Two drivers can't share a name, and two customers can only if their addresses differ.
+- Reading stops at the first mistake, and no plan is printed.

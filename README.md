@@ -1,3 +1,65 @@
 # Recurring Service Rounds
 
-Gives repeat customers regular visiting days over a four-week cycle. See SPEC.md.
+Gives repeat customers regular visiting days over a four-week cycle, with one driver each and compact
+daily rounds. It prints the rounds, a notice for each customer, and the reason for anyone declined.
+
+    stet build -o tmp/rounds
+    tmp/rounds example/customers.csv example/drivers.csv
+    tmp/rounds example/customers.csv example/drivers.csv --start 2027-01-11 --speed 30
+
+A round and a notice look like this:
+
+    Week 1, Tuesday: Bilal, until 14:00
+      09:00          Leave home
+      09:01  75 min  Abbey Hotel, 3 North Parade, Bath
+      10:16          Back home
+
+    Harbour Cafe, 2 Quay Street, Bristol
+      Your driver is Ann.
+      We come every Monday and Thursday.
+      That's 8 visits in each four-week cycle.
+
+| Option | Meaning |
+|-|-|
+| `--start DATE` | The Monday of week 1. Rounds and notices then have dates. |
+| `--speed KMH` | The average speed, 40 by default. A road is taken to be 1.3 times the straight line. |
+| `--effort N` | How long to search, 100 by default. That takes a few seconds for 300 customers and a few minutes for 10,000. More tends to fit more customers, with less driving. |
+
+It exits with 0 if everyone is accepted, 1 if the plan leaves someone out, 2 for a mistake in the
+command or a file, and 3 if the output couldn't be written.
+
+## The two files
+Both are UTF-8 CSV with a heading row, as in example/.
+
+| Customers' column | Meaning |
+|-|-|
+| `name`, `latitude`, `longitude` | Who and where, in degrees. |
+| `minutes` | The length of a visit. |
+| `visits` | How many in four weeks, from 1 to 28: 1 is monthly, 2 every other week, 4 weekly and 8 twice a week. |
+| `address` (optional) | Printed beside the name. |
+| `days` (optional) | The allowed weekdays, such as `Mon-Thu` or `Tue Fri`. Blank allows any. |
+| `min_gap`, `max_gap` (optional) | The fewest and most days from one visit to the next. If both are blank, visits are evenly spaced, so twice a week is 3 or 4 days apart. |
+| `driver` (optional) | The driver whom this customer has to have. |
+
+| Drivers' column | Meaning |
+|-|-|
+| `name`, `latitude`, `longitude` | Who, and the home or depot where their rounds start and end. |
+| `mon` to `sun` (optional) | That day's hours, such as `08:00-16:30`. Blank or `off` is a day off. |
+
+## What's checked, and how
+**Checked on every run.** The search itself isn't proved. Its plan goes through a check before
+anything is printed, and the program stops if that fails. It's proved that in any plan that passes:
+- Each accepted customer has exactly the contracted number of visits, all from one driver, who is the
+  one they asked for if they named one. A declined customer has none.
+- The visits are on allowed weekdays, and repeat each week or fortnight if their number divides that way.
+- As one cycle follows another, no two visits are closer than the least gap, and no wait is longer
+  than the greatest.
+- No round is on a day off, and each one's drives, visits and trip home fit in the driver's hours.
+
+**Only tested:** reading the files, the default gaps, which weekday a day is and how often a pattern
+repeats, the estimate of a drive's time, and the printed text. So are the reasons for declining, and
+that nobody is declined who would fit in the finished rounds. test/audit.py checks the printed rounds
+and notices with its own arithmetic, and slow/largest.sh does so for 10,000 customers.
+
+**Not promised:** the best possible plan. The search finds it in 40 tiny test companies, but in a
+larger one it may drive more, or decline someone whom another arrangement would have fitted in.
