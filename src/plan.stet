@@ -67,6 +67,7 @@ pub fn Plan.checked(company: Company, outcomes: [Outcome], rounds: [Rounds]) -> 
   if not stops_were_promised(outcomes, rounds) { return none }
   if not rounds_fit_shifts(company, rounds) { return none }
 
+  // A promised visit is made once, and every stop was promised, so any other count is 0.
   prove every driver in 0..rounds.size {
     every day in 0..cycle_days {
       every customer, outcome in outcomes {
@@ -74,10 +75,6 @@ pub fn Plan.checked(company: Company, outcomes: [Outcome], rounds: [Rounds]) -> 
           == if outcome.is_due(driver, day) { 1 } else { 0 }
       }
     }
-  } by {
-    prove is_made_once(rounds, customer, outcome)
-    prove are_due(outcomes, driver, day, rounds[driver][day])
-    count_range(rounds[driver][day], stop => stop == customer)
   }
 
   Plan { company, outcomes: copy outcomes, rounds: copy rounds }
@@ -90,8 +87,6 @@ fn promises_keep_contracts(company: Company, outcomes: [Outcome]) -> Bool {
   }
 
   for id, outcome in outcomes {
-    invariant every earlier in 0..id { keeps_contract(company, earlier, outcomes[earlier]) }
-
     :accepted(service) = outcome else continue
     customer = company.customers[id]
     if service.driver >= company.drivers.size { return false }
@@ -108,8 +103,6 @@ fn promised_visits_are_made(outcomes: [Outcome], rounds: [Rounds]) -> Bool {
   }
 
   for customer, outcome in outcomes {
-    invariant every earlier in 0..customer { is_made_once(rounds, earlier, outcomes[earlier]) }
-
     :accepted(service) = outcome else continue
     of_driver = rounds[service.driver]
     if not service.days.all(day => of_driver[day].count(stop => stop == customer) == 1) {

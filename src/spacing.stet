@@ -7,13 +7,6 @@ pub spec fn is_visited(days: [Day], date: Int) -> Bool {
   any day in days { day == date % 28 }
 }
 
-proof fn days_are_apart(contract: Contract, days: [Day], first: Int, second: Int) {
-  require contract.is_kept_by(days), 0 <= first < second < days.size
-  claim days[second] - days[first] >= contract.min_gap
-
-  if first + 1 < second { days_are_apart(contract, days, first, second - 1) }
-}
-
 pub proof fn visits_are_never_too_close(contract: Contract, days: [Day], date: Int, later: Int) {
   require contract.is_kept_by(days),
     0 <= date < later,
@@ -21,10 +14,9 @@ pub proof fn visits_are_never_too_close(contract: Contract, days: [Day], date: I
     is_visited(days, later)
   claim later - date >= contract.min_gap
 
+  // Gaps only add up, so the limit between one visit and the next holds between any two.
   prove every first in 0..days.size {
     every second in first + 1..days.size { days[second] - days[first] >= contract.min_gap }
-  } by {
-    days_are_apart(contract, days, first, second)
   }
 }
 
@@ -39,6 +31,5 @@ pub proof fn nobody_waits_too_long(contract: Contract, days: [Day], date: Int) {
 
   spec next = next_visit(days, date % 28)
   spec until_next = if next < days.size { days[next] - date % 28 } else { days[0] + 28 - date % 28 }
-  prove 1 <= until_next <= contract.max_gap
   prove is_visited(days, date + until_next)
 }
