@@ -1,14 +1,7 @@
 # Notes
 
 ## Open questions
-- **Who is turned away when there isn't room for everyone?** The spec doesn't say. The planner
-  accepts as many customers as it can, so it tends to turn away those who take the most time, who
-  may be the ones who pay the most.
-- **How long does a drive take?** The spec gives locations but no roads. A drive is estimated from
-  the straight line, so a river or a traffic jam can make a real round longer than the planned one.
-- **Should a new plan keep the last one's days?** The spec describes one plan, so each run starts
-  afresh, and one new customer can change other people's days.
-- **Is "once a month" once in four weeks?** It's taken to be, which makes 13 visits a year.
+None.
 
 ## Rules that must always hold
 1. If I'm accepted, I get exactly the visits in my contract. If I'm not, nobody comes, and the
@@ -19,11 +12,14 @@
 4. My visits are never too close together or too far apart, even from one cycle into the next.
 5. As a driver, I'm home by the end of my hours, and I have no round on a day off.
 6. My notice names the driver and the days that the rounds do.
+7. The same files and options give the same plan.
 
 ## Other rules
+- When there isn't room for everyone, the planner accepts as many customers as it can, so it tends
+  to turn away those who take the most time.
 - After accepting the most customers, the planner aims for the least driving. It doesn't share work
   evenly, so with time to spare some days or drivers are left empty.
-- The same files and options give the same plan.
+- Each run plans afresh, so one new customer can change other people's days.
 - Visits repeat each week if their number is a multiple of 4, and each fortnight if it's otherwise
   even, however wide the gaps are. Nobody is visited twice in a day.
 - With no gaps stated, 1, 2, 4, 8 and 12 visits are as evenly spaced as whole days allow, and other
