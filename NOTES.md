@@ -26,6 +26,7 @@ None.
   numbers get one more day each way. If just one gap is stated, it's the only limit.
 - Gaps that can't add up to four weeks are a mistake in the file. Gaps that just don't suit the
   allowed weekdays get that customer declined.
+- A round starts from whichever of its two end stops is listed first among the customers.
 - A driver leaves at the start of their hours and takes no break. Hours can't run past midnight.
 - Each drive is rounded up to the second, and each printed time up to the minute.
 - An unknown column is refused, in case it's a misspelled limit. Headings, weekdays and drivers'

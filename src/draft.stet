@@ -61,10 +61,7 @@ pub fn Draft.route(self, driver: DriverId, day: Day) -> read Route {
 
 pub fn Draft.rounds(self, driver: DriverId) -> Rounds {
   var rounds = [List<CustomerId>(); cycle_days]
-  for day in 0..cycle_days {
-    rounds[day] = @route(driver, day).stops.map(stop => stop.customer)
-  }
-
+  for day in 0..cycle_days { rounds[day] = @route(driver, day).round() }
   rounds
 }
 

@@ -28,6 +28,16 @@ pub fn Route.new(home: Place, speed: Speed, shift_seconds: Int) -> Route {
   Route { home, speed, shift_seconds }
 }
 
+// The customers in the order that they're visited. A round takes as long backwards as forwards, so
+// it starts from whichever end is listed first among the customers.
+pub fn Route.round(self) -> List<CustomerId> {
+  claim if not result.is_empty() { result[0] <= result[result.size - 1] }
+
+  var order = @stops.map(stop => stop.customer)
+  if order is [first, .., last] and last < first { order.reverse() }
+  order
+}
+
 // Returns none if the stop would make the driver late, wherever it went.
 pub fn Route.best_opening(self, stop: Stop) -> Opening? {
   spare = @shift_seconds - @driving_seconds - @visiting_seconds - stop.seconds

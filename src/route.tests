@@ -23,6 +23,15 @@ test "a stop fits only if there's time for the trip home" {
   expect route_through([], 0).best_opening(ten_minutes_at(0, 0, 0)) is none
 }
 
+test "a round starts from the end that's listed first, and keeps its order" {
+  stops = [ten_minutes_at(2, 3, 0), ten_minutes_at(0, 3, 4), ten_minutes_at(1, 0, 4)]
+  expect route_through(stops, 480).round() == [1, 0, 2]
+  expect route_through(stops.reversed(), 480).round() == [1, 0, 2]
+  expect route_through(stops[..2], 480).round() == [0, 2]
+  expect route_through(stops[..1], 480).round() == [2]
+  expect route_through([], 480).round().is_empty()
+}
+
 test "tightening uncrosses a round" {
   crossed = [ten_minutes_at(0, 3, 4), ten_minutes_at(1, 3, 0), ten_minutes_at(2, 0, 4)]
   var route = route_through(crossed, 480)

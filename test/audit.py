@@ -75,11 +75,13 @@ def minute_of(line):
 def audit_rounds(rounds, customers, drivers):
     """Drives each round, and returns the (day, driver) of each customer's visits."""
     visits, seen = defaultdict(list), set()
+    rows = {name: row for row, name in enumerate(customers)}
     for title, leave, *stops, back in rounds:
         week, weekday, name = re.match(r"Week (\d), (\w+): (\w+),", title).groups()
         day = (int(week) - 1) * 7 + WEEKDAYS.index(weekday)
         assert (day, name) not in seen, title
         seen.add((day, name))
+        assert rows[stops[0].split()[-1]] <= rows[stops[-1].split()[-1]], title
 
         home = drivers[name]["place"]
         now, end = drivers[name]["shifts"][day % 7]
