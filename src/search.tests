@@ -1,5 +1,6 @@
-import ./calendar { Day }
-import ./company { Customer, Driver }
+import ./calendar { Day, Weekday, weekday_of }
+import ./company { Customer, Driver, Shift }
+import ./contract { Visits }
 import ./draft { Score }
 import ./plan { Rounds }
 import ./planner { make_plan }
@@ -100,6 +101,99 @@ test "in a tiny company, the search finds the best plan that there is" {
   best = best_score(business, empty, 0, 0) else panic("declining everyone is a plan")
   expect plan.outcomes.count(outcome => outcome is :accepted(_)) == best.accepted
   expect driving_in(business, plan.rounds) == best.driving_seconds
+}
+
+// Neighbors, and a driver who could serve them all in shared rounds with this much driving.
+data Village { customers: List<Customer>, driver: Driver, driving_seconds: Int }
+
+fn random_visits(edit rng: random.Rng) -> Visits {
+  if rng.chance(0.7) { 1 << rng.below(4) } else { rng.between(1, 12) }
+}
+
+// Draws the rounds first, and then weekdays, gaps and hours that allow those rounds among others.
+// The village is about 45 km north of its driver.
+fn random_village(edit rng: random.Rng, east: Int, frequencies: [Visits]) -> Village {
+  var customers = List<Customer>(), rounds = [List<CustomerId>(); cycle_days]
+  for id, visits in frequencies {
+    var next = customer(place(east + rng.below(3), 45 + rng.below(3)), visits, rng.between(20, 40))
+    var costs: DayCosts = [none; cycle_days]
+    for day in 0..cycle_days { costs[day] = rng.below(100) - 10_000 * rounds[day].size }
+    pattern = cheapest_pattern(next.contract, costs) else panic("every day is open")
+    for day in pattern.days { rounds[day].push(id) }
+
+    next.contract.weekdays = rng.sample(Weekday.all, rng.below(5))
+    for day in pattern.days { next.contract.weekdays.push_unique(weekday_of(day)) }
+    if rng.chance(0.3) {
+      next.contract.min_gap = rng.between(1, next.contract.min_gap)
+    }
+
+    if rng.chance(0.3) { next.contract.max_gap += rng.below(20) }
+    customers.push(next)
+  }
+
+  // The days of those rounds have only just enough time for them.
+  var person = driver(place(east, 0), rng.sample(Weekday.all, rng.below(8)), 140)
+  business = samples.company(customers, [person])
+  for day, stops in rounds {
+    if stops.is_empty() { continue }
+    end = 480 + quickest_order(business, 0, [], stops).ceil_div(60)
+    person.shifts[day % 7] = Shift { start: 480, end: max(end, person.shifts[day % 7]?.end else 0) }
+  }
+
+  driving_seconds = driving_in(samples.company(customers, [person]), [rounds])
+    else panic("the hours fit the rounds")
+  Village { customers, driver: person, driving_seconds }
+}
+
+// Plans for the villages with the rows in any order. Each rival is a driver who lives nearer to a
+// village than its own does, but has time for only one visit a day.
+fn expect_shared_trips(edit rng: random.Rng, villages: [Village], rivals: Size) {
+  var customers = villages.flat_map(village => village.customers)
+  var drivers = villages.map(village => village.driver)
+  for _ in 0..rivals {
+    drivers.push(
+      driver(place(0, rng.between(1, 5)), rng.sample(Weekday.all, rng.between(1, 7)), 119)
+    )
+  }
+
+  rng.shuffle(edit customers)
+  rng.shuffle(edit drivers)
+  business = samples.company(customers, drivers)
+  plan = make_plan(business, 100)
+  expect plan.outcomes.all(outcome => outcome is :accepted(_))
+  driving_seconds = driving_in(business, plan.rounds) else panic("nobody is home late")
+  expect driving_seconds <= villages.sum(village => village.driving_seconds)
+}
+
+test "two or three neighbors never drive more than in rounds that suit them all" (seed: u32) {
+  set_time_limit(120s)
+  var rng = random.new(seed)
+  frequencies = List.filled(rng.between(2, 3), random_visits(edit rng))
+  village = random_village(edit rng, 0, frequencies)
+  rivals = [0, 2, 300][rng.below(3)]
+  expect_shared_trips(edit rng, [village], rivals)
+}
+
+test "neighbors share trips even if some are visited more often" (seed: u32) {
+  set_time_limit(120s)
+  var rng = random.new(seed)
+  count = rng.between(2, 3)
+  frequencies = List.filled_by(count, _ => random_visits(edit rng))
+  village = random_village(edit rng, 0, frequencies)
+  rivals = rng.below(3)
+  expect_shared_trips(edit rng, [village], rivals)
+}
+
+test "each of several villages shares trips, whatever its size" {
+  set_time_limit(120s)
+  var rng = random.new(each(0..8)), villages = List<Village>()
+  for east in [0, 100, 200] {
+    visits: Visits = 1 << rng.below(4)
+    frequencies = List.filled(rng.between(2, 5), visits)
+    villages.push(random_village(edit rng, east, frequencies))
+  }
+
+  expect_shared_trips(edit rng, villages, 2)
 }
 
 test "canceling those in the way makes room for all eight visits of a declined customer" {
