@@ -13,6 +13,8 @@ None.
 5. As a driver, I'm home by the end of my hours, and I have no round on a day off.
 6. My notice names the driver and the days that the rounds do.
 7. The same files and options give the same plan.
+8. If my only customers are two or three neighbors, and one shared round suits them all and drives
+   least, they get it, unless I turn the search off with `--effort 0`. Rules 1 to 5 come first.
 
 ## Other rules
 - When there isn't room for everyone, the planner accepts as many customers as it can, so it tends

@@ -1,11 +1,12 @@
 // A plan that's being worked on. Customers are booked and canceled whole, with all of their visits,
 // and the changes since the last `keep` can be undone.
+import random
 import ./calendar { Day, cycle_days, weekday_of }
 import ./company { Company, CustomerId, Driver, DriverId }
 import ./patterns { DayCosts, Pattern, cheapest_pattern }
 import ./plan { Rounds, Service }
 import ./route { Route, Stop }
-import ./travel { Speed }
+import ./travel { Speed, drive_seconds }
 
 pub data Score { accepted: Int, driving_seconds: Int }
 
@@ -44,6 +45,11 @@ pub fn is_in_reach(company: Company, id: CustomerId, driver: DriverId, day: Day)
   route.best_opening(Stop(id, company.customers[id])) is not none
 }
 
+// The driving in a round that has no other stop.
+pub fn trip_seconds(company: Company, id: CustomerId, driver: DriverId) -> Int {
+  2 * drive_seconds(company.drivers[driver].home, company.customers[id].place, company.speed)
+}
+
 pub fn Draft.new(company: Company) -> Draft {
   var routes = List<Route>()
   for driver in company.drivers {
@@ -57,6 +63,10 @@ pub fn Draft.new(company: Company) -> Draft {
 
 pub fn Draft.route(self, driver: DriverId, day: Day) -> read Route {
   @routes[route_index(driver, day)]
+}
+
+pub fn Draft.is_idle(self, driver: DriverId) -> Bool {
+  every day in 0..cycle_days { @route(driver, day).stops.is_empty() }
 }
 
 pub fn Draft.rounds(self, driver: DriverId) -> Rounds {
@@ -78,16 +88,87 @@ pub fn Draft.book(edit self, id: CustomerId, drivers: [DriverId]) -> Bool {
   }
 
   (driver, pattern) = best else return false
+  @book_on(id, driver, pattern.days)
+  true
+}
+
+// Books the customer on the days that will add the least driving once the followers are booked too.
+// `book` never starts a round that's only worth it when it's shared. Returns false if there's no
+// room.
+pub fn Draft.book_ahead_of(
+  edit self,
+  id: CustomerId,
+  followers: [CustomerId],
+  driver: DriverId,
+  edit rng: random.Rng,
+) -> Bool {
+  require @services[id] is none
+
+  customer = @company.customers[id]
+  @work += cycle_days
+  if not customer.accepts(driver) { return false }
+
+  // These are in milliseconds. Ties fall at random, as a follower's gaps may suit only some days.
+  var costs: DayCosts = [none; cycle_days]
+  for day in 0..cycle_days {
+    seconds = @shared_detour(id, followers, driver, day) else continue
+    costs[day] = seconds * 1000 + rng.below(1000 / cycle_days)
+  }
+
+  // Those who have as many visits can share them all, if the days keep their gaps as well.
+  var common = copy customer.contract
+  for follower in followers {
+    contract = @company.customers[follower].contract
+    if contract.visits != common.visits { continue }
+    common.min_gap = max(common.min_gap, contract.min_gap)
+    common.max_gap = min(common.max_gap, contract.max_gap)
+  }
+
+  pattern = cheapest_pattern(common, costs)
+    else cheapest_pattern(customer.contract, costs)
+    else return false
+  @book_on(id, driver, pattern.days)
+  true
+}
+
+// The driving that the customer and the followers would add to this round, or none if the customer
+// can't be in it. A follower who can't is counted as a trip of their own.
+fn Draft.shared_detour(
+  edit self,
+  id: CustomerId,
+  followers: [CustomerId],
+  driver: DriverId,
+  day: Day,
+) -> Int? {
+  var route = copy @route(driver, day), seconds = 0
+  for member in [id] + followers {
+    customer = @company.customers[member]
+    stop = Stop(member, customer)
+    @work += route.stops.size
+    if customer.contract.weekdays.has(weekday_of(day))
+        and route.best_opening(stop) is some(opening) {
+      route.insert(opening.at, stop)
+      seconds += opening.detour
+    } else if member == id {
+      return none
+    } else {
+      seconds += trip_seconds(@company, member, driver)
+    }
+  }
+
+  seconds
+}
+
+fn Draft.book_on(edit self, id: CustomerId, driver: DriverId, days: [Day]) {
   stop = Stop(id, @company.customers[id])
-  for day in pattern.days {
+  for day in days {
     @change_route(route_index(driver, day), (edit route) => {
       opening = route.best_opening(stop) else panic("the pattern's days have room")
       route.insert(opening.at, stop)
     })
   }
 
-  @set_service(id, Service { driver, days: pattern.days })
-  true
+  @set_service(id, Service { driver, days: copy days })
 }
 
 fn Draft.best_pattern(edit self, id: CustomerId, driver: DriverId) -> Pattern? {

@@ -9,6 +9,7 @@ import ./neighbors
 import ./patterns { DayCosts, cheapest_pattern }
 import ./plan { Service }
 import ./route { Stop }
+import ./sharing { share_trips }
 
 // How long to search, in proportion.
 pub type Effort = Int where 0 <= it <= 10_000
@@ -24,6 +25,7 @@ const last_allowance = 0.01
 const neighbor_count = 20
 const max_stretch = 10
 const max_stretches = 3
+const max_party = 3
 
 type Search {
   candidates: List<CustomerId>,
@@ -53,6 +55,13 @@ pub fn improve(take start: Draft, candidates: [CustomerId], effort: Effort) -> D
     current.tighten_routes()
     current.keep()
     if current.score.is_as_good_as(best.score) { best = current }
+  }
+
+  for id in candidates {
+    area = search.area_around(id)
+    for size in 2..=min(area.size, max_party) {
+      share_trips(edit best, area[..size], edit search.rng)
+    }
   }
 
   best

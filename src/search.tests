@@ -147,7 +147,7 @@ fn random_village(edit rng: random.Rng, east: Int, frequencies: [Visits]) -> Vil
 
 // Plans for the villages with the rows in any order. Each rival is a driver who lives nearer to a
 // village than its own does, but has time for only one visit a day.
-fn expect_shared_trips(edit rng: random.Rng, villages: [Village], rivals: Size) {
+fn expect_shared_trips(edit rng: random.Rng, villages: [Village], rivals: Size, effort: Effort) {
   var customers = villages.flat_map(village => village.customers)
   var drivers = villages.map(village => village.driver)
   for _ in 0..rivals {
@@ -159,7 +159,7 @@ fn expect_shared_trips(edit rng: random.Rng, villages: [Village], rivals: Size) 
   rng.shuffle(edit customers)
   rng.shuffle(edit drivers)
   business = samples.company(customers, drivers)
-  plan = make_plan(business, 100)
+  plan = make_plan(business, effort)
   expect plan.outcomes.all(outcome => outcome is :accepted(_))
   driving_seconds = driving_in(business, plan.rounds) else panic("nobody is home late")
   expect driving_seconds <= villages.sum(village => village.driving_seconds)
@@ -171,7 +171,7 @@ test "two or three neighbors never drive more than in rounds that suit them all"
   frequencies = List.filled(rng.between(2, 3), random_visits(edit rng))
   village = random_village(edit rng, 0, frequencies)
   rivals = [0, 2, 300][rng.below(3)]
-  expect_shared_trips(edit rng, [village], rivals)
+  expect_shared_trips(edit rng, [village], rivals, 1)
 }
 
 test "neighbors share trips even if some are visited more often" (seed: u32) {
@@ -181,7 +181,7 @@ test "neighbors share trips even if some are visited more often" (seed: u32) {
   frequencies = List.filled_by(count, _ => random_visits(edit rng))
   village = random_village(edit rng, 0, frequencies)
   rivals = rng.below(3)
-  expect_shared_trips(edit rng, [village], rivals)
+  expect_shared_trips(edit rng, [village], rivals, 10)
 }
 
 test "each of several villages shares trips, whatever its size" {
@@ -193,7 +193,7 @@ test "each of several villages shares trips, whatever its size" {
     villages.push(random_village(edit rng, east, frequencies))
   }
 
-  expect_shared_trips(edit rng, villages, 2)
+  expect_shared_trips(edit rng, villages, 2, 100)
 }
 
 test "canceling those in the way makes room for all eight visits of a declined customer" {
