@@ -9,7 +9,7 @@ import ./neighbors
 import ./patterns { DayCosts, cheapest_pattern }
 import ./plan { Service }
 import ./route { Stop }
-import ./sharing { share_trips }
+import ./sharing { promising_drivers, try_sharing }
 
 // How long to search, in proportion.
 pub type Effort = Int where 0 <= it <= 10_000
@@ -17,6 +17,7 @@ pub type Effort = Int where 0 <= it <= 10_000
 // The search is limited by its work and not by the clock, so the same input gives the same plan.
 const work_per_customer = 10_000
 const stages = 40
+const sharing_stages = 4  // Looking for shared trips then gets the work of this many more.
 
 // The allowance, as a multiple of the first draft's driving for each customer.
 const first_allowance = 2.0
@@ -25,7 +26,7 @@ const last_allowance = 0.01
 const neighbor_count = 20
 const max_stretch = 10
 const max_stretches = 3
-const max_party = 3
+const max_small_party = 3
 
 type Search {
   candidates: List<CustomerId>,
@@ -57,13 +58,7 @@ pub fn improve(take start: Draft, candidates: [CustomerId], effort: Effort) -> D
     if current.score.is_as_good_as(best.score) { best = current }
   }
 
-  for id in candidates {
-    area = search.area_around(id)
-    for size in 2..=min(area.size, max_party) {
-      share_trips(edit best, area[..size], edit search.rng)
-    }
-  }
-
+  search.bring_together(edit best, sharing_stages * work_per_stage)
   best
 }
 
@@ -108,6 +103,38 @@ fn Search.step(edit self, edit current: Draft, mean_allowance: F64) {
 
   allowance = (-mean_allowance * (1.0 - @rng.float()).ln()).to_int() else panic("it's finite")
   if current.score.is_as_good_as(before, allowance) { current.keep() } else { current.undo() }
+}
+
+// In a step, each customer takes the days that are best for them, so nobody starts a round that's
+// only worth it when it's shared. This moves whole parties of neighbors instead.
+fn Search.bring_together(edit self, edit best: Draft, work: Int) {
+  claim best.score.is_as_good_as(old best.score)
+
+  until = best.work + work
+  while best.work < until {
+    area = @area_around(@candidates[@rng.below(@candidates.size)])
+    var party = if @rng.chance(0.5) {
+      copy area[..@rng.between(1, area.size)]
+    } else {
+      @stretches(best, area)
+    }
+
+    @rng.shuffle(edit party)
+    drivers = @drivers_for(best, party)
+    driver = drivers[@rng.below(drivers.size)]
+    try_sharing(edit best, party, driver, drivers, edit @rng)
+  }
+
+  // The smallest parties aren't left to chance, which could miss the one driver among hundreds who
+  // has time for them all.
+  for id in @candidates {
+    area = @area_around(id)
+    for size in 2..=min(area.size, max_small_party) {
+      for driver in promising_drivers(edit best, area[..size]) {
+        try_sharing(edit best, area[..size], driver, [driver], edit @rng)
+      }
+    }
+  }
 }
 
 // Those who are waiting get extra turns, or the last few in a large company would hardly get any.

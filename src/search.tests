@@ -196,6 +196,42 @@ test "each of several villages shares trips, whatever its size" {
   expect_shared_trips(edit rng, villages, 2, 100)
 }
 
+test "a whole village moves to its one common day, though no three would save by moving" {
+  var customers = List<Customer>()
+  for house in 0..each(8, 16) {
+    var next = customer(place(house / 4, 45 + house % 4), 4, 10)
+    next.contract.weekdays = [Weekday.all[house % 2], :friday]
+    customers.push(next)
+  }
+
+  plan = make_plan(samples.company(customers, [driver(place(0, 0), Weekday.all)]), 100)
+  for outcome in plan.outcomes {
+    expect outcome == :accepted(Service { driver: 0, days: [4, 11, 18, 25] })
+  }
+}
+
+test "neighbors who can't save by moving keep the earliest day" {
+  customers = List.filled(each(1..=3), customer(place(0, 45), 1))
+  plan = make_plan(samples.company(customers, [driver(place(0, 0), Weekday.all)]), 10)
+  expect plan.rounds[0][0].size == customers.size
+}
+
+test "a declined neighbor is fitted in with a distant driver who has time for both" {
+  var customers = List.filled(2, customer(place(0, 0), 4, 40))
+  customers[1].minutes = 50
+
+  // The first has time for either customer, the last for both, and the rest for neither.
+  drivers = [driver(place(0, 0), [:monday], 60)]
+    + List.filled(300, driver(place(0, 0), [:monday], 30))
+    + [driver(place(0, 45), [:friday])]
+  business = samples.company(customers, drivers)
+  var current = Draft(business), search = Search(current, [0, 1])
+  expect current.book(0, [0])
+
+  search.bring_together(edit current, 0)
+  expect current.rounds(301)[4] == [0, 1]
+}
+
 test "canceling those in the way makes room for all eight visits of a declined customer" {
   // Eight monthly customers fill every Monday and Thursday.
   customers = List.filled(8, customer(place(1, 0), 1, 50)) + [customer(place(2, 0), 8, 20)]

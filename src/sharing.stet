@@ -1,26 +1,35 @@
-// Moves a few neighbors into shared rounds, with whichever driver that saves most. The search picks
-// its drivers by chance, so among hundreds it could miss the one who has time for them all.
+// Moves a party of neighbors into shared rounds.
 import random
 import ./company { CustomerId, DriverId }
 import ./draft { Draft, trip_seconds }
 
-// Changes nothing unless that makes the draft better.
-pub fn share_trips(edit draft: Draft, party: [CustomerId], edit rng: random.Rng) {
-  draft.keep()
-  for driver in promising_drivers(edit draft, party) {
-    before = draft.score
-    for id in party { draft.cancel(id) }
-    if draft.book_ahead_of(party[0], party[1..], driver, edit rng) {
-      for id in party[1..] { _ = draft.book(id, [driver]) }
-    }
+// Books the first of the party with this driver, on days that suit the rest, who then choose among
+// `drivers`. That's undone unless it's better.
+pub fn try_sharing(
+  edit draft: Draft,
+  party: [CustomerId],
+  driver: DriverId,
+  drivers: [DriverId],
+  edit rng: random.Rng,
+) {
+  claim draft.score.is_as_good_as(old draft.score)
 
-    if before.is_as_good_as(draft.score) { draft.undo() } else { draft.keep() }
+  draft.keep()
+  before = draft.score
+  for id in party { draft.cancel(id) }
+  if draft.book_ahead_of(party[0], party[1..], driver, edit rng) {
+    for id in party[1..] { _ = draft.book(id, drivers) }
   }
+
+  if before.is_as_good_as(draft.score) { draft.undo() } else { draft.keep() }
 }
 
 // The party's own drivers, and any who live so near that new rounds might save driving. If one of
 // the party is declined, a driver with no customers is worth trying at any distance.
-fn promising_drivers(edit draft: Draft, party: [CustomerId]) -> List<DriverId> {
+pub fn promising_drivers(edit draft: Draft, party: [CustomerId]) -> List<DriverId> {
+  claim draft.score == old draft.score
+
+  draft.keep()
   before = draft.score
   for id in party { draft.cancel(id) }
   seconds_to_beat = before.driving_seconds - draft.score.driving_seconds
