@@ -21,6 +21,7 @@ None.
   to turn away those who take the most time.
 - After accepting the most customers, the planner aims for the least driving. It doesn't share work
   evenly, so with time to spare some days or drivers are left empty.
+- Neighbors may get a day or a driver that neither would get alone, if sharing a trip saves driving.
 - Each run plans afresh, so one new customer can change other people's days.
 - Visits repeat each week if their number is a multiple of 4, and each fortnight if it's otherwise
   even, however wide the gaps are. Nobody is visited twice in a day.

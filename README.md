@@ -23,7 +23,7 @@ A round and a notice look like this:
 |-|-|
 | `--start DATE` | The Monday of week 1. Rounds and notices then have dates. |
 | `--speed KMH` | The average speed, 40 by default. A road is taken to be 1.3 times the straight line. |
-| `--effort N` | How long to search, 100 by default. That takes a few seconds for 300 customers and a few minutes for 10,000. More tends to fit more customers, with less driving. |
+| `--effort N` | How long to search, 100 by default. That takes a few seconds for 300 customers and a few minutes for 10,000. More tends to fit more customers, with less driving. With 0 there's no search, so neighbors may get separate trips. |
 
 It exits with 0 if everyone is accepted, 1 if the plan leaves someone out, 2 for a mistake in the
 command or a file, and 3 if the output couldn't be written.
@@ -60,6 +60,9 @@ anything is printed, and the program stops if that fails. It's proved that in an
 repeats, the estimate of a drive's time, and the printed text. So are the reasons for declining, and
 that nobody is declined who would fit in the finished rounds. test/audit.py checks the printed rounds
 and notices with its own arithmetic, and slow/largest.sh does so for 10,000 customers.
+
+That neighbors share trips is only tested too. The tests draw shared rounds, make up contracts and
+hours that allow them, and expect the plan to drive no more than those rounds would.
 
 **Not promised:** the best possible plan. The search finds it in 40 tiny test companies, but in a
 larger one it may drive more, or decline someone whom another arrangement would have fitted in.
