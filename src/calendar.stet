@@ -15,10 +15,31 @@ pub table Weekday | short: Str | long: Str {
   sunday          | "Sun"      | "Sunday"
 }
 
-pub fn weekday_of(day: Day) -> Weekday { Weekday.all[day % 7] }
+// The calendar that the rules are stated in. It doesn't depend on the order of the table above.
+pub spec fn falls_on(day: Int) -> Weekday {
+  match day % 7 {
+    0 => :monday
+    1 => :tuesday
+    2 => :wednesday
+    3 => :thursday
+    4 => :friday
+    5 => :saturday
+    else => :sunday
+  }
+}
+
+pub fn weekday_of(day: Day) -> Weekday {
+  claim result == falls_on(day)
+
+  Weekday.all[day % 7]
+}
 
 // From 1 to 4.
-pub fn week_of(day: Day) -> Int { day / 7 + 1 }
+pub fn week_of(day: Day) -> Int {
+  claim 7 * (result - 1) <= day < 7 * result
+
+  day / 7 + 1
+}
 
 // The date of a cycle's first day. The whole cycle has to have dates, and they end with 9999.
 pub type StartDate = time.Date

@@ -1,5 +1,5 @@
 // What a customer has been promised, and which patterns of days keep that promise.
-import ./calendar { Day, Weekday, cycle_days, weekday_of }
+import ./calendar { Day, Weekday, cycle_days, falls_on, weekday_of }
 
 // The number of visits in one cycle. Nobody is visited twice in a day.
 pub type Visits = Int where 1 <= it <= cycle_days
@@ -12,6 +12,8 @@ pub data Contract { visits: Visits, weekdays: List<Weekday>, min_gap: Gap, max_g
 // The days after which a regular pattern repeats.
 pub fn Contract.period(self) -> Int {
   claim result == 7 or result == 14 or result == 28
+  claim (result == 7) == (@visits is 4 | 8 | 12 | 16 | 20 | 24 | 28)
+  claim (result == 28) == (@visits % 2 == 1)
 
   if @visits % 4 == 0 { 7 } else if @visits % 2 == 0 { 14 } else { 28 }
 }
@@ -23,11 +25,17 @@ fn gap_after(days: [Day], at: Size) -> Int {
   if at + 1 < days.size { days[at + 1] - days[at] } else { days[0] + cycle_days - days[at] }
 }
 
-// The rule for a pattern of days, which are listed in order.
+pub spec fn repeats_after(days: [Day], period: Size) -> Bool {
+  every day in days { days.has((day + period) % 28) }
+}
+
+// The rule for a pattern of days, which are listed in order. It calls none of the program's code,
+// so that a slip there can't change the rule too.
 pub spec fn Contract.is_kept_by(self, days: [Day]) -> Bool {
   days.size == @visits
-    and every day in days { @weekdays.has(weekday_of(day)) }
-    and every day in days { days.has((day + @period()) % 28) }
+    and every day in days { @weekdays.has(falls_on(day)) }
+    and (@visits % 4 != 0 or repeats_after(days, 7))
+    and (@visits % 4 != 2 or repeats_after(days, 14))
     and every at in 1..days.size { @min_gap <= days[at] - days[at - 1] <= @max_gap }
     and @min_gap <= days[0] + 28 - days[days.size - 1] <= @max_gap
 }
@@ -45,6 +53,18 @@ pub fn Contract.allows(self, days: [Day]) -> Bool {
 // The gaps for a contract that states none. The usual frequencies are spaced as evenly as whole
 // days allow. The others get a day's slack each way, without which most couldn't skip a weekend.
 pub fn default_gaps(visits: Visits) -> (Gap, Gap) {
+  claim match visits {
+    1 => result == (28, 28)
+    2 => result == (14, 14)
+    4 => result == (7, 7)
+    8 => result == (3, 4)
+    12 => result == (2, 3)
+    else => result.0 == max(28 / visits - 1, 1) and result.1 == (27 + visits) / visits + 1
+  }
+
+  // Nobody is given gaps that can't add up to four weeks.
+  claim result.0 * visits <= 28 <= result.1 * visits
+
   slack = if visits is 1 | 2 | 4 | 8 | 12 { 0 } else { 1 }
   (max(cycle_days / visits - slack, 1), cycle_days.ceil_div(visits) + slack)
 }

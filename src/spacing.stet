@@ -1,6 +1,6 @@
 // Proofs that a pattern which a contract allows is well spaced as the customer lives it: on a
 // calendar where one cycle follows another forever. A date counts days from the first Monday.
-import ./calendar { Day }
+import ./calendar { Day, falls_on }
 import ./contract { Contract }
 
 pub spec fn is_visited(days: [Day], date: Int) -> Bool {
@@ -32,4 +32,11 @@ pub proof fn nobody_waits_too_long(contract: Contract, days: [Day], date: Int) {
   spec next = next_visit(days, date % 28)
   spec until_next = if next < days.size { days[next] - date % 28 } else { days[0] + 28 - date % 28 }
   prove is_visited(days, date + until_next)
+}
+
+pub proof fn the_same_days_come_round(contract: Contract, days: [Day], date: Int) {
+  require contract.is_kept_by(days), date >= 0, is_visited(days, date)
+  claim contract.weekdays.has(falls_on(date))
+  claim if contract.visits % 4 == 0 { is_visited(days, date + 7) }
+  claim if contract.visits % 2 == 0 { is_visited(days, date + 14) }
 }
