@@ -22,6 +22,14 @@ spec fn seconds_until_done(company: Company, home: Place, stops: [CustomerId]) -
     + customer.minutes * 60
 }
 
+// The seconds from leaving home until the driver reaches the stop at this position.
+spec fn seconds_until_arrival(company: Company, home: Place, stops: [CustomerId], at: Int) -> Int {
+  stop = stops.get(at) else return 0
+  customer = company.customers.get(stop) else return 0
+  seconds_until_done(company, home, stops[..at])
+    + drive_seconds(place_after(company, home, stops[..at]), customer.place, company.speed)
+}
+
 // The whole of a round: each drive, each visit and the trip home.
 pub spec fn round_seconds(company: Company, home: Place, stops: [CustomerId]) -> Int {
   seconds_until_done(company, home, stops)
@@ -31,6 +39,15 @@ pub spec fn round_seconds(company: Company, home: Place, stops: [CustomerId]) ->
 pub fn timetable(company: Company, home: Place, stops: [CustomerId]) -> Timetable {
   claim result.back_home == round_seconds(company, home, stops)
   claim result.arrivals.size == stops.size
+  claim every at, arrival in result.arrivals {
+    arrival == seconds_until_arrival(company, home, stops, at)
+  }
+
+  // No visit has to be cut short to make the next time on the sheet.
+  claim every at, stop in stops {
+    result.arrivals[at] + company.customers[stop].minutes * 60
+      <= (result.arrivals.get(at + 1) else result.back_home)
+  }
 
   var arrivals = List<Int>(), here = home, seconds = 0
   for at, stop in stops {
