@@ -1,4 +1,5 @@
 import ./plan { Outcome, Plan }
+import ./refusal { find_refusal }
 import ./samples { customer, driver, place }
 
 test "a customer is booked on a neighbor's day, with the neighbor's driver" {
@@ -55,9 +56,21 @@ test "any steps leave a valid plan and a true score, and undo goes back to what 
     expect draft.score.driving_seconds == draft.routes.sum(route => route.driving_seconds)
   }
 
-  outcomes: List<Outcome> = draft.services.map(service => {
-    if service is some(booked) { :accepted(booked) } else { :declined(:no_room) }
+  // A plan can't leave out anyone who fits.
+  loop {
+    before = draft.score.accepted
+    for id in 0..8 {
+      if draft.services[id] is none { _ = draft.book(id, [0, 1]) }
+    }
+
+    if draft.score.accepted == before { break }
+  }
+
+  rounds = [draft.rounds(0), draft.rounds(1)]
+  outcomes: List<Outcome> = List.filled_by(8, id => {
+    if draft.services[id] is some(booked) { return Outcome.accepted(booked) }
+    :declined(find_refusal(business, rounds, id) else panic("the draft missed some room"))
   })
 
-  expect Plan.checked(business, outcomes, [draft.rounds(0), draft.rounds(1)]) is not none
+  expect Plan.checked(business, outcomes, rounds) is not none
 }

@@ -1,16 +1,11 @@
 // A finished plan. The only way to get one is through the check here, so whatever the search does,
 // a plan that's printed keeps the rules.
 import ./calendar { Day, cycle_days }
-import ./company { Company, CustomerId, DriverId }
+import ./company { Company, CustomerId, Driver, DriverId }
+import ./refusal { Refusal, find_refusal }
 import ./timetable { round_seconds, timetable }
 
 pub data Service { driver: DriverId, days: List<Day> }
-
-pub type Refusal =
-  | no_days       // No pattern keeps the contract, whoever drives.
-  | no_driver     // No driver who may come works on all the days of a pattern.
-  | out_of_reach  // Even a round with this one stop wouldn't fit in their hours.
-  | no_room       // The rounds are full.
 
 pub type Outcome = accepted(Service) | declined(Refusal)
 
@@ -27,6 +22,11 @@ pub type Plan {
   // Whoever is accepted is promised days that keep their contract, and a driver whom they accept.
   claim every customer, outcome in @outcomes { keeps_contract(@company, customer, outcome) }
 
+  // Whoever is declined is given a true reason.
+  claim every customer, outcome in @outcomes {
+    if outcome is :declined(refusal) { refusal.is_true(@company, @rounds, customer) }
+  }
+
   // Each promised visit is made once, and there are no others.
   claim every driver in 0..@rounds.size {
     every day in 0..cycle_days {
@@ -39,13 +39,14 @@ pub type Plan {
 
   // A driver who goes out is at work that day, and is home in time.
   claim every driver, person in @company.drivers {
-    every day in 0..cycle_days {
-      @rounds[driver][day].is_empty()
-        or (person.shifts[day % 7] is some(shift)
-          and shift.start * 60 + round_seconds(@company, person.home, @rounds[driver][day])
-            <= shift.end * 60)
-    }
+    every day in 0..cycle_days { is_home_in_time(@company, person, day, @rounds[driver][day]) }
   }
+
+spec fn is_home_in_time(company: Company, driver: Driver, day: Day, stops: [CustomerId]) -> Bool {
+  stops.is_empty()
+    or (driver.shifts[day % 7] is some(shift)
+      and shift.start * 60 + round_seconds(company, driver.home, stops) <= shift.end * 60)
+}
 
 spec fn keeps_contract(company: Company, id: Int, outcome: Outcome) -> Bool {
   :accepted(service) = outcome else return true
@@ -66,6 +67,7 @@ pub fn Plan.checked(company: Company, outcomes: [Outcome], rounds: [Rounds]) -> 
   if not promised_visits_are_made(outcomes, rounds) { return none }
   if not stops_were_promised(outcomes, rounds) { return none }
   if not rounds_fit_shifts(company, rounds) { return none }
+  if not refusals_are_true(company, outcomes, rounds) { return none }
 
   // A promised visit is made once, and every stop was promised, so any other count is 0.
   prove every driver in 0..rounds.size {
@@ -92,6 +94,22 @@ fn promises_keep_contracts(company: Company, outcomes: [Outcome]) -> Bool {
     if service.driver >= company.drivers.size { return false }
     if not customer.accepts(service.driver) { return false }
     if not customer.contract.allows(service.days) { return false }
+  }
+
+  true
+}
+
+fn refusals_are_true(company: Company, outcomes: [Outcome], rounds: [Rounds]) -> Bool {
+  claim if result {
+    every customer, outcome in outcomes {
+      if outcome is :declined(refusal) { refusal.is_true(company, rounds, customer) }
+    }
+  }
+
+  for id, outcome in outcomes {
+    if outcome is :declined(refusal) and find_refusal(company, rounds, id) != refusal {
+      return false
+    }
   }
 
   true
@@ -144,14 +162,26 @@ spec fn are_due(outcomes: [Outcome], driver: DriverId, day: Day, stops: [Custome
 }
 
 fn rounds_fit_shifts(company: Company, rounds: [Rounds]) -> Bool {
-  every driver in 0..rounds.size {
-    every day in 0..cycle_days { fits_shift(company, driver, day, rounds[driver][day]) }
+  require rounds.size == company.drivers.size
+  claim if result {
+    every driver, person in company.drivers {
+      every day in 0..cycle_days { is_home_in_time(company, person, day, rounds[driver][day]) }
+    }
   }
+
+  for driver, person in company.drivers {
+    for day in 0..cycle_days {
+      if not fits_shift(company, person, day, rounds[driver][day]) { return false }
+    }
+  }
+
+  true
 }
 
-fn fits_shift(company: Company, driver: DriverId, day: Day, stops: [CustomerId]) -> Bool {
+fn fits_shift(company: Company, person: Driver, day: Day, stops: [CustomerId]) -> Bool {
+  claim result == is_home_in_time(company, person, day, stops)
+
   if stops.is_empty() { return true }
-  person = company.drivers[driver]
   shift = person.shift_on(day) else return false
   timetable(company, person.home, stops).back_home <= (shift.end - shift.start) * 60
 }

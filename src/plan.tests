@@ -25,9 +25,34 @@ fn promise(driver_id: DriverId, days: [Day]) -> Outcome {
   :accepted(Service { driver: driver_id, days: copy days })
 }
 
-test "a plan that keeps the rules passes" {
-  expect passes(promise(0, [0, 14]), [(0, 0), (0, 14)])
-  expect passes(:declined(:no_room), [])
+test "a plan that keeps the rules passes" { expect passes(promise(0, [0, 14]), [(0, 0), (0, 14)]) }
+
+test "declining someone who would fit is caught, whatever the reason" {
+  expect not passes(:declined(each(Refusal.all)), [])
+}
+
+test "a customer who can't be served passes with the true reason, and no other" {
+  reason = each(Refusal.all)
+  var business = one_customer()
+  business.customers[0].required_driver = 2
+  expect passes(:declined(reason), [], business) == (reason == :out_of_reach)
+  business.customers[0].contract.weekdays = [:tuesday]
+  expect passes(:declined(reason), [], business) == (reason == :no_driver)
+  business.customers[0].contract.visits = 8
+  expect passes(:declined(reason), [], business) == (reason == :no_days)
+}
+
+test "there's no room only if the visit fits nowhere in the round, even in the middle" {
+  // The three corners take 14 minutes of driving, if the third is visited between the others.
+  (minutes, reason) = (each(43, 44), each(Refusal.all))
+  customers = [place(3, 0), place(0, 4), place(3, 4)].map(corner => customer(corner, 4, 10))
+  business = samples.company(customers, [driver(place(0, 0), [:monday], minutes)])
+  mondays: List<Day> = [0, 7, 14, 21]
+  var rounds = [List<CustomerId>(); cycle_days]
+  for day in mondays { rounds[day] = [0, 1] }
+  outcomes = [promise(0, mondays), promise(0, mondays), :declined(reason)]
+  expect (Plan.checked(business, outcomes, [rounds]) is not none)
+    == (minutes == 43 and reason == :no_room)
 }
 
 test "a missing, extra or repeated visit is caught" {

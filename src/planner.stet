@@ -3,7 +3,8 @@ import ./calendar { Day, cycle_days }
 import ./company { Company, Customer, CustomerId, DriverId }
 import ./draft { Draft, is_in_reach }
 import ./patterns { DayCosts, cheapest_pattern }
-import ./plan { Outcome, Plan, Refusal }
+import ./plan { Outcome, Plan }
+import ./refusal { Refusal }
 import ./search { Effort, improve }
 
 pub fn make_plan(company: Company, effort: Effort) -> Plan {

@@ -2,7 +2,8 @@
 import unicode
 import ./calendar { Day, StartDate, Weekday, cycle_days, date_of, week_of, weekday_of }
 import ./company { Company, Customer, DriverId }
-import ./plan { Plan, Refusal, Service }
+import ./plan { Plan, Service }
+import ./refusal { Refusal }
 import ./timetable { timetable }
 
 // With a start date, it also gives the dates of the first cycle.

@@ -5,6 +5,10 @@ import ./travel { Place, drive_seconds }
 // All of these are in seconds, counted from when the driver leaves home.
 pub data Timetable { arrivals: List<Int>, back_home: Int }
 
+pub spec fn are_customers(company: Company, stops: [CustomerId]) -> Bool {
+  every stop in stops { stop < company.customers.size }
+}
+
 // Where the driver is after these stops.
 spec fn place_after(company: Company, home: Place, stops: [CustomerId]) -> Place {
   last = stops.last() else return home
@@ -39,6 +43,7 @@ pub spec fn round_seconds(company: Company, home: Place, stops: [CustomerId]) ->
 pub fn timetable(company: Company, home: Place, stops: [CustomerId]) -> Timetable {
   claim result.back_home == round_seconds(company, home, stops)
   claim result.arrivals.size == stops.size
+  claim are_customers(company, stops)
   claim every at, arrival in result.arrivals {
     arrival == seconds_until_arrival(company, home, stops, at)
   }
@@ -62,4 +67,62 @@ pub fn timetable(company: Company, home: Place, stops: [CustomerId]) -> Timetabl
   }
 
   Timetable { arrivals, back_home: seconds + drive_seconds(here, home, company.speed) }
+}
+
+// How much longer a round takes with this customer put in at this position.
+pub fn added_seconds(
+  company: Company,
+  home: Place,
+  stops: [CustomerId],
+  at: Size,
+  id: CustomerId,
+) -> Int {
+  proved require at <= stops.size and are_customers(company, stops)
+  claim result
+    == round_seconds(company, home, stops[..at] + [id] + stops[at..])
+      - round_seconds(company, home, stops)
+
+  customer = company.customers[id]
+  from = if at > 0 { company.customers[stops[at - 1]].place } else { home }
+  to = if at < stops.size { company.customers[stops[at]].place } else { home }
+  proof only_two_drives_change(company, home, stops[..at], id, stops[at..])
+  prove stops[..at] + stops[at..] == stops
+  drive_seconds(from, customer.place, company.speed)
+    + customer.minutes * 60
+    + drive_seconds(customer.place, to, company.speed)
+    - drive_seconds(from, to, company.speed)
+}
+
+proof fn only_two_drives_change(
+  company: Company,
+  home: Place,
+  before: [CustomerId],
+  id: CustomerId,
+  after: [CustomerId],
+) {
+  require id < company.customers.size, are_customers(company, after)
+  decreases after.size
+  claim if after.size > 0 {
+    seconds_until_done(company, home, before + [id] + after)
+        - seconds_until_done(company, home, before + after)
+      == seconds_until_done(company, home, before + [id])
+        - seconds_until_done(company, home, before)
+        + drive_seconds(
+          company.customers[id].place,
+          company.customers[after[0]].place,
+          company.speed,
+        )
+        - drive_seconds(
+          place_after(company, home, before),
+          company.customers[after[0]].place,
+          company.speed,
+        )
+  }
+
+  if after.size > 0 {
+    spec earlier = after[..after.size - 1]
+    only_two_drives_change(company, home, before, id, earlier)
+    prove (before + after)[..before.size + earlier.size] == before + earlier
+    prove (before + [id] + after)[..before.size + after.size] == before + [id] + earlier
+  }
 }
