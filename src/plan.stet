@@ -2,8 +2,8 @@
 // a plan that's printed keeps the rules.
 import ./calendar { Day, cycle_days }
 import ./company { Company, CustomerId, Driver, DriverId }
-import ./refusal { Refusal, find_refusal }
-import ./timetable { round_seconds, timetable }
+import ./refusal { Refusal, find_refusal, would_fit }
+import ./timetable { are_customers, round_seconds, timetable }
 
 pub data Service { driver: DriverId, days: List<Day> }
 
@@ -22,9 +22,16 @@ pub type Plan {
   // Whoever is accepted is promised days that keep their contract, and a driver whom they accept.
   claim every customer, outcome in @outcomes { keeps_contract(@company, customer, outcome) }
 
-  // Whoever is declined is given a true reason.
+  // Whoever is declined wouldn't fit in these rounds, and is given a true reason.
   claim every customer, outcome in @outcomes {
-    if outcome is :declined(refusal) { refusal.is_true(@company, @rounds, customer) }
+    if outcome is :declined(refusal) {
+      not would_fit(@company, @rounds, customer) and refusal.is_true(@company, @rounds, customer)
+    }
+  }
+
+  // Each stop is at a customer.
+  claim every driver in 0..@rounds.size {
+    every day in 0..cycle_days { are_customers(@company, @rounds[driver][day]) }
   }
 
   // Each promised visit is made once, and there are no others.
@@ -102,7 +109,9 @@ fn promises_keep_contracts(company: Company, outcomes: [Outcome]) -> Bool {
 fn refusals_are_true(company: Company, outcomes: [Outcome], rounds: [Rounds]) -> Bool {
   claim if result {
     every customer, outcome in outcomes {
-      if outcome is :declined(refusal) { refusal.is_true(company, rounds, customer) }
+      if outcome is :declined(refusal) {
+        not would_fit(company, rounds, customer) and refusal.is_true(company, rounds, customer)
+      }
     }
   }
 

@@ -1,7 +1,8 @@
 // Proofs of what a customer sees, counted from a plan's rounds and not from what it promises.
 import ./calendar { Day }
-import ./company { CustomerId }
+import ./company { CustomerId, DriverId }
 import ./plan { Plan }
+import ./refusal { an_idle_driver_has_room, suits_alone }
 
 // How often this driver stops at the customer, over the cycle's first days.
 spec fn stops_by(plan: Plan, driver: Int, customer: CustomerId, day_count: Int) -> Int {
@@ -41,5 +42,23 @@ proof fn stops_so_far(plan: Plan, customer: CustomerId, driver: Int, day_count: 
   if day_count > 0 {
     stops_so_far(plan, customer, driver, day_count - 1)
     if plan.outcomes[customer] is :accepted(service) { one_more_day(service.days, day_count - 1) }
+  }
+}
+
+// A plan can't decline everyone, if some driver has the days and the hours for some customer.
+pub proof fn someone_is_served(plan: Plan, id: CustomerId, driver: DriverId, days: [Day]) {
+  require suits_alone(plan.company, id, driver, days)
+  claim any outcome in plan.outcomes { outcome is :accepted(_) }
+
+  if every outcome in plan.outcomes { outcome is :declined(_) } {
+    prove every day in 0..28 { plan.rounds[driver][day].is_empty() } by {
+      if plan.rounds[driver][day].first() is some(first) {
+        prove first < plan.outcomes.size
+        prove plan.outcomes[first] is :declined(_)
+        prove plan.rounds[driver][day].count(stop => stop == first) == 0
+      }
+    }
+
+    an_idle_driver_has_room(plan.company, plan.rounds, id, driver, days)
   }
 }

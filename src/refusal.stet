@@ -1,6 +1,6 @@
 // The reasons for declining a customer, and when each of them is true.
 import ./calendar { Day, cycle_days }
-import ./company { Company, Customer, CustomerId, Driver }
+import ./company { Company, Customer, CustomerId, Driver, DriverId }
 import ./contract { Contract }
 import ./patterns { DayCosts, are_open, cheapest_pattern }
 import ./plan { Rounds }
@@ -26,6 +26,11 @@ pub spec fn Refusal.is_true(self, company: Company, rounds: [Rounds], id: Custom
     :no_room => could_serve(company, rounds, id, :time_alone)
       and not could_serve(company, rounds, id, :time_in_round)
   }
+}
+
+// Whether the customer could be added to one driver's rounds, with no other stop moved.
+pub spec fn would_fit(company: Company, rounds: [Rounds], id: CustomerId) -> Bool {
+  could_serve(company, rounds, id, :time_in_round)
 }
 
 spec fn can_be_kept(contract: Contract) -> Bool {
@@ -88,20 +93,17 @@ spec fn has_room(
 // Why the customer can't join these rounds, or none if they can.
 pub fn find_refusal(company: Company, rounds: [Rounds], id: CustomerId) -> Refusal? {
   require rounds.size == company.drivers.size, id < company.customers.size
-  claim if result is some(refusal) {
-    refusal.is_true(company, rounds, id)
-  } else {
-    could_serve(company, rounds, id, :time_in_round)
-  }
+  claim (result is none) == would_fit(company, rounds, id)
+  claim if result is some(refusal) { refusal.is_true(company, rounds, id) }
 
+  if any_driver_has(company, rounds, id, :time_in_round) { return none }
   if cheapest_pattern(company.customers[id].contract, [some(0); cycle_days]) is none {
     return :no_days
   }
 
   if not any_driver_has(company, rounds, id, :at_work) { return :no_driver }
   if not any_driver_has(company, rounds, id, :time_alone) { return :out_of_reach }
-  if not any_driver_has(company, rounds, id, :time_in_round) { return :no_room }
-  none
+  :no_room
 }
 
 fn any_driver_has(company: Company, rounds: [Rounds], id: CustomerId, need: Need) -> Bool {
@@ -179,4 +181,34 @@ fn fits_somewhere(
   }
 
   false
+}
+
+// Whether this driver could serve the customer on these days, if there were no other customers.
+pub spec fn suits_alone(company: Company, id: CustomerId, driver: DriverId, days: [Day]) -> Bool {
+  customer = company.customers.get(id) else return false
+  person = company.drivers.get(driver) else return false
+  (customer.required_driver is none or customer.required_driver == driver)
+    and customer.contract.is_kept_by(days)
+    and every day in days { Need.time_alone.is_met(company, person, day, [], id) }
+}
+
+pub proof fn an_idle_driver_has_room(
+  company: Company,
+  rounds: [Rounds],
+  id: CustomerId,
+  driver: DriverId,
+  days: [Day],
+) {
+  require suits_alone(company, id, driver, days), driver < rounds.size
+  require every day in 0..cycle_days { rounds[driver][day].is_empty() }
+  claim would_fit(company, rounds, id)
+
+  spec person = company.drivers[driver]
+  prove every day in days {
+    Need.time_in_round.is_met(company, person, day, rounds[driver][day], id)
+  } by {
+    prove rounds[driver][day][..0] + [id] + rounds[driver][day][0..] == [id]
+  }
+
+  prove has_days(company, person, rounds[driver], id, :time_in_round)
 }
