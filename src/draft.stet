@@ -217,9 +217,9 @@ pub fn Draft.undo(edit self) {
 
 fn Draft.change_route(edit self, index: Size, change: fn(edit Route)) {
   if not @kept_routes.has(index) { @kept_routes[index] = @routes[index] }
-  @score.driving_seconds -= @routes[index].driving_seconds
+  @score.driving_seconds -= @routes[index].driving_seconds()
   change(edit @routes[index])
-  @score.driving_seconds += @routes[index].driving_seconds
+  @score.driving_seconds += @routes[index].driving_seconds()
 }
 
 fn Draft.set_service(edit self, id: CustomerId, take service: Service?) {

@@ -53,7 +53,7 @@ test "any steps leave a valid plan and a true score, and undo goes back to what 
     }
 
     expect draft.score.accepted == draft.services.count(service => service is not none)
-    expect draft.score.driving_seconds == draft.routes.sum(route => route.driving_seconds)
+    expect draft.score.driving_seconds == draft.routes.sum(route => route.driving_seconds())
   }
 
   // A plan can't leave out anyone who fits.

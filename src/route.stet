@@ -1,8 +1,12 @@
 // One driver's day while it's being planned: where a new stop fits best, and a short order for all.
+part proofs/route
+
 import ./company { Customer, CustomerId }
 import ./travel { DriveSeconds, Place, Speed, drive_seconds }
 
-pub data Stop { customer: CustomerId, place: Place, seconds: Int }
+type VisitSeconds = Int where it >= 60
+
+pub data Stop { customer: CustomerId, place: Place, seconds: VisitSeconds }
 
 pub fn Stop.new(id: CustomerId, customer: Customer) -> Stop {
   Stop { customer: id, place: customer.place, seconds: customer.minutes * 60 }
@@ -12,20 +16,53 @@ pub fn Stop.new(id: CustomerId, customer: Customer) -> Stop {
 pub data Opening { at: Size, detour: Int }
 
 pub type Route {
-  home: Place,
-  speed: Speed,
-  shift_seconds: Int,
+  pub readonly home: Place,
+  pub readonly speed: Speed,
+  pub readonly shift_seconds: Size,
   pub readonly stops: List<Stop> = [],
+  times: Times = Times {},
+}
+  // The driver is home in time.
+  claim driving(@home, @stops, @home, @speed) + visiting(@stops) <= @shift_seconds
+  claim @times.are_for(@home, @stops, @speed)
 
-  // These follow from the stops. A leg is the drive to a stop, and the last one is the trip home.
-  legs: List<DriveSeconds> = [0],
-  pub readonly driving_seconds: Int = 0,
-  visiting_seconds: Int = 0,
+// These follow from a route's stops. A leg is the drive to a stop, and the last is the trip home.
+data Times { legs: List<DriveSeconds> = [0], driving_seconds: Int = 0, visiting_seconds: Int = 0 }
+
+// The seconds of driving from one place to another, by way of these stops.
+pub spec fn driving(from: Place, stops: [Stop], to: Place, speed: Speed) -> Int {
+  last = stops.last() else return drive_seconds(from, to, speed)
+  driving(from, stops[..stops.size - 1], last.place, speed) + drive_seconds(last.place, to, speed)
+}
+
+pub spec fn visiting(stops: [Stop]) -> Int { stops.sum(stop => stop.seconds) }
+
+// Whether the driver would be home in time with this stop put in at this position.
+pub spec fn Route.has_time_for(self, at: Int, stop: Stop) -> Bool {
+  0 <= at <= @stops.size
+    and driving(@home, @stops[..at] + [stop] + @stops[at..], @home, @speed)
+        + visiting(@stops)
+        + stop.seconds
+      <= @shift_seconds
+}
+
+// Whether it's the same driver's day as the other, with no stops but the other's.
+pub spec fn Route.is_within(self, other: Route) -> Bool {
+  @home == other.home
+    and @speed == other.speed
+    and @shift_seconds == other.shift_seconds
+    and every stop in @stops { other.stops.has(stop) }
 }
 
 // A day off is a shift of 0 seconds, which no stop fits.
-pub fn Route.new(home: Place, speed: Speed, shift_seconds: Int) -> Route {
+pub fn Route.new(home: Place, speed: Speed, shift_seconds: Size) -> Route {
   Route { home, speed, shift_seconds }
+}
+
+pub fn Route.driving_seconds(self) -> Int {
+  claim result == driving(@home, @stops, @home, @speed)
+
+  @times.driving_seconds
 }
 
 // The customers in the order that they're visited. A round takes as long backwards as forwards, so
@@ -40,11 +77,18 @@ pub fn Route.round(self) -> List<CustomerId> {
 
 // Returns none if the stop would make the driver late, wherever it went.
 pub fn Route.best_opening(self, stop: Stop) -> Opening? {
-  spare = @shift_seconds - @driving_seconds - @visiting_seconds - stop.seconds
+  claim if result is some(opening) { @has_time_for(opening.at, stop) }
+
+  spare = @shift_seconds - @times.driving_seconds - @times.visiting_seconds - stop.seconds
   if spare < 0 { return none }
 
   var best: Opening? = none, to_beat = spare + 1, inward = @drive(@home, stop.place)
-  for at, leg in @legs {
+  for at, leg in @times.legs {
+    invariant inward == drive_seconds(place_at(@home, @stops, at - 1), stop.place, @speed)
+    invariant to_beat <= spare + 1
+    invariant if best is some(opening) { @has_time_for(opening.at, stop) }
+
+    proof inserting_changes_one_leg(@home, @stops, at, stop, @speed)
     onward = @drive(stop.place, @place_at(at))
     detour = inward + onward - leg
     if detour < to_beat { (best, to_beat) = (Opening { at, detour }, detour) }
@@ -55,55 +99,97 @@ pub fn Route.best_opening(self, stop: Stop) -> Opening? {
 }
 
 pub fn Route.insert(edit self, at: Size, stop: Stop) {
+  proved require @has_time_for(at, stop)
+  claim @home == old @home and @speed == old @speed and @shift_seconds == old @shift_seconds
+  claim @stops == (old @stops)[..at] + [stop] + (old @stops)[at..]
+
   @stops.insert(at, stop)
-  @retime()
+  @times.update(@home, @stops, @speed)
 }
 
-// This never makes a driver late, since no drive is longer than a detour between the same places.
 pub fn Route.remove(edit self, customer: CustomerId) {
+  claim @is_within(old self)
+
+  proof leaving_out_saves_time(@home, @stops, @home, customer, @speed)
   @stops.retain(stop => stop.customer != customer)
-  @retime()
+  @times.update(@home, @stops, @speed)
 }
 
 // Reorders the stops until neither reversing a stretch nor moving a stop saves any driving.
 pub fn Route.tighten(edit self) {
+  claim @is_within(old self)
+
   loop {
-    before = @driving_seconds
+    invariant @is_within(old self)
+
+    before = @driving_seconds()
     @reverse_stretches()
     @move_stops()
-    if @driving_seconds >= before { return }
+    if @driving_seconds() >= before { return }
   }
 }
 
 fn Route.reverse_stretches(edit self) {
+  claim @is_within(old self)
+
   for first in 0..@stops.size {
+    invariant @is_within(old self) and @stops.size == old @stops.size
+
     for last in first + 1..@stops.size {
+      invariant @is_within(old self) and @stops.size == old @stops.size
+
       into = @drive(@place_at(first - 1), @place_at(last))
       out_of = @drive(@place_at(first), @place_at(last + 1))
-      if into + out_of < @legs[first] + @legs[last + 1] {
-        @stops[first..last + 1].reverse()
-        @retime()
-      }
+      if into + out_of < @times.legs[first] + @times.legs[last + 1] { @reverse(first, last) }
     }
   }
 }
 
+fn Route.reverse(edit self, first: Size, last: Size) {
+  proved require first <= last < @stops.size
+  proved require @drive(@place_at(first - 1), @place_at(last))
+      + @drive(@place_at(first), @place_at(last + 1))
+    <= @times.legs[first] + @times.legs[last + 1]
+  claim @is_within(old self) and @stops.size == old @stops.size
+
+  spec before = @stops
+  proof reversing_changes_two_legs(@home, @stops, first, last, @speed)
+  @stops[first..last + 1].reverse()
+  prove @stops == before[..first] + before[first..last + 1].reversed() + before[last + 1..]
+  prove visiting(@stops) == visiting(before)
+  @times.update(@home, @stops, @speed)
+}
+
 fn Route.move_stops(edit self) {
+  claim @is_within(old self)
+
   for stop in copy @stops {
+    invariant @is_within(old self)
+
     @remove(stop.customer)
     opening = @best_opening(stop) else panic("a stop still fits where it was")
     @insert(opening.at, stop)
   }
 }
 
-fn Route.retime(edit self) {
+fn Times.update(edit self, home: Place, stops: [Stop], speed: Speed) {
+  claim @are_for(home, stops, speed)
+
   @legs.clear()
-  for at in 0..=@stops.size { @legs.push(@drive(@place_at(at - 1), @place_at(at))) }
+  for at in 0..stops.size + 1 {
+    invariant @legs.size == at and are_legs(@legs, home, stops, speed)
+
+    @legs.push(drive_seconds(place_at(home, stops, at - 1), place_at(home, stops, at), speed))
+  }
+
+  proof legs_add_up(@legs, home, stops, stops.size, speed)
   @driving_seconds = @legs.sum()
-  @visiting_seconds = @stops.sum(stop => stop.seconds)
+  @visiting_seconds = stops.sum(stop => stop.seconds)
 }
 
 // The driver is at home before the first stop and after the last.
-fn Route.place_at(self, at: Int) -> Place { @stops.get(at)?.place else @home }
+fn place_at(home: Place, stops: [Stop], at: Int) -> Place { stops.get(at)?.place else home }
+
+fn Route.place_at(self, at: Int) -> Place { place_at(@home, @stops, at) }
 
 fn Route.drive(self, from: Place, to: Place) -> DriveSeconds { drive_seconds(from, to, @speed) }

@@ -5,7 +5,7 @@ fn ten_minutes_at(id: CustomerId, east: Int, north: Int) -> Stop {
   Stop(id, customer(place(east, north), 1, 10))
 }
 
-fn route_through(stops: [Stop], minutes: Int) -> Route {
+fn route_through(stops: [Stop], minutes: Size) -> Route {
   var route = Route(place(0, 0), 78, minutes * 60)
   for at, stop in stops { route.insert(at, stop) }
   route
@@ -36,7 +36,7 @@ test "tightening uncrosses a round" {
   crossed = [ten_minutes_at(0, 3, 4), ten_minutes_at(1, 3, 0), ten_minutes_at(2, 0, 4)]
   var route = route_through(crossed, 480)
   route.tighten()
-  expect route.driving_seconds == 14 * 60
+  expect route.driving_seconds() == 14 * 60
 }
 
 test "tightening keeps each stop, adds no driving and agrees with the timetable" (
@@ -44,12 +44,12 @@ test "tightening keeps each stop, adds no driving and agrees with the timetable"
 ) {
   customers = spots.map(((east, north)) => customer(place(east, north), 1, 10))
   var route = route_through(List.filled_by(spots.size, id => Stop(id, customers[id])), 1_000_000)
-  before = route.driving_seconds
+  before = route.driving_seconds()
   route.tighten()
 
   order = route.stops.map(stop => stop.customer)
   expect order.sorted() == List.filled_by(spots.size, id => id)
-  expect route.driving_seconds <= before
+  expect route.driving_seconds() <= before
   expect timetable(samples.company(customers, []), place(0, 0), order).back_home
-    == route.driving_seconds + spots.size * 600
+    == route.driving_seconds() + spots.size * 600
 }

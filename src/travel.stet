@@ -50,7 +50,8 @@ pub fn squared_distance(from: Place, to: Place) -> Int {
 // This rounds up, so that rounding never hides a late return.
 pub fn drive_seconds(from: Place, to: Place, speed: Speed) -> DriveSeconds {
   claim never panics
-  claim if squared_distance(from, to) == 0 { result == 0 }
+  claim terminates
+  claim if from == to { result == 0 }
 
   // At 1 km/h, a meter in a straight line takes 4.68 seconds by road.
   spec meters = squared_distance(from, to).isqrt()
@@ -68,8 +69,11 @@ pub fn drive_seconds(from: Place, to: Place, speed: Speed) -> DriveSeconds {
   prove (seconds - F64(meters) * 4.68 / F64(speed)).abs() <= 4.7
   prove seconds * F64(speed) >= 4.68 * F64(meters) - 0.01
   prove seconds * F64(speed) <= 4.68 * F64(meters) + 4.7
+  prove if from == to { squared_distance(from, to) == 0 }
   prove if squared_distance(from, to) == 0 { root == 0.0 }
   prove if squared_distance(from, to) == 0 { seconds == 0.0 }
+  prove 0.0 <= seconds <= 109_000_000.0
+  prove 0.0 <= seconds.ceil() <= 110_000_000.0
   seconds.ceil().to_int(0, max_drive_seconds) else panic("no two places are that far apart")
 }
 
