@@ -1,12 +1,15 @@
 // A plan that's being worked on. Customers are booked and canceled whole, with all of their visits,
 // and the changes since the last `keep` can be undone.
+part proofs/draft
+
 import random
 import ./calendar { Day, cycle_days, weekday_of }
 import ./company { Company, CustomerId, Driver, DriverId }
 import ./patterns { DayCosts, Pattern, cheapest_pattern }
-import ./plan { Rounds, Service }
-import ./route { Route, Stop }
-import ./travel { Speed, drive_seconds }
+import ./plan { Rounds, Service, is_home_in_time }
+import ./route { Route, Stop, customers_of, driving, visiting }
+import ./timetable { round_seconds }
+import ./travel { Place, Speed, drive_seconds }
 
 pub data Score { accepted: Int, driving_seconds: Int }
 
@@ -31,6 +34,13 @@ pub type Draft {
   kept_services: Map<CustomerId, Service?> = Map(),
   kept_routes: Map<Size, Route> = Map(),
 }
+  claim @routes.size == @company.drivers.size * cycle_days
+
+  // Each route has its driver's true home and hours, and its customers' true places and minutes.
+  claim every index, route in @routes { is_route_at(@company, index, route) }
+  claim every index, route in @kept_routes { is_route_at(@company, index, route) }
+
+type RouteChange = add(CustomerId) | remove(CustomerId) | tighten
 
 fn route_index(driver: DriverId, day: Day) -> Size { driver * cycle_days + day }
 
@@ -52,8 +62,16 @@ pub fn trip_seconds(company: Company, id: CustomerId, driver: DriverId) -> Int {
 
 pub fn Draft.new(company: Company) -> Draft {
   var routes = List<Route>()
-  for driver in company.drivers {
-    for day in 0..cycle_days { routes.push(empty_route(driver, day, company.speed)) }
+  for id, driver in company.drivers {
+    invariant routes.size == id * cycle_days
+    invariant every index, route in routes { is_route_at(company, index, route) }
+
+    for day in 0..cycle_days {
+      invariant routes.size == id * cycle_days + day
+      invariant every index, route in routes { is_route_at(company, index, route) }
+
+      routes.push(empty_route(driver, day, company.speed))
+    }
   }
 
   services: List<Service?> = List.filled_by(company.customers.size, _ => none)
@@ -70,8 +88,23 @@ pub fn Draft.is_idle(self, driver: DriverId) -> Bool {
 }
 
 pub fn Draft.rounds(self, driver: DriverId) -> Rounds {
+  require driver < @company.drivers.size
+
+  // However the draft was reached, the driver works on the day of each round, and is home in time.
+  claim every day in 0..cycle_days {
+    is_home_in_time(@company, @company.drivers[driver], day, result[day])
+  }
+
   var rounds = [List<CustomerId>(); cycle_days]
-  for day in 0..cycle_days { rounds[day] = @route(driver, day).round() }
+  for day in 0..cycle_days {
+    invariant every done in 0..day {
+      is_home_in_time(@company, @company.drivers[driver], done, rounds[done])
+    }
+
+    rounds[day] = @route(driver, day).round()
+    proof route_fits_shift(@company, driver, day, @routes[driver * 28 + day], rounds[day])
+  }
+
   rounds
 }
 
@@ -160,14 +193,7 @@ fn Draft.shared_detour(
 }
 
 fn Draft.book_on(edit self, id: CustomerId, driver: DriverId, days: [Day]) {
-  stop = Stop(id, @company.customers[id])
-  for day in days {
-    @change_route(route_index(driver, day), (edit route) => {
-      opening = route.best_opening(stop) else panic("the pattern's days have room")
-      route.insert(opening.at, stop)
-    })
-  }
-
+  for day in days { @change_route(route_index(driver, day), :add(id)) }
   @set_service(id, Service { driver, days: copy days })
 }
 
@@ -191,15 +217,12 @@ fn Draft.best_pattern(edit self, id: CustomerId, driver: DriverId) -> Pattern? {
 // Takes all of the customer's visits out, if they have any.
 pub fn Draft.cancel(edit self, id: CustomerId) {
   service = @services[id] else return
-  for day in service.days {
-    @change_route(route_index(service.driver, day), (edit route) => route.remove(id))
-  }
-
+  for day in service.days { @change_route(route_index(service.driver, day), :remove(id)) }
   @set_service(id, none)
 }
 
 pub fn Draft.tighten_routes(edit self) {
-  for index in 0..@routes.size { @change_route(index, (edit route) => route.tighten()) }
+  for index in 0..@routes.size { @change_route(index, :tighten) }
 }
 
 pub fn Draft.keep(edit self) {
@@ -215,11 +238,27 @@ pub fn Draft.undo(edit self) {
   @keep()
 }
 
-fn Draft.change_route(edit self, index: Size, change: fn(edit Route)) {
+fn Draft.change_route(edit self, index: Size, change: RouteChange) {
   if not @kept_routes.has(index) { @kept_routes[index] = @routes[index] }
   @score.driving_seconds -= @routes[index].driving_seconds()
-  change(edit @routes[index])
+  change.apply(edit @routes[index], @company)
   @score.driving_seconds += @routes[index].driving_seconds()
+}
+
+fn RouteChange.apply(self, edit route: Route, company: Company) {
+  claim route.home == old route.home and route.speed == old route.speed
+  claim route.shift_seconds == old route.shift_seconds
+  claim if are_true_stops(company, old route.stops) { are_true_stops(company, route.stops) }
+
+  match self {
+    :add(id) => {
+      stop = Stop(id, company.customers[id])
+      opening = route.best_opening(stop) else panic("the pattern's days have room")
+      route.insert(opening.at, stop)
+    }
+    :remove(id) => route.remove(id)
+    :tighten => route.tighten()
+  }
 }
 
 fn Draft.set_service(edit self, id: CustomerId, take service: Service?) {

@@ -49,7 +49,12 @@ pub type Plan {
     every day in 0..cycle_days { is_home_in_time(@company, person, day, @rounds[driver][day]) }
   }
 
-spec fn is_home_in_time(company: Company, driver: Driver, day: Day, stops: [CustomerId]) -> Bool {
+pub spec fn is_home_in_time(
+  company: Company,
+  driver: Driver,
+  day: Day,
+  stops: [CustomerId],
+) -> Bool {
   stops.is_empty()
     or (driver.shifts[day % 7] is some(shift)
       and shift.start * 60 + round_seconds(company, driver.home, stops) <= shift.end * 60)

@@ -31,11 +31,15 @@ data Times { legs: List<DriveSeconds> = [0], driving_seconds: Int = 0, visiting_
 
 // The seconds of driving from one place to another, by way of these stops.
 pub spec fn driving(from: Place, stops: [Stop], to: Place, speed: Speed) -> Int {
+  claim result >= 0
+
   last = stops.last() else return drive_seconds(from, to, speed)
   driving(from, stops[..stops.size - 1], last.place, speed) + drive_seconds(last.place, to, speed)
 }
 
 pub spec fn visiting(stops: [Stop]) -> Int { stops.sum(stop => stop.seconds) }
+
+pub spec fn customers_of(stops: [Stop]) -> [CustomerId] { stops.map(stop => stop.customer) }
 
 // Whether the driver would be home in time with this stop put in at this position.
 pub spec fn Route.has_time_for(self, at: Int, stop: Stop) -> Bool {
@@ -69,6 +73,7 @@ pub fn Route.driving_seconds(self) -> Int {
 // it starts from whichever end is listed first among the customers.
 pub fn Route.round(self) -> List<CustomerId> {
   claim if not result.is_empty() { result[0] <= result[result.size - 1] }
+  claim result == customers_of(@stops) or result == customers_of(@stops.reversed())
 
   var order = @stops.map(stop => stop.customer)
   if order is [first, .., last] and last < first { order.reverse() }

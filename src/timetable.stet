@@ -10,14 +10,14 @@ pub spec fn are_customers(company: Company, stops: [CustomerId]) -> Bool {
 }
 
 // Where the driver is after these stops.
-spec fn place_after(company: Company, home: Place, stops: [CustomerId]) -> Place {
+pub spec fn place_after(company: Company, home: Place, stops: [CustomerId]) -> Place {
   last = stops.last() else return home
   customer = company.customers.get(last) else return home
   customer.place
 }
 
 // The seconds from leaving home until these visits are done.
-spec fn seconds_until_done(company: Company, home: Place, stops: [CustomerId]) -> Int {
+pub spec fn seconds_until_done(company: Company, home: Place, stops: [CustomerId]) -> Int {
   last = stops.last() else return 0
   customer = company.customers.get(last) else return 0
   earlier = stops[..stops.size - 1]

@@ -59,7 +59,7 @@ proof fn inserting_changes_one_leg(home: Place, stops: [Stop], at: Int, stop: St
   joining(home, stops[..at], [stop], stop.place, speed)
 }
 
-proof fn backwards_takes_as_long(from: Place, stops: [Stop], to: Place, speed: Speed) {
+pub proof fn backwards_takes_as_long(from: Place, stops: [Stop], to: Place, speed: Speed) {
   decreases stops.size
   claim driving(to, stops.reversed(), from, speed) == driving(from, stops, to, speed)
 
