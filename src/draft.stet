@@ -6,7 +6,7 @@ import random
 import ./calendar { Day, cycle_days, weekday_of }
 import ./company { Company, CustomerId, Driver, DriverId }
 import ./patterns { DayCosts, Pattern, cheapest_pattern }
-import ./plan { Rounds, Service, is_home_in_time }
+import ./plan { Rounds, Service, is_home_in_time, suits_customer }
 import ./route { Route, Stop, customers_of, driving, visiting }
 import ./timetable { round_seconds }
 import ./travel { Place, Speed, drive_seconds }
@@ -36,9 +36,18 @@ pub type Draft {
 }
   claim @routes.size == @company.drivers.size * cycle_days
 
+  // Whoever is booked has days that keep their contract, and a driver whom they accept.
+  claim every id, service in @services { is_fair_booking(@company, id, service) }
+  claim every id, service in @kept_services { is_fair_booking(@company, id, service) }
+
   // Each route has its driver's true home and hours, and its customers' true places and minutes.
   claim every index, route in @routes { is_route_at(@company, index, route) }
   claim every index, route in @kept_routes { is_route_at(@company, index, route) }
+
+spec fn is_fair_booking(company: Company, id: Int, service: Service?) -> Bool {
+  booked = service else return true
+  suits_customer(company, id, booked.driver, booked.days)
+}
 
 type RouteChange = add(CustomerId) | remove(CustomerId) | tighten
 
@@ -115,6 +124,10 @@ pub fn Draft.book(edit self, id: CustomerId, drivers: [DriverId]) -> Bool {
 
   var best: (DriverId, Pattern)? = none
   for driver in drivers {
+    invariant if best is some((chosen, cheapest)) {
+      suits_customer(@company, id, chosen, cheapest.days)
+    }
+
     pattern = @best_pattern(id, driver) else continue
     if best is some((_, cheapest)) and cheapest.cost <= pattern.cost { continue }
     best = (driver, pattern)
@@ -135,7 +148,7 @@ pub fn Draft.book_ahead_of(
   driver: DriverId,
   edit rng: random.Rng,
 ) -> Bool {
-  require @services[id] is none
+  require @services[id] is none, driver < @company.drivers.size
 
   customer = @company.customers[id]
   @work += cycle_days
@@ -151,6 +164,11 @@ pub fn Draft.book_ahead_of(
   // Those who have as many visits can share them all, if the days keep their gaps as well.
   var common = copy customer.contract
   for follower in followers {
+    invariant common.visits == customer.contract.visits
+      and common.weekdays == customer.contract.weekdays
+    invariant common.min_gap >= customer.contract.min_gap
+      and common.max_gap <= customer.contract.max_gap
+
     contract = @company.customers[follower].contract
     if contract.visits != common.visits { continue }
     common.min_gap = max(common.min_gap, contract.min_gap)
@@ -193,11 +211,16 @@ fn Draft.shared_detour(
 }
 
 fn Draft.book_on(edit self, id: CustomerId, driver: DriverId, days: [Day]) {
+  proved require suits_customer(@company, id, driver, days)
+
   for day in days { @change_route(route_index(driver, day), :add(id)) }
   @set_service(id, Service { driver, days: copy days })
 }
 
 fn Draft.best_pattern(edit self, id: CustomerId, driver: DriverId) -> Pattern? {
+  require driver < @company.drivers.size
+  claim if result is some(pattern) { suits_customer(@company, id, driver, pattern.days) }
+
   customer = @company.customers[id]
   @work += cycle_days
   if not customer.accepts(driver) { return none }
@@ -262,6 +285,8 @@ fn RouteChange.apply(self, edit route: Route, company: Company) {
 }
 
 fn Draft.set_service(edit self, id: CustomerId, take service: Service?) {
+  proved require is_fair_booking(@company, id, service)
+
   @score.accepted += Int(service is not none) - Int(@services[id] is not none)
   before = replace(edit @services[id], service)
   if not @kept_services.has(id) { @kept_services[id] = before }

@@ -62,10 +62,14 @@ pub spec fn is_home_in_time(
 
 spec fn keeps_contract(company: Company, id: Int, outcome: Outcome) -> Bool {
   :accepted(service) = outcome else return true
+  suits_customer(company, id, service.driver, service.days)
+}
+
+pub spec fn suits_customer(company: Company, id: Int, driver: DriverId, days: [Day]) -> Bool {
   customer = company.customers.get(id) else return false
-  customer.contract.is_kept_by(service.days)
-    and service.driver < company.drivers.size
-    and if customer.required_driver is some(required) { service.driver == required }
+  customer.contract.is_kept_by(days)
+    and driver < company.drivers.size
+    and if customer.required_driver is some(required) { driver == required }
 }
 
 fn Outcome.is_due(self, driver: DriverId, day: Day) -> Bool {
