@@ -1,8 +1,9 @@
 // Words a plan for people: a summary, who was declined, each day's rounds, and the notices.
 import unicode
-import ./calendar { Day, StartDate, Weekday, cycle_days, date_of, week_of, weekday_of }
+import ./calendar { Day, StartDate, cycle_days, date_of, week_of, weekday_of }
 import ./company { Company, Customer, DriverId }
-import ./plan { Plan, Service }
+import ./notice { Notice, RegularDays, notice_for }
+import ./plan { Plan }
 import ./refusal { Refusal }
 import ./timetable { timetable }
 
@@ -10,9 +11,12 @@ import ./timetable { timetable }
 pub fn report(plan: Plan, start: StartDate?) -> Text {
   var declined = List<Text>(), notices = List<Text>(), rounds = List<Text>()
   for id, customer in plan.company.customers {
-    match plan.outcomes[id] {
-      :accepted(service) => notices.push(notice(plan.company, customer, service, start))
-      :declined(refusal) => declined.push(explanation(plan.company, customer, refusal))
+    if notice_for(plan, id) is some(notice) {
+      notices.push(notice_text(plan.company, notice, start))
+    }
+
+    if plan.outcomes[id] is :declined(refusal) {
+      declined.push(explanation(plan.company, customer, refusal))
     }
   }
 
@@ -97,12 +101,12 @@ fn round_sheet(plan: Plan, id: DriverId, day: Day, start: StartDate?) -> Text {
     + unicode.format_table(rows, [:left, :left, :right])
 }
 
-fn notice(company: Company, customer: Customer, service: Service, start: StartDate?) -> Text {
-  "{name_and_address(customer)}\n"
-    + "  Your driver is {company.drivers[service.driver].name}.\n"
-    + "  We come {regular_days(service.days)}.\n"
-    + "  That's {service.days.size.with_noun("visit", "visits")} in each four-week cycle.\n"
-    + if start is some(first) { first_dates(service.days, first) } else { "" }
+fn notice_text(company: Company, notice: Notice, start: StartDate?) -> Text {
+  "{name_and_address(company.customers[notice.customer])}\n"
+    + "  Your driver is {notice.driver_name}.\n"
+    + "  We come {in_words(notice.regular)}.\n"
+    + "  That's {notice.days.size.with_noun("visit", "visits")} in each four-week cycle.\n"
+    + if start is some(first) { first_dates(notice.days, first) } else { "" }
 }
 
 fn first_dates(days: [Day], start: StartDate) -> Text {
@@ -112,21 +116,19 @@ fn first_dates(days: [Day], start: StartDate) -> Text {
 }
 
 // For example, "every Monday and Thursday" or "on Friday of weeks 2 and 4".
-fn regular_days(days: [Day]) -> Text {
-  var weeks = Map<Weekday, List<Text>>()
-  for day in days {
-    weeks.get_or_insert(weekday_of(day), []).push("{week_of(day)}")
+fn in_words(regular: RegularDays) -> Text {
+  match regular {
+    :every_week(weekdays) => "every {listed(weekdays.map(weekday => weekday.long))}"
+    :some_weeks(weeks) => {
+      parts = weeks.map((weekday, numbers) => "{weekday.long} of {week_numbers(numbers)}")
+      "on {parts.join("; ")}"
+    }
   }
+}
 
-  if weeks.all((_, numbers) => numbers.size == 4) {
-    return "every {listed(weeks.keys().map(weekday => weekday.long))}"
-  }
-
-  parts = weeks.map((weekday, numbers) => {
-    "{weekday.long} of {if numbers.size == 1 { "week" } else { "weeks" }} {listed(numbers.map(number => number[..]))}"
-  })
-
-  "on {parts.join("; ")}"
+fn week_numbers(numbers: [Int]) -> Text {
+  words = numbers.map(number => "{number}")
+  "{if words.size == 1 { "week" } else { "weeks" }} {listed(words.map(word => word[..]))}"
 }
 
 fn name_and_address(customer: Customer) -> Text {
@@ -145,7 +147,10 @@ fn clock(second_of_day: Int) -> Text {
   "{(minute / 60).zero_pad(2)}:{(minute % 60).zero_pad(2)}"
 }
 
-expect regular_days([0, 3, 7, 10, 14, 17, 21, 24]) == "every Monday and Thursday"
-expect regular_days([11, 25]) == "on Friday of weeks 2 and 4"
-expect regular_days([0, 9, 18]) == "on Monday of week 1; Wednesday of week 2; Friday of week 3"
+expect in_words(RegularDays([0, 3, 7, 10, 14, 17, 21, 24])) == "every Monday and Thursday"
+expect in_words(RegularDays([11, 25])) == "on Friday of weeks 2 and 4"
+
+expect in_words(RegularDays([0, 9, 18]))
+  == "on Monday of week 1; Wednesday of week 2; Friday of week 3"
+
 expect clock(8 * 3600 + 1) == "08:01" and clock(24 * 3600) == "24:00"

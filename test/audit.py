@@ -4,6 +4,7 @@
 This shares nothing with the program: it reads only the printed text, and has its own distances.
 """
 import csv
+import datetime
 import math
 import os
 import random
@@ -14,6 +15,7 @@ from collections import defaultdict
 
 WEEKDAYS = "Monday Tuesday Wednesday Thursday Friday Saturday Sunday".split()
 SPEED = 40
+START = datetime.date(2028, 2, 14)  # Its cycle has a leap day.
 
 
 def make_company(seed, customer_count, driver_count):
@@ -72,13 +74,18 @@ def minute_of(line):
     return int(hour) * 60 + int(minute)
 
 
-def audit_rounds(rounds, customers, drivers):
+def date_of(day):
+    return str(START + datetime.timedelta(day))
+
+
+def audit_rounds(rounds, customers, drivers, has_dates):
     """Drives each round, and returns the (day, driver) of each customer's visits."""
     visits, seen = defaultdict(list), set()
     rows = {name: row for row, name in enumerate(customers)}
     for title, leave, *stops, back in rounds:
-        week, weekday, name = re.match(r"Week (\d), (\w+): (\w+),", title).groups()
+        week, weekday, date, name = re.match(r"Week (\d), (\w+) ?(.*?): (\w+),", title).groups()
         day = (int(week) - 1) * 7 + WEEKDAYS.index(weekday)
+        assert date == (date_of(day) if has_dates else ""), title
         assert (day, name) not in seen, title
         seen.add((day, name))
         assert rows[stops[0].split()[-1]] <= rows[stops[-1].split()[-1]], title
@@ -116,6 +123,9 @@ def audit(seed, customer_count, driver_count, effort):
     customers, drivers = make_company(seed, customer_count, driver_count)
     write_files(customers, drivers)
     command = [os.environ["PROGRAM"], "customers.csv", "drivers.csv", "--effort", str(effort)]
+    has_dates = seed % 2 == 1
+    if has_dates:
+        command += ["--start", str(START)]
     run = subprocess.run(command, capture_output=True, text=True)
     assert run.stderr == "", run.stderr
 
@@ -129,9 +139,9 @@ def audit(seed, customer_count, driver_count, effort):
     assert sorted(declined + accepted) == sorted(customers)
     assert run.returncode == (1 if declined else 0)
 
-    visits = audit_rounds(sections["ROUNDS"], customers, drivers)
+    visits = audit_rounds(sections["ROUNDS"], customers, drivers, has_dates)
     assert set(visits) == set(accepted)
-    for name, driver_line, days_line, _ in sections["NOTICES"]:
+    for name, driver_line, days_line, count_line, *date_lines in sections["NOTICES"]:
         customer = customers[name]
         days = sorted(day for day, _ in visits[name])
         [driver] = {driver for _, driver in visits[name]}
@@ -143,6 +153,9 @@ def audit(seed, customer_count, driver_count, effort):
         two_cycles = days + [day + 28 for day in days]
         assert all(low <= b - a <= high for a, b in zip(two_cycles, two_cycles[1:])), name
         assert driver_line == f"  Your driver is {driver}." and days_in_notice(days_line) == days, name
+        assert count_line.split()[1] == str(len(days)), name
+        dates = [word for day in days for word in (WEEKDAYS[day % 7][:3], date_of(day))]
+        assert " ".join(date_lines[1:]).split() == (dates if has_dates else []), name
     return len(accepted), len(re.findall("No room .* any one driver", run.stdout))
 
 
