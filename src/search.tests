@@ -1,3 +1,4 @@
+import ./best_plan { best_possible_score }
 import ./calendar { Day, Weekday, weekday_of }
 import ./company { Customer, Driver, Shift }
 import ./contract { Visits }
@@ -101,6 +102,71 @@ test "in a tiny company, the search finds the best plan that there is" {
   best = best_score(business, empty, 0, 0) else panic("declining everyone is a plan")
   expect plan.outcomes.count(outcome => outcome is :accepted(_)) == best.accepted
   expect driving_in(business, plan.rounds) == best.driving_seconds
+
+  // The quicker way to try every plan, which the next tests use, agrees with this one.
+  expect best_possible_score(business) == best
+}
+
+// Its drivers' hours differ from day to day, and its customers have every kind of limit.
+fn varied_company(seed: Int) -> Company {
+  var rng = random.new(seed), drivers = List<Driver>(), customers = List<Customer>()
+  for _ in 0..rng.between(1, 3) {
+    var person = driver(place(rng.below(20), rng.below(20)), [])
+    for weekday in rng.sample(Weekday.all, rng.between(1, 4)) {
+      start = rng.between(360, 600)
+      person.shifts[Int(weekday)] = Shift { start, end: start + rng.between(60, 180) }
+    }
+
+    drivers.push(person)
+  }
+
+  for _ in 0..rng.between(4, 5) {
+    frequencies: [Visits; 8] = [1, 1, 2, 2, 3, 4, 6, 8]
+    visits = frequencies[rng.below(8)]
+    var next = customer(place(rng.below(20), rng.below(20)), visits, rng.between(10, 60))
+    if rng.chance(0.5) {
+      next.contract.weekdays = rng.sample(Weekday.all, rng.between(2, 5))
+    }
+
+    if rng.chance(0.4) {
+      next.contract.min_gap = max(28 / visits - rng.below(4), 1)
+      next.contract.max_gap = 28.ceil_div(visits) + rng.below(4)
+    }
+
+    if rng.chance(0.3) { next.required_driver = rng.below(drivers.size) }
+    customers.push(next)
+  }
+
+  samples.company(customers, drivers)
+}
+
+fn score_of_plan(business: Company, effort: Effort) -> Score {
+  plan = make_plan(business, effort)
+  Score {
+    accepted: plan.outcomes.count(outcome => outcome is :accepted(_)),
+    driving_seconds: driving_in(business, plan.rounds) else panic("nobody is home late"),
+  }
+}
+
+test "the search finds the best plan with any visits, weekdays, gaps, hours and required drivers" {
+  set_time_limit(120s)
+  business = varied_company(each(0..100))
+  expect score_of_plan(business, 10) == best_possible_score(business)
+}
+
+// Of the first 1,500 companies, an effort of 10 falls short only in this one and the next test's.
+test "the default effort finds a best plan that less effort misses" {
+  business = varied_company(110)
+  expect score_of_plan(business, 100) == best_possible_score(business)
+}
+
+// Here a fortnightly customer shares a trip with a monthly neighbor, though sharing both trips with
+// someone farther off would save more. The best plan isn't promised.
+test "the one known miss accepts as many, and drives at most two minutes and four seconds more" {
+  business = varied_company(451)
+  best = best_possible_score(business)
+  expect best == Score { accepted: 5, driving_seconds: 6123 }
+  expect score_of_plan(business, 100).is_as_good_as(best, 124)
 }
 
 // Neighbors, and a driver who could serve them all in shared rounds with this much driving.

@@ -1,0 +1,122 @@
+// The best score that a tiny company can have, found by trying every plan. It's written from the
+// rules, and shares only the time of a drive with the program.
+import ./company { Company, CustomerId, DriverId }
+import ./contract { Contract }
+import ./draft { Score }
+import ./travel { Place, drive_seconds }
+
+// Every pattern that keeps the contract and begins with these days.
+fn patterns_from(contract: Contract, days: [Int]) -> List<List<Int>> {
+  if days.size == contract.visits {
+    closing_gap = days[0] + 28 - days[days.size - 1]
+    is_regular = (days.size % 4 != 0 or days.all(day => days.has((day + 7) % 28)))
+      and (days.size % 2 != 0 or days.all(day => days.has((day + 14) % 28)))
+    if is_regular and contract.min_gap <= closing_gap <= contract.max_gap { return [copy days] }
+    return []
+  }
+
+  var found = List<List<Int>>()
+  for day in 0..28 {
+    if days.last() is some(last) and not (contract.min_gap <= day - last <= contract.max_gap) {
+      continue
+    }
+
+    if not contract.weekdays.any(weekday => Int(weekday) == day % 7) { continue }
+    found.append(patterns_from(contract, days + [day]))
+  }
+
+  found
+}
+
+// Bit n is set if customer n is in it.
+type Party = Int
+
+// The least driving that goes to each of the party and ends at home.
+fn least_driving(company: Company, from: Place, party: Party, home: Place) -> Int {
+  var totals = List<Int>()
+  for id, customer in company.customers {
+    if (party >> id) & 1 == 0 { continue }
+    rest = least_driving(company, customer.place, party - (1 << id), home)
+    totals.push(drive_seconds(from, customer.place, company.speed) + rest)
+  }
+
+  totals.min() else drive_seconds(from, home, company.speed)
+}
+
+data RoundTimes { driving: Int, whole: Int }
+
+fn round_times(company: Company, home: Place, party: Party) -> RoundTimes {
+  driving = least_driving(company, home, party, home)
+  var whole = driving
+  for id, customer in company.customers {
+    if (party >> id) & 1 == 1 { whole += customer.minutes * 60 }
+  }
+
+  RoundTimes { driving, whole }
+}
+
+type Trial {
+  company: read Company,
+  patterns: List<List<List<Int>>>,  // For each customer.
+  times: List<List<RoundTimes>>,    // For each driver, and each party.
+  parties: List<[Party; 28]>,       // For each driver, and each day.
+  best: Score = Score { accepted: 0, driving_seconds: 0 },
+}
+
+pub fn best_possible_score(company: Company) -> Score {
+  var trial = Trial {
+    company,
+    patterns: company.customers.map(customer => patterns_from(customer.contract, [])),
+    times: company.drivers.map(driver => {
+      List.filled_by(1 << company.customers.size, party => round_times(company, driver.home, party))
+    }),
+    parties: company.drivers.map(_ => [0; 28]),
+  }
+
+  trial.try_all(0, Score { accepted: 0, driving_seconds: 0 })
+  trial.best
+}
+
+// Tries each way to serve or decline the customers from `next` on.
+fn Trial.try_all(edit self, next: CustomerId, so_far: Score) {
+  // Serving more customers never takes less driving.
+  most_accepted = so_far.accepted + @company.customers.size - next
+  if (-most_accepted, so_far.driving_seconds) >= (-@best.accepted, @best.driving_seconds) { return }
+  if next == @company.customers.size {
+    @best = so_far
+    return
+  }
+
+  for driver in 0..@company.drivers.size {
+    if @company.customers[next].required_driver is some(required) and required != driver {
+      continue
+    }
+
+    for days in copy @patterns[next] {
+      added = @added_driving(next, driver, days) else continue
+      for day in days { @parties[driver][day] += 1 << next }
+      @try_all(next + 1, Score {
+        accepted: so_far.accepted + 1,
+        driving_seconds: so_far.driving_seconds + added,
+      })
+
+      for day in days { @parties[driver][day] -= 1 << next }
+    }
+  }
+
+  @try_all(next + 1, so_far)
+}
+
+// Returns none if the driver would be late or off on one of the days.
+fn Trial.added_driving(self, id: CustomerId, driver: DriverId, days: [Int]) -> Int? {
+  var added = 0
+  for day in days {
+    shift = try @company.drivers[driver].shifts[day % 7]
+    party = @parties[driver][day]
+    joined = @times[driver][party + (1 << id)]
+    if joined.whole > (shift.end - shift.start) * 60 { return none }
+    added += joined.driving - @times[driver][party].driving
+  }
+
+  added
+}
