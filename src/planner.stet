@@ -7,7 +7,8 @@ import ./plan { Outcome, Plan }
 import ./refusal { Refusal }
 import ./search { Effort, improve }
 
-pub fn make_plan(company: Company, effort: Effort) -> Plan {
+// It can't ask the clock or the machine for anything, so the same input gives the same plan.
+pub fn make_plan(company: Company, effort: Effort) -> Plan uses nothing {
   claim identical(result.company, company)
 
   obstacles = List.filled_by(company.customers.size, id => obstacle(company, id))

@@ -8,7 +8,7 @@ import ./refusal { Refusal }
 import ./timetable { timetable }
 
 // With a start date, it also gives the dates of the first cycle.
-pub fn report(plan: Plan, start: StartDate?) -> Text {
+pub fn report(plan: Plan, start: StartDate?) -> Text uses nothing {
   var declined = List<Text>(), notices = List<Text>(), rounds = List<Text>()
   for id, customer in plan.company.customers {
     if notice_for(plan, id) is some(notice) {
