@@ -73,10 +73,8 @@ pub fn Draft.new(company: Company) -> Draft {
   var routes = List<Route>()
   for id, driver in company.drivers {
     invariant routes.size == id * cycle_days
-    invariant every index, route in routes { is_route_at(company, index, route) }
 
     for day in 0..cycle_days {
-      invariant routes.size == id * cycle_days + day
       invariant every index, route in routes { is_route_at(company, index, route) }
 
       routes.push(empty_route(driver, day, company.speed))
@@ -106,10 +104,6 @@ pub fn Draft.rounds(self, driver: DriverId) -> Rounds {
 
   var rounds = [List<CustomerId>(); cycle_days]
   for day in 0..cycle_days {
-    invariant every done in 0..day {
-      is_home_in_time(@company, @company.drivers[driver], done, rounds[done])
-    }
-
     rounds[day] = @route(driver, day).round()
     proof route_fits_shift(@company, driver, day, @routes[driver * 28 + day], rounds[day])
   }
@@ -124,10 +118,6 @@ pub fn Draft.book(edit self, id: CustomerId, drivers: [DriverId]) -> Bool {
 
   var best: (DriverId, Pattern)? = none
   for driver in drivers {
-    invariant if best is some((chosen, cheapest)) {
-      suits_customer(@company, id, chosen, cheapest.days)
-    }
-
     pattern = @best_pattern(id, driver) else continue
     if best is some((_, cheapest)) and cheapest.cost <= pattern.cost { continue }
     best = (driver, pattern)
@@ -164,8 +154,6 @@ pub fn Draft.book_ahead_of(
   // Those who have as many visits can share them all, if the days keep their gaps as well.
   var common = copy customer.contract
   for follower in followers {
-    invariant common.visits == customer.contract.visits
-      and common.weekdays == customer.contract.weekdays
     invariant common.min_gap >= customer.contract.min_gap
       and common.max_gap <= customer.contract.max_gap
 

@@ -66,13 +66,6 @@ pub fn notice_for(plan: Plan, id: CustomerId) -> Notice? {
     every day in 0..28 {
       plan.rounds[driver][day].has(id) == (driver == service.driver and service.days.has(day))
     }
-  } by {
-    prove plan.rounds[driver][day].count(stop => stop == id)
-      == if driver == service.driver and service.days.has(day) { 1 } else { 0 }
-  }
-
-  prove every day in 0..28 { is_visited_on(plan, id, day) == service.days.has(day) } by {
-    prove plan.rounds[service.driver][day].has(id) == service.days.has(day)
   }
 
   driver_name = plan.company.drivers[service.driver].name

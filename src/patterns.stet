@@ -70,7 +70,6 @@ fn Chain.over_cycle(self, contract: Contract) -> List<Day> {
   count = days.size
   for at in count..contract.visits {
     invariant days.size == at and days[..count] == @listed
-    invariant every later in count..at { days[later] == days[later - count] + period }
 
     days.push(days[at - count] + period)
   }
@@ -87,10 +86,6 @@ fn repeated_costs(contract: Contract, costs: DayCosts) -> DayCosts {
   period = contract.period()
   var totals: DayCosts = [none; cycle_days]
   for day in 0..period {
-    invariant every other in 0..cycle_days {
-      (totals[other] is not none) == (other < day and is_usable(contract, costs, other))
-    }
-
     if contract.weekdays.has(weekday_of(day)) { totals[day] = cost_every(period, day, costs) }
   }
 
@@ -127,7 +122,6 @@ fn cheapest_chain(contract: Contract, costs: DayCosts, first: Day) -> Chain? {
 
   var best: Chain? = none
   for last in first..period {
-    invariant if best is some(chain) { is_whole(contract, costs, chain) }
     invariant if best is none {
       every earlier in first..last { not can_close_on(contract, costs, first, earlier) }
     }
@@ -163,6 +157,7 @@ fn add_visit(
 
   period = contract.period()
   for day in reverse first..period {
+    // The earlier days still have the shorter chains, and the later ones have the longer.
     invariant every last in first..day {
       is_entry(contract, costs, first, count, last, ending_on[last])
     }
@@ -193,7 +188,6 @@ fn cheapest_ending_on(
   cost = try costs[day]
   var best: Chain? = none
   for previous in max(first, day - contract.max_gap)..day - contract.min_gap + 1 {
-    invariant if best is some(chain) { is_chain(contract, costs, first, count + 1, day, chain) }
     invariant if best is none {
       every earlier in max(first, day - contract.max_gap)..previous {
         not can_reach(contract, costs, first, count, earlier)
@@ -216,10 +210,6 @@ fn Chain.only(day: Day, cost: Int) -> Chain {
 fn Chain.followed_by(self, day: Day, cost: Int) -> Chain {
   proved require @has_listed_bits()
   claim result.has_listed_bits() and result.listed == @listed + [day]
-
-  prove every other in 0..28 {
-    has_bit(@days | (1 << day), other) == (other == day or has_bit(@days, other))
-  } by bits
 
   Chain { days: @days | (1 << day), cost: @cost + cost, listed: proof_only(@listed + [day]) }
 }

@@ -53,9 +53,7 @@ pub proof fn someone_is_served(plan: Plan, id: CustomerId, driver: DriverId, day
   if every outcome in plan.outcomes { outcome is :declined(_) } {
     prove every day in 0..28 { plan.rounds[driver][day].is_empty() } by {
       if plan.rounds[driver][day].first() is some(first) {
-        prove first < plan.outcomes.size
         prove plan.outcomes[first] is :declined(_)
-        prove plan.rounds[driver][day].count(stop => stop == first) == 0
       }
     }
 

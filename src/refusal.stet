@@ -139,11 +139,6 @@ fn driver_has(
     if day_has(company, driver, day, rounds[day], id, need) { costs[day] = 0 }
   }
 
-  prove every days: List<Day> {
-    are_open(costs, days)
-      == every day in days { need.is_met(company, driver, day, rounds[day], id) }
-  }
-
   cheapest_pattern(company.customers[id].contract, costs) is not none
 }
 
@@ -206,8 +201,6 @@ pub proof fn an_idle_driver_has_room(
   spec person = company.drivers[driver]
   prove every day in days {
     Need.time_in_round.is_met(company, person, day, rounds[driver][day], id)
-  } by {
-    prove rounds[driver][day][..0] + [id] + rounds[driver][day][0..] == [id]
   }
 
   prove has_days(company, person, rounds[driver], id, :time_in_round)

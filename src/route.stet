@@ -125,8 +125,6 @@ pub fn Route.tighten(edit self) {
   claim @is_within(old self)
 
   loop {
-    invariant @is_within(old self)
-
     before = @driving_seconds()
     @reverse_stretches()
     @move_stops()
@@ -138,11 +136,7 @@ fn Route.reverse_stretches(edit self) {
   claim @is_within(old self)
 
   for first in 0..@stops.size {
-    invariant @is_within(old self) and @stops.size == old @stops.size
-
     for last in first + 1..@stops.size {
-      invariant @is_within(old self) and @stops.size == old @stops.size
-
       into = @drive(@place_at(first - 1), @place_at(last))
       out_of = @drive(@place_at(first), @place_at(last + 1))
       if into + out_of < @times.legs[first] + @times.legs[last + 1] { @reverse(first, last) }
@@ -160,7 +154,6 @@ fn Route.reverse(edit self, first: Size, last: Size) {
   spec before = @stops
   proof reversing_changes_two_legs(@home, @stops, first, last, @speed)
   @stops[first..last + 1].reverse()
-  prove @stops == before[..first] + before[first..last + 1].reversed() + before[last + 1..]
   prove visiting(@stops) == visiting(before)
   @times.update(@home, @stops, @speed)
 }

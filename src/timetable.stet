@@ -86,7 +86,6 @@ pub fn added_seconds(
   from = if at > 0 { company.customers[stops[at - 1]].place } else { home }
   to = if at < stops.size { company.customers[stops[at]].place } else { home }
   proof only_two_drives_change(company, home, stops[..at], id, stops[at..])
-  prove stops[..at] + stops[at..] == stops
   drive_seconds(from, customer.place, company.speed)
     + customer.minutes * 60
     + drive_seconds(customer.place, to, company.speed)
@@ -122,7 +121,5 @@ proof fn only_two_drives_change(
   if after.size > 0 {
     spec earlier = after[..after.size - 1]
     only_two_drives_change(company, home, before, id, earlier)
-    prove (before + after)[..before.size + earlier.size] == before + earlier
-    prove (before + [id] + after)[..before.size + after.size] == before + [id] + earlier
   }
 }

@@ -60,27 +60,26 @@ pub fn drive_seconds(from: Place, to: Place, speed: Speed) -> DriveSeconds {
 
   seconds_per_meter = detour_factor * 3.6 / F64(speed)
   seconds = F64(squared_distance(from, to)).sqrt() * seconds_per_meter
-  prove 0.0 <= seconds_per_meter <= 4.7
-  prove (seconds_per_meter * F64(speed) - 4.68).abs() <= 1e-12
+
+  // These steps follow the floats' rounding, which is far less than a second.
   spec root = F64(squared_distance(from, to)).sqrt()
+  prove (seconds_per_meter * F64(speed) - 4.68).abs() <= 1e-12
   prove meters <= 23_000_000
   prove root >= F64(meters) - 0.001
   prove root <= F64(meters) + 1.001
-  prove (seconds - F64(meters) * 4.68 / F64(speed)).abs() <= 4.7
   prove seconds * F64(speed) >= 4.68 * F64(meters) - 0.01
+  prove seconds.ceil() * F64(speed) >= 4.68 * F64(meters) - 0.02
   prove seconds * F64(speed) <= 4.68 * F64(meters) + 4.7
   prove if from == to { squared_distance(from, to) == 0 }
-  prove if squared_distance(from, to) == 0 { root == 0.0 }
   prove if squared_distance(from, to) == 0 { seconds == 0.0 }
   prove 0.0 <= seconds <= 109_000_000.0
   prove 0.0 <= seconds.ceil() <= 110_000_000.0
+
   seconds.ceil().to_int(0, max_drive_seconds) else panic("no two places are that far apart")
 }
 
 pub proof fn either_way_takes_as_long(a: Place, b: Place, speed: Speed) {
   claim drive_seconds(a, b, speed) == drive_seconds(b, a, speed)
-
-  prove squared_distance(a, b) == squared_distance(b, a)
 }
 
 // Going straight is never slower than going by way of another place, but for rounding, which is
@@ -101,7 +100,6 @@ pub proof fn no_detour_is_a_shortcut(from: Place, by_way_of: Place, to: Place, s
     first + 1,
     second + 1,
   )
-  prove squared_distance(from, to) <= (first + second + 2) * (first + second + 2)
   prove squared_distance(from, to).isqrt() <= first + second + 2
 }
 
@@ -114,7 +112,7 @@ proof fn triangle(a: Int, b: Int, c: Int, x: Int, y: Int, z: Int, m: Int, n: Int
   prove (b * n - y * m) * (b * n - y * m) >= 0
   prove (c * n - z * m) * (c * n - z * m) >= 0
   prove (a * a + b * b + c * c) * (n * n) <= m * m * (n * n)
-  prove (x * x + y * y + z * z) * (m * m) <= n * n * (m * m)
-  prove (m * n) * (a * x + b * y + c * z) <= (m * n) * (m * n)
+
+  // Those add up to the Cauchy-Schwarz inequality.
   prove a * x + b * y + c * z <= m * n
 }

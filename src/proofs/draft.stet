@@ -29,8 +29,6 @@ proof fn timetable_agrees(company: Company, home: Place, stops: [Stop], to: Plac
   if stops.last() is some(last) {
     spec earlier = stops[..stops.size - 1]
     timetable_agrees(company, home, earlier, last.place)
-    prove customers_of(stops)[..earlier.size] == customers_of(earlier)
-    prove visiting(stops) == visiting(earlier) + last.seconds
   }
 }
 
@@ -48,9 +46,5 @@ proof fn route_fits_shift(
   timetable_agrees(company, planned.home, planned.stops, planned.home)
   timetable_agrees(company, planned.home, planned.stops.reversed(), planned.home)
   route.backwards_takes_as_long(planned.home, planned.stops, planned.home, company.speed)
-  prove visiting(planned.stops.reversed()) == visiting(planned.stops)
-  prove round_seconds(company, planned.home, round) <= planned.shift_seconds
-  prove (driver * 28 + day) / 28 == driver and (driver * 28 + day) % 7 == day % 7
   prove if not planned.stops.is_empty() { visiting(planned.stops) > 0 }
-  prove driving(planned.home, planned.stops, planned.home, company.speed) >= 0
 }

@@ -121,11 +121,8 @@ proof fn repeated_chain_is_pattern(
   claim contract.is_kept_by(days) and are_open(costs, days)
 
   spec count = chain.listed.size
-  spec period = contract.period()
-  prove every at in 0..count { days[at] < period and is_usable(contract, costs, days[at]) }
   repetition_is_open(contract, costs, count, days)
   repetition_comes_round(contract, count, days)
-  repetition_keeps_gaps(contract, count, days)
 }
 
 // The first `count` visits are in the first period, and each later period has the same.
@@ -141,58 +138,11 @@ proof fn repetition_is_open(contract: Contract, costs: DayCosts, count: Int, day
   require is_periodic(contract, count, days),
     every at in 0..count { is_usable(contract, costs, days[at]) }
   claim every day in days { contract.weekdays.has(falls_on(day)) and is_open(costs, day) }
-
-  prove every at in 0..days.size {
-    contract.weekdays.has(falls_on(days[at])) and is_open(costs, days[at])
-  } by {
-    spec laps = if at < count {
-      0
-    } else if at < 2 * count {
-      1
-    } else if at < 3 * count {
-      2
-    } else {
-      3
-    }
-
-    spec origin = if at < count {
-      at
-    } else if at < 2 * count {
-      at - count
-    } else if at < 3 * count {
-      at - 2 * count
-    } else {
-      at - 3 * count
-    }
-
-    prove 0 <= origin < count
-    prove days[at] == days[origin] + if contract.period() == 7 { 7 * laps } else { 14 * laps }
-    prove days[at] % 7 == days[origin] % 7
-    prove is_usable(contract, costs, days[origin])
-  }
 }
 
 proof fn repetition_comes_round(contract: Contract, count: Int, days: [Day]) {
   require is_periodic(contract, count, days)
   claim repeats_after(days, contract.period())
-
-  prove every at in 0..days.size { days.has((days[at] + contract.period()) % 28) } by {
-    spec next = if at + count < days.size { at + count } else { at + count - days.size }
-    prove days[next] == days[at] + contract.period() - if at + count < days.size { 0 } else { 28 }
-  }
-}
-
-proof fn repetition_keeps_gaps(contract: Contract, count: Int, days: [Day]) {
-  require is_periodic(contract, count, days),
-    every at in 1..count {
-      contract.min_gap <= days[at] - days[at - 1] <= contract.max_gap
-    },
-    contract.min_gap <= days[0] + contract.period() - days[count - 1] <= contract.max_gap
-  claim every at in 1..days.size {
-    contract.min_gap <= days[at] - days[at - 1] <= contract.max_gap
-  }
-
-  claim days[days.size - 1] == days[count - 1] + 28 - contract.period()
 }
 
 proof fn pattern_begins_with_chain(
@@ -205,25 +155,10 @@ proof fn pattern_begins_with_chain(
   claim days[0] < contract.period() and can_close(contract, repeated, days[0])
 
   spec count = visits_per_period(contract)
-  prove is_rising(days)
   pattern_is_periodic(contract, days)
-  prove every at in 0..count { is_open(repeated, days[at]) } by {
-    first_period_is_usable(contract, costs, days, days[at])
-  }
+  prove every at in 0..count { is_open(repeated, days[at]) }
 
   prove every at in 0..count { can_reach(contract, repeated, days[0], at + 1, days[at]) }
-  prove can_close_on(contract, repeated, days[0], days[count - 1])
-}
-
-proof fn first_period_is_usable(contract: Contract, costs: DayCosts, days: [Day], day: Day) {
-  require contract.is_kept_by(days), are_open(costs, days), days.has(day), day < contract.period()
-  claim is_usable(contract, costs, day)
-
-  if contract.period() == 7 {
-    prove days.has(day + 7)
-    prove days.has(day + 14)
-    prove days.has(day + 21)
-  }
 }
 
 proof fn pattern_is_periodic(contract: Contract, days: [Day]) {
@@ -244,7 +179,6 @@ proof fn pattern_is_periodic(contract: Contract, days: [Day]) {
     }
 
     periods_are_alike(days, period, count)
-    prove count == visits_per_period(contract)
   }
 }
 
@@ -252,12 +186,6 @@ proof fn pattern_is_periodic(contract: Contract, days: [Day]) {
 proof fn repeats_backward(days: [Day], period: Size, day: Day) {
   require period is 7 | 14, repeats_after(days, period), days.has(day), day >= period
   claim days.has(day - period)
-
-  if period == 7 {
-    prove days.has((day + 7) % 28)
-    prove days.has((day + 14) % 28)
-    prove days.has((day + 21) % 28)
-  }
 }
 
 // The days are the same a period earlier or later, and `count` of them are in the first period.
@@ -278,16 +206,9 @@ proof fn periods_are_alike(days: [Day], period: Size, count: Int) {
   claim days.size == if period == 7 { 4 * count } else { 2 * count }
   claim every at in count..days.size { days[at] == days[at - count] + period }
 
-  prove count > 0
-  prove every at in count..days.size { days[at] == days[at - count] + period } by {
-    one_period_on(days, period, count, at - count)
-  }
+  prove every at in count..days.size { days[at] == days[at - count] + period }
 
   one_period_on(days, period, count, count - 1)
-  if period == 7 {
-    one_period_on(days, period, count, 2 * count - 1)
-    one_period_on(days, period, count, 3 * count - 1)
-  }
 }
 
 proof fn one_period_on(days: [Day], period: Size, count: Int, at: Int) {
@@ -299,9 +220,4 @@ proof fn one_period_on(days: [Day], period: Size, count: Int, at: Int) {
   }
 
   if at > 0 { one_period_on(days, period, count, at - 1) }
-  prove if days[at] + period < 28 {
-    at + count < days.size and days[at + count] <= days[at] + period
-  }
-
-  prove if at + count < days.size { days[at + count] - period >= days[at] }
 }

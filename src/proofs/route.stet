@@ -19,10 +19,7 @@ proof fn legs_add_up(legs: [DriveSeconds], home: Place, stops: [Stop], count: In
   claim legs[..count + 1].sum()
     == driving(home, stops[..count], stops.get(count)?.place else home, speed)
 
-  if count > 0 {
-    legs_add_up(legs, home, stops, count - 1, speed)
-    prove stops[..count][..count - 1] == stops[..count - 1]
-  }
+  if count > 0 { legs_add_up(legs, home, stops, count - 1, speed) }
 }
 
 // Two runs of stops are joined by one drive.
@@ -38,7 +35,6 @@ proof fn joining(home: Place, before: [Stop], after: [Stop], to: Place, speed: S
 
   if after.last() is some(last) {
     joining(home, before, after[..after.size - 1], last.place, speed)
-    prove (before + after)[..before.size + after.size - 1] == before + after[..after.size - 1]
   }
 }
 
@@ -53,10 +49,8 @@ proof fn inserting_changes_one_leg(home: Place, stops: [Stop], at: Int, stop: St
       + drive_seconds(stop.place, to, speed)
       - drive_seconds(from, to, speed)
 
-  prove stops[..at] + stops[at..] == stops
   joining(home, stops[..at], stops[at..], home, speed)
   joining(home, stops[..at] + [stop], stops[at..], home, speed)
-  joining(home, stops[..at], [stop], stop.place, speed)
 }
 
 pub proof fn backwards_takes_as_long(from: Place, stops: [Stop], to: Place, speed: Speed) {
@@ -66,11 +60,8 @@ pub proof fn backwards_takes_as_long(from: Place, stops: [Stop], to: Place, spee
   if stops.last() is some(last) {
     spec earlier = stops[..stops.size - 1]
     backwards_takes_as_long(from, earlier, last.place, speed)
-    prove stops.reversed() == [last] + earlier.reversed()
     by_way_of_first(to, last, earlier.reversed(), from, speed)
     travel.either_way_takes_as_long(last.place, to, speed)
-  } else {
-    travel.either_way_takes_as_long(from, to, speed)
   }
 }
 
@@ -81,7 +72,6 @@ proof fn by_way_of_first(from: Place, first: Stop, rest: [Stop], to: Place, spee
 
   if rest.last() is some(last) {
     by_way_of_first(from, first, rest[..rest.size - 1], last.place, speed)
-    prove ([first] + rest)[..rest.size] == [first] + rest[..rest.size - 1]
   }
 }
 
@@ -106,10 +96,8 @@ proof fn reversing_changes_two_legs(
       - drive_seconds(from, stops[first].place, speed)
       - drive_seconds(stops[last].place, to, speed)
 
-  prove before + stretch + after == stops
   joining(home, before + stretch, after, home, speed)
   joining(home, before, stretch, stops[last].place, speed)
-  joining(home, before + stretch.reversed(), after, home, speed)
   joining(home, before, stretch.reversed(), stops[first].place, speed)
   backwards_takes_as_long(stops[first].place, stretch, stops[last].place, speed)
 }
@@ -130,16 +118,9 @@ proof fn leaving_out_saves_time(
 
   if stops.last() is some(last) {
     spec earlier = stops[..stops.size - 1]
-    spec kept_earlier = earlier.filter(stop => stop.customer != customer)
     leaving_out_saves_time(from, earlier, last.place, customer, speed)
-    prove stops == earlier + [last]
-    prove visiting(stops) == visiting(earlier) + last.seconds
     if last.customer == customer {
-      prove kept == kept_earlier
       travel.no_detour_is_a_shortcut(kept.last()?.place else from, last.place, to, speed)
-    } else {
-      prove kept == kept_earlier + [last]
-      prove kept[..kept.size - 1] == kept_earlier
     }
   }
 }
