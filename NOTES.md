@@ -5,7 +5,7 @@ None.
 
 ## Rules that must always hold
 1. If I'm accepted, I get exactly the visits in my contract. If I'm not, nobody comes, and the
-   company is told why.
+   company is told the true reason. I'm not declined if I'd fit in the finished rounds.
 2. The same driver comes every time.
 3. I'm visited only on weekdays that I allow, and on the same ones each week or fortnight if my
    number of visits divides that way.

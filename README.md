@@ -47,22 +47,47 @@ Both are UTF-8 CSV with a heading row, as in example/.
 | `mon` to `sun` (optional) | That day's hours, such as `08:00-16:30`. Blank or `off` is a day off. |
 
 ## What's checked, and how
-**Checked on every run.** The search itself isn't proved. Its plan goes through a check before
-anything is printed, and the program stops if that fails. It's proved that in any plan that passes:
+**Checked on every run.** The search's plan goes through a check before anything is printed, and the
+program stops if that fails. It's proved that in any plan that passes:
 - Each accepted customer has exactly the contracted number of visits, all from one driver, who is the
   one they asked for if they named one. A declined customer has none.
 - The visits are on allowed weekdays, and repeat each week or fortnight if their number divides that way.
 - As one cycle follows another, no two visits are closer than the least gap, and no wait is longer
   than the greatest.
 - No round is on a day off, and each one's drives, visits and trip home fit in the driver's hours.
+- Nobody is declined who could be added to the finished rounds with the other stops left in their
+  order. So if any customer could be served alone, someone is accepted.
+- The reason for declining is true: no days keep the contract, no driver who may come works such
+  days, even a lone trip is too long, or the rounds have no room.
 
-**Only tested:** reading the files, the default gaps, which weekday a day is and how often a pattern
-repeats, the estimate of a drive's time, and the printed text. So are the reasons for declining, and
-that nobody is declined who would fit in the finished rounds. test/audit.py checks the printed rounds
-and notices with its own arithmetic, and slow/largest.sh does so for 10,000 customers.
+**Proved, with no check at run time:**
+- The days that are picked for a customer keep their contract, and such days are found whenever
+  there are any among those on offer.
+- Whatever the search tries or undoes, each of its rounds fits the driver's hours, and each booking
+  keeps the contract and has a driver whom the customer accepts.
+- Each accepted customer has a notice, which has the driver, the days and the number of visits that
+  the rounds do. That's before it's put in words.
+- Each arrival comes after just the drives and visits before it, which is before it's rounded to
+  the minute.
+- A drive's time is within a few seconds of 1.3 times the distance, at the given speed.
+- Which week and weekday a day is, how often a pattern repeats, and the default gaps.
 
-That neighbors share trips is only tested too. The tests draw shared rounds, make up contracts and
-hours that allow them, and expect the plan to drive no more than those rounds would.
+The compiler also sees to it that planning and reporting use no clock, file or outside randomness, so
+the same input gives the same plan.
 
-**Not promised:** the best possible plan. The search finds it in 40 tiny test companies, but in a
-larger one it may drive more, or decline someone whom another arrangement would have fitted in.
+**Only tested:**
+- That the search's plan passes the check. It isn't proved that its rounds have each booked visit
+  just once, that it books everyone who fits and gives the right reasons, or that it never panics. A
+  slip there would stop the run, and couldn't print a plan that breaks the rules above.
+- Reading the files, and the distance between two places.
+- The printed text, including its dates and the wording of notices and reasons. test/audit.py checks
+  the printed rounds and notices with its own arithmetic, and slow/largest.sh does so for 10,000
+  customers.
+- That the days picked are the cheapest, and that neighbors share trips. The tests draw shared rounds,
+  make up contracts and hours that allow them, and expect the plan to drive no more than those would.
+
+**Not promised:** the best possible plan. The tests find it by trying every plan of 142 tiny
+companies, 102 of them drawn with monthly to twice-weekly visits, allowed weekdays, stated gaps, required
+drivers and uneven hours. The search matches it in all but one, which is kept as a known miss and
+drives 2% more. In a larger company it may drive more, or decline someone whom another arrangement
+would have fitted in.
