@@ -213,3 +213,18 @@ test "neighbors don't share a trip that would end a few seconds late" with scena
     ],
   )
 }
+
+test "two streets of a village share a trip on the one day that both allow" with scenarios {
+  var customers = "name,latitude,longitude,minutes,visits,days\n"
+  for house in 1..=12 {
+    customers.add("{house} High St,51.7,-2.6,5,4,Mon Fri\n")
+    customers.add("{house} Mill Lane,51.7,-2.59,5,4,Tue Fri\n")
+  }
+
+  hours = "name,latitude,longitude,mon,tue,wed,thu,fri\n{full_time_ann}\n"
+  scenarios.run(main, autostart: false, files: [("c.csv", customers), ("d.csv", hours)], () => {
+    printed = run_command("c.csv d.csv").stdout
+    expect printed.lines()[1] == "Each cycle has 96 visits in 4 rounds, with 8 h 46 min of driving."
+    expect printed.count("We come every Friday.") == 24
+  })
+}
