@@ -69,6 +69,10 @@ pub fn Route.driving_seconds(self) -> Int {
   @times.driving_seconds
 }
 
+pub fn Route.spare_seconds(self) -> Int {
+  @shift_seconds - @times.driving_seconds - @times.visiting_seconds
+}
+
 // The customers in the order that they're visited. A round takes as long backwards as forwards, so
 // it starts from whichever end is listed first among the customers.
 pub fn Route.round(self) -> List<CustomerId> {
@@ -84,7 +88,7 @@ pub fn Route.round(self) -> List<CustomerId> {
 pub fn Route.best_opening(self, stop: Stop) -> Opening? {
   claim if result is some(opening) { @has_time_for(opening.at, stop) }
 
-  spare = @shift_seconds - @times.driving_seconds - @times.visiting_seconds - stop.seconds
+  spare = @spare_seconds() - stop.seconds
   if spare < 0 { return none }
 
   var best: Opening? = none, to_beat = spare + 1, inward = @drive(@home, stop.place)

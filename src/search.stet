@@ -9,7 +9,8 @@ import ./neighbors
 import ./patterns { DayCosts, cheapest_pattern }
 import ./plan { Service }
 import ./route { Stop }
-import ./sharing { promising_drivers, try_sharing }
+import ./sharing { in_nearest_rounds, promising_drivers, roomiest_driver, try_sharing }
+import ./travel { squared_distance }
 
 // How long to search, in proportion.
 pub type Effort = Int where 0 <= it <= 10_000
@@ -17,7 +18,10 @@ pub type Effort = Int where 0 <= it <= 10_000
 // The search is limited by its work and not by the clock, so the same input gives the same plan.
 const work_per_customer = 10_000
 const stages = 40
-const sharing_stages = 4  // Looking for shared trips then gets the work of this many more.
+
+// After those, looking for shared trips and merging whole rounds get the work of this many more.
+const sharing_stages = 4
+const merging_stages = 2
 
 // The allowance, as a multiple of the first draft's driving for each customer.
 const first_allowance = 2.0
@@ -27,6 +31,7 @@ const neighbor_count = 20
 const max_stretch = 10
 const max_stretches = 3
 const max_small_party = 3
+const max_circles = 4
 
 type Search {
   candidates: List<CustomerId>,
@@ -59,6 +64,7 @@ pub fn improve(take start: Draft, candidates: [CustomerId], effort: Effort) -> D
   }
 
   search.bring_together(edit best, sharing_stages * work_per_stage)
+  search.merge_rounds(edit best, merging_stages * work_per_stage)
   best
 }
 
@@ -134,6 +140,38 @@ fn Search.bring_together(edit self, edit best: Draft, work: Int) {
         try_sharing(edit best, area[..size], driver, [driver], edit @rng)
       }
     }
+  }
+}
+
+// A trip is saved only once its last customer has left it, and the nearest neighbors may be too few
+// for that. This takes its parties from whole rounds, however many stops they have.
+fn Search.merge_rounds(edit self, edit best: Draft, work: Int) {
+  claim best.score.is_as_good_as(old best.score)
+
+  company = best.company
+  var until = best.work + work
+  while best.work < until {
+    center = @candidates[@rng.below(@candidates.size)]
+    var party = in_nearest_rounds(best, center, @rng.between(2, max_circles))
+    drivers = @drivers_for(best, party)
+    until -= company.customers.size + company.drivers.size * cycle_days  // Choosing is work too.
+
+    driver = if @rng.chance(0.3) and roomiest_driver(best, center) is some(roomiest) {
+      roomiest
+    } else {
+      drivers[@rng.below(drivers.size)]
+    }
+
+    // Those who are over half as far from the center as the driver is may be well placed already.
+    if @rng.chance(0.5) {
+      place = company.customers[center].place
+      reach = squared_distance(place, company.drivers[driver].home) / 4
+      party.retain(id => squared_distance(place, company.customers[id].place) <= reach)
+    }
+
+    @rng.shuffle(edit party)
+    if @rng.chance(0.5) { party.sort_by(id => -company.customers[id].contract.visits) }
+    try_sharing(edit best, party, driver, drivers + [driver], edit @rng)
   }
 }
 

@@ -1,7 +1,9 @@
 // Moves a party of neighbors into shared rounds.
 import random
+import ./calendar { cycle_days, weekday_of }
 import ./company { CustomerId, DriverId }
 import ./draft { Draft, trip_seconds }
+import ./travel { squared_distance }
 
 // Books the first of the party with this driver, on days that suit the rest, who then choose among
 // `drivers`. That's undone unless it's better.
@@ -49,4 +51,59 @@ pub fn promising_drivers(edit draft: Draft, party: [CustomerId]) -> List<DriverI
   }
 
   drivers
+}
+
+// The center's circle and those that come nearest to the center, up to `count` in all.
+pub fn in_nearest_rounds(draft: Draft, center: CustomerId, count: Int) -> List<CustomerId> {
+  customers = draft.company.customers
+  var party = circle_of(draft, center), booked = List<CustomerId>()
+  for id, service in draft.services {
+    if service is not none { booked.push(id) }
+  }
+
+  for _ in 1..count {
+    booked.retain(id => not party.has(id))
+    nearest =
+      booked.min_by(id => squared_distance(customers[center].place, customers[id].place)) else break
+    party.add_all(circle_of(draft, nearest))
+  }
+
+  party.keys()
+}
+
+// The customer, those who share a round with them, those who share one with any of those, and so
+// on. Their rounds have nobody else.
+fn circle_of(draft: Draft, id: CustomerId) -> Set<CustomerId> {
+  var circle = Set.of([id])
+  service = draft.services[id] else return circle
+  var days = copy service.days, at = 0
+  while at < days.size {
+    for stop in draft.route(service.driver, days[at]).stops {
+      if not circle.add(stop.customer) { continue }
+      theirs = draft.services[stop.customer] else panic("whoever has a stop is booked")
+      for day in theirs.days { days.push_unique(day) }
+    }
+
+    at += 1
+  }
+
+  circle
+}
+
+// The driver with the most time to spare on a day that the customer allows, for each second of the
+// trip there.
+pub fn roomiest_driver(draft: Draft, id: CustomerId) -> DriverId? {
+  customer = draft.company.customers[id]
+  var best: DriverId? = none, to_beat = 0.0
+  for driver in 0..draft.company.drivers.size {
+    if not customer.accepts(driver) { continue }
+    trip = max(trip_seconds(draft.company, id, driver), 1)
+    for day in 0..cycle_days {
+      if not customer.contract.weekdays.has(weekday_of(day)) { continue }
+      room = F64(draft.route(driver, day).spare_seconds()) / F64(trip)
+      if room > to_beat { (best, to_beat) = (driver, room) }
+    }
+  }
+
+  best
 }
