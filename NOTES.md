@@ -1,7 +1,12 @@
 # Notes
 
 ## Open questions
-None.
+- **Should the default gaps give way to the allowed weekdays?** A customer with 8 visits on `Mon Wed`,
+  or 16 on `Mon-Thu`, is declined unless a gap is stated, though the days leave just one pattern.
+- **Should one stated gap keep the other's default?** It doesn't. So 3 visits with only a `min_gap` of
+  1 can fall on Monday, Tuesday and Wednesday of one week, with a wait of 26 days after them.
+- **Does "fit" in rule 1 allow reordering a round?** It's taken not to. With `--effort 0`, someone is
+  now and then declined who would fit if a round's stops were in another order.
 
 ## Rules that must always hold
 1. If I'm accepted, I get exactly the visits in my contract. If I'm not, nobody comes, and the
@@ -22,6 +27,7 @@ None.
 - After accepting the most customers, the planner aims for the least driving. It doesn't share work
   evenly, so with time to spare some days or drivers are left empty.
 - Neighbors may get a day or a driver that neither would get alone, if sharing a trip saves driving.
+  That goes for a whole village too.
 - Each run plans afresh, so one new customer can change other people's days.
 - Visits repeat each week if their number is a multiple of 4, and each fortnight if it's otherwise
   even, however wide the gaps are. Nobody is visited twice in a day.

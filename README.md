@@ -23,7 +23,7 @@ A round and a notice look like this:
 |-|-|
 | `--start DATE` | The Monday of week 1. Rounds and notices then have dates. |
 | `--speed KMH` | The average speed, 40 by default. A road is taken to be 1.3 times the straight line. |
-| `--effort N` | How long to search, 100 by default. That takes a few seconds for 300 customers and a few minutes for 10,000. More tends to fit more customers, with less driving. With 0 there's no search, so neighbors may get separate trips. |
+| `--effort N` | How long to search, 100 by default. That takes a few seconds for 300 customers and a few minutes for 10,000, or up to ten times as long if most have a large odd number of visits. More tends to fit more customers, with less driving. With 0 there's no search, so neighbors may get separate trips. |
 
 It exits with 0 if everyone is accepted, 1 if the plan leaves someone out, 2 for a mistake in the
 command or a file, and 3 if the output couldn't be written.
@@ -83,11 +83,12 @@ the same input gives the same plan.
 - The printed text, including its dates and the wording of notices and reasons. test/audit.py checks
   the printed rounds and notices with its own arithmetic, and slow/largest.sh does so for 10,000
   customers.
-- That the days picked are the cheapest, and that neighbors share trips. The tests draw shared rounds,
-  make up contracts and hours that allow them, and expect the plan to drive no more than those would.
+- That the days picked are the cheapest, and that neighbors share trips. The tests draw shared rounds
+  for 2 to 100 neighbors, make up contracts and hours that allow them, and expect the plan to drive no
+  more than those would.
 
 **Not promised:** the best possible plan. The tests find it by trying every plan of 142 tiny
 companies, 102 of them drawn with monthly to twice-weekly visits, allowed weekdays, stated gaps, required
 drivers and uneven hours. The search matches it in all but one, which is kept as a known miss and
-drives 2% more. In a larger company it may drive more, or decline someone whom another arrangement
-would have fitted in.
+drives 2% more. In other companies, even tiny ones, it may drive more than that, or decline someone
+whom another arrangement would have fitted in.
