@@ -122,11 +122,15 @@ const shop_and_inn: [Str; 3] = [
   "11:11          Back home",
 ]
 
+fn in_each_week(rounds: [Text]) -> Text {
+  [1, 2, 3, 4].flat_map(number => rounds.map(round => "Week {number}, {round}\n")).join("")
+}
+
 // `week` has the rounds that each of the four weeks should have.
 fn expect_weekly_plan(customer_rows: [Text], driver_rows: [Text], totals: Str, week: [Text]) {
   customers = "name,latitude,longitude,minutes,visits,days\n{customer_rows.join("\n")}\n"
   hours = "name,latitude,longitude,mon,tue,wed,thu,fri\n{driver_rows.join("\n")}\n"
-  rounds = [1, 2, 3, 4].flat_map(number => week.map(round => "Week {number}, {round}\n")).join("")
+  rounds = in_each_week(week)
   scenarios.run(main, autostart: false, files: [("c.csv", customers), ("d.csv", hours)], () => {
     result = run_command("c.csv d.csv")
     expect result.exit_code == 0
@@ -227,4 +231,87 @@ test "two streets of a village share a trip on the one day that both allow" with
     expect printed.lines()[1] == "Each cycle has 96 visits in 4 rounds, with 8 h 46 min of driving."
     expect printed.count("We come every Friday.") == 24
   })
+}
+
+fn expect_report(customer_rows: [Str], driver_row: Str, exit_code: u8, sections: [Text]) {
+  customers = "name,latitude,longitude,minutes,visits,days,min_gap,max_gap,driver\n"
+    + customer_rows.join("\n")
+  hours = "name,latitude,longitude,mon,tue,wed,thu,fri\n{driver_row}\n"
+  scenarios.run(main, autostart: false, files: [("c.csv", customers), ("d.csv", hours)], () => {
+    expect run_command("c.csv d.csv") == CommandResult { exit_code, stdout: sections.join("") }
+  })
+}
+
+fn summary_of(accepted: Str, totals: Str) -> Text {
+  "Accepted {accepted}.\nEach cycle has {totals} of driving.\n\n"
+}
+
+// Ann's rounds, as each weekday and the lines after she leaves home.
+fn anns_rounds(week: [(Str, Str)]) -> Text {
+  rounds = week.map(((day, lines)) => round_from_eight("{day}: Ann, until 16:00", lines.lines()))
+  "== ROUNDS ==\n\n{in_each_week(rounds)}"
+}
+
+// Each customer's name, weekdays and number of visits.
+fn anns_notices(customers: [(Str, Str, Int)]) -> Text {
+  notices = customers.map(((name, weekdays, visits)) => {
+    "{name}\n  Your driver is Ann.\n  We come every {weekdays}.\n"
+      + "  That's {visits} visits in each four-week cycle.\n"
+  })
+
+  "== NOTICES ==\n\n{notices.join("\n")}"
+}
+
+const to_cafe = "08:11  30 min  Cafe\n08:52          Back home"
+const to_shop = "08:11  20 min  Shop\n08:42          Back home"
+const tuesday_shop = "Shop,51.45,-2.601,20,4,Tue,,,"
+
+test "blank gaps widen for weekdays that leave just one pattern" with scenarios {
+  to_both = "08:11  30 min  Cafe\n08:51  45 min  Hotel\n09:44          Back home"
+  to_hotel = "08:09  45 min  Hotel\n09:02          Back home"
+  rows: [Str; 2] = ["Cafe,51.45,-2.6,30,8,Mon Wed,,,", "Hotel,51.42,-2.55,45,16,Mon Tue Wed Thu,,,"]
+  expect_report(rows, full_time_ann, 0, [
+    summary_of("2 of 2 customers", "24 visits in 16 rounds, with 5 h 56 min"),
+    anns_rounds([
+      ("Monday", to_both),
+      ("Tuesday", to_hotel),
+      ("Wednesday", to_both),
+      ("Thursday", to_hotel),
+    ]),
+    anns_notices([
+      ("Cafe", "Monday and Wednesday", 8),
+      ("Hotel", "Monday, Tuesday, Wednesday and Thursday", 16),
+    ]),
+  ])
+}
+
+// The cafe is visited on Monday and `second_day`, though Tuesday would share the shop's trip.
+fn expect_cafe_apart_from_shop(cafe_row: Str, second_day: Str) {
+  expect_report([cafe_row, tuesday_shop], full_time_ann, 0, [
+    summary_of("2 of 2 customers", "12 visits in 12 rounds, with 4 h 21 min"),
+    anns_rounds([("Monday", to_cafe), ("Tuesday", to_shop), (second_day, to_cafe)]),
+    anns_notices([("Cafe", "Monday and {second_day}", 8), ("Shop", "Tuesday", 4)]),
+  ])
+}
+
+test "blank gaps widen no further to save driving" with scenarios {
+  expect_cafe_apart_from_shop("Cafe,51.45,-2.6,30,8,Mon Tue Wed,,,", "Wednesday")
+}
+
+test "stating the greatest gap keeps the default for the least" with scenarios {
+  expect_cafe_apart_from_shop("Cafe,51.45,-2.6,30,8,Mon Tue Thu,,6,", "Thursday")
+}
+
+test "stating the least gap keeps the default for the greatest" with scenarios {
+  expect_cafe_apart_from_shop("Cafe,51.45,-2.6,30,8,Mon Tue Thu,1,,", "Thursday")
+}
+
+test "blank gaps don't widen to suit a driver's working days" with scenarios {
+  rows: [Str; 2] = ["Cafe,51.45,-2.6,30,8,,,,", "Shop,51.45,-2.601,20,4,Wed,,,"]
+  expect_report(rows, "Ann,51.4,-2.6,08:00-16:00,off,08:00-16:00,off,off", 1, [
+    summary_of("1 of 2 customers", "4 visits in 4 rounds, with 1 h 27 min"),
+    "== DECLINED ==\n\nCafe\n  The visits don't fall within the working days of any one driver.\n\n",
+    anns_rounds([("Wednesday", to_shop)]),
+    anns_notices([("Shop", "Wednesday", 4)]),
+  ])
 }
