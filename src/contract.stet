@@ -40,6 +40,10 @@ pub spec fn Contract.is_kept_by(self, days: [Day]) -> Bool {
     and @min_gap <= days[0] + 28 - days[days.size - 1] <= @max_gap
 }
 
+pub spec fn can_be_kept(contract: Contract) -> Bool {
+  any days: List<Day> { contract.is_kept_by(days) }
+}
+
 // Whether visits on these days, in this order, keep the contract.
 pub fn Contract.allows(self, days: [Day]) -> Bool {
   claim result == @is_kept_by(days)

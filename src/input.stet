@@ -3,7 +3,8 @@ import unicode
 import ./calendar { Weekday, cycle_days }
 import ./cells { parse_shift, parse_weekdays }
 import ./company { Customer, Driver, DriverId, Shift, VisitMinutes }
-import ./contract { Contract, Gap, Visits, default_gaps }
+import ./contract { Contract, Gap, Visits }
+import ./gaps { Request }
 import ./sheet { Row, read_rows }
 import ./travel { Latitude, Longitude, Place }
 
@@ -73,22 +74,18 @@ fn read_contract(row: Row) -> Contract {
 
   weekdays = row.optional("days", "weekdays, such as Mon-Wed or Tue Fri", parse_weekdays)
   (min_gap, max_gap) = read_gaps(row, visits)
-  Contract { visits, weekdays: weekdays else copy Weekday.all, min_gap, max_gap }
+  Request { visits, weekdays: weekdays else copy Weekday.all, min_gap, max_gap }.contract()
 }
 
-// A contract that states one limit has only that one.
-fn read_gaps(row: Row, visits: Visits) -> (Gap, Gap) {
-  (stated_min, stated_max) = (read_gap(row, "min_gap"), read_gap(row, "max_gap"))
-  if stated_min is none and stated_max is none { return default_gaps(visits) }
-
-  (min_gap, max_gap) = (stated_min else 1, stated_max else cycle_days)
+fn read_gaps(row: Row, visits: Visits) -> (Gap?, Gap?) {
+  (min_gap, max_gap) = (read_gap(row, "min_gap"), read_gap(row, "max_gap"))
   (highest_min, lowest_max) = (cycle_days / visits, cycle_days.ceil_div(visits))
   frequency = "{visits.with_noun("visit", "visits")} in four weeks"
-  if min_gap > highest_min {
+  if min_gap is some(stated) and stated > highest_min {
     fail row.mistake("min_gap can't be over {highest_min} for {frequency}")
   }
 
-  if max_gap < lowest_max {
+  if max_gap is some(stated) and stated < lowest_max {
     fail row.mistake("max_gap can't be under {lowest_max} for {frequency}")
   }
 

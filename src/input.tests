@@ -1,3 +1,5 @@
+import random
+import ./contract { default_gaps }
 import ./sheet { Mistake }
 
 const drivers_file =
@@ -50,6 +52,70 @@ test "blank cells allow any day and driver, and gaps default only if both are bl
   expect customers[0].contract.weekdays.size == 7 and customers[0].required_driver is none
   expect customers.map(each_one => (each_one.contract.min_gap, each_one.contract.max_gap))
     == [(3, 4), (2, 28), (1, 5)]
+}
+
+fn contract_in(visits: Visits, weekdays: [Weekday], min_gap: Int?, max_gap: Int?) -> Contract {
+  days = weekdays.map(weekday => weekday.short).join(" ")
+  gaps = [min_gap, max_gap].map(gap => if gap is some(stated) { "{stated}" } else { "" })
+  customers_in("A,,0,0,5,{visits},{days},{gaps.join(",")},")[0].contract
+}
+
+// Whether visits can go from some day to the same day of the next week, fortnight or cycle.
+fn has_days(visits: Visits, weekdays: [Weekday], least: Int, greatest: Int) -> Bool {
+  repeats = visits.gcd(4)
+  is_allowed = List.filled_by(35, day => weekdays.has(Weekday.all[day % 7]))
+  for first in weekdays.map(weekday => Int(weekday)) {
+    last = first + 28 / repeats
+    var reached: List<Int> = [first]
+    for _ in 0..visits / repeats {
+      var next = List<Int>()
+      for day in first..=last {
+        if is_allowed[day] and reached.any(before => least <= day - before <= greatest) {
+          next.push(day)
+        }
+      }
+
+      reached = next
+    }
+
+    if reached.has(last) { return true }
+  }
+
+  false
+}
+
+// The rule for blank gaps, a step at a time. It shares only the defaults with the program.
+fn model_gaps(visits: Visits, weekdays: [Weekday], min_gap: Int?, max_gap: Int?) -> (Int, Int) {
+  var least: Int = min_gap else default_gaps(visits).0
+  var greatest: Int = max_gap else default_gaps(visits).1
+  for _ in 0..28 {
+    if has_days(visits, weekdays, least, greatest) { break }
+    if min_gap is none and least > 1 { least -= 1 }
+    if max_gap is none and greatest < 28 { greatest += 1 }
+  }
+
+  (least, greatest)
+}
+
+test "a row's gaps are as stated, or as near their defaults as its weekdays allow" (seed: u32) {
+  var rng = random.new(seed)
+  visits: Visits = rng.between(1, if rng.chance(0.7) { 10 } else { 28 })
+  weekdays = rng.sample(Weekday.all, rng.between(1, min(visits / 4 + 3, 7)))
+  (least, greatest) = (rng.between(1, 28 / visits), 28.ceil_div(visits) + rng.below(6))
+  (min_gap, max_gap) = (each(none, some(least)), each(none, some(greatest)))
+  contract = contract_in(visits, weekdays, min_gap, max_gap)
+  expect (Int(contract.min_gap), Int(contract.max_gap))
+    == model_gaps(visits, weekdays, min_gap, max_gap)
+}
+
+test "with no gap stated, there's a pattern just when enough weekdays are allowed" {
+  visits: Visits = each(1..=28)
+  for allowed in 1..128 {
+    weekdays = Weekday.all.filter(weekday => (allowed >> Int(weekday)) & 1 == 1)
+    contract = contract_in(visits, weekdays, none, none)
+    expect has_days(visits, weekdays, contract.min_gap, contract.max_gap)
+      == (4 * weekdays.size >= visits)
+  }
 }
 
 test "mistakes in the customers' file" {

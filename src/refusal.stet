@@ -1,7 +1,7 @@
 // The reasons for declining a customer, and when each of them is true.
 import ./calendar { Day, cycle_days }
 import ./company { Company, Customer, CustomerId, Driver, DriverId }
-import ./contract { Contract }
+import ./contract { can_be_kept }
 import ./patterns { DayCosts, are_open, cheapest_pattern }
 import ./plan { Rounds }
 import ./timetable { added_seconds, round_seconds, timetable }
@@ -31,10 +31,6 @@ pub spec fn Refusal.is_true(self, company: Company, rounds: [Rounds], id: Custom
 // Whether the customer could be added to one driver's rounds, with no other stop moved.
 pub spec fn would_fit(company: Company, rounds: [Rounds], id: CustomerId) -> Bool {
   could_serve(company, rounds, id, :time_in_round)
-}
-
-spec fn can_be_kept(contract: Contract) -> Bool {
-  any days: List<Day> { contract.is_kept_by(days) }
 }
 
 // Whether a driver who may come has what's needed.
