@@ -1,16 +1,12 @@
 # Notes
 
 ## Open questions
-- **Should the default gaps give way to the allowed weekdays?** A customer with 8 visits on `Mon Wed`,
-  or 16 on `Mon-Thu`, is declined unless a gap is stated, though the days leave just one pattern.
-- **Should one stated gap keep the other's default?** It doesn't. So 3 visits with only a `min_gap` of
-  1 can fall on Monday, Tuesday and Wednesday of one week, with a wait of 26 days after them.
-- **Does "fit" in rule 1 allow reordering a round?** It's taken not to. With `--effort 0`, someone is
-  now and then declined who would fit if a round's stops were in another order.
+None.
 
 ## Rules that must always hold
 1. If I'm accepted, I get exactly the visits in my contract. If I'm not, nobody comes, and the
-   company is told the true reason. I'm not declined if I'd fit in the finished rounds.
+   company is told the true reason. I'm not declined if I'd fit in the finished rounds, with their
+   stops left in the same order.
 2. The same driver comes every time.
 3. I'm visited only on weekdays that I allow, and on the same ones each week or fortnight if my
    number of visits divides that way.
@@ -20,6 +16,10 @@
 7. The same files and options give the same plan.
 8. If my only customers are two or three neighbors, and one shared round suits them all and drives
    least, they get it, unless I turn the search off with `--effort 0`. Rules 1 to 5 come first.
+9. A gap that I state is always kept, including from one cycle into the next.
+10. If I state no gap and allow enough weekdays for my visits, I'm never declined for my gaps.
+11. A gap that I leave blank is no looser than its default, unless my own weekdays and stated gap
+    force it, and then only by as many steps as they need.
 
 ## Other rules
 - When there isn't room for everyone, the planner accepts as many customers as it can, so it tends
@@ -31,10 +31,8 @@
 - Each run plans afresh, so one new customer can change other people's days.
 - Visits repeat each week if their number is a multiple of 4, and each fortnight if it's otherwise
   even, however wide the gaps are. Nobody is visited twice in a day.
-- With no gaps stated, 1, 2, 4, 8 and 12 visits are as evenly spaced as whole days allow, and other
-  numbers get one more day each way. If just one gap is stated, it's the only limit.
-- Gaps that can't add up to four weeks are a mistake in the file. Gaps that just don't suit the
-  allowed weekdays get that customer declined.
+- Stated gaps that can't add up to four weeks are a mistake in the file. Those that just don't suit
+  the allowed weekdays get that customer declined, and the reason gives 1 or 28 for a blank gap.
 - A round starts from whichever of its two end stops is listed first among the customers.
 - A driver leaves at the start of their hours and takes no break. Hours can't run past midnight.
 - Each drive is rounded up to the second, and each printed time up to the minute.

@@ -38,13 +38,27 @@ Both are UTF-8 CSV with a heading row, as in example/.
 | `visits` | How many in four weeks, from 1 to 28: 1 is monthly, 2 every other week, 4 weekly and 8 twice a week. |
 | `address` (optional) | Printed beside the name. |
 | `days` (optional) | The allowed weekdays, such as `Mon-Thu` or `Tue Fri`. Blank allows any. |
-| `min_gap`, `max_gap` (optional) | The fewest and most days from one visit to the next. If both are blank, visits are evenly spaced, so twice a week is 3 or 4 days apart. |
+| `min_gap`, `max_gap` (optional) | The fewest and most days from one visit to the next. See below for a blank one. |
 | `driver` (optional) | The driver whom this customer has to have. |
 
 | Drivers' column | Meaning |
 |-|-|
 | `name`, `latitude`, `longitude` | Who, and the home or depot where their rounds start and end. |
 | `mon` to `sun` (optional) | That day's hours, such as `08:00-16:30`. Blank or `off` is a day off. |
+
+## Blank gaps
+A stated gap never moves. A blank gap starts at its default, whether or not the other is stated. By
+default, 1, 2, 4, 8 and 12 visits are as evenly spaced as whole days allow, so twice a week is 3 or 4
+days apart. Other numbers get one more day each way, so 3 visits are 8 to 11 days apart.
+
+If no pattern on the customer's weekdays keeps those limits, each blank gap widens by a day, the least
+down and the greatest up. That repeats until some pattern does, and no further. The least stops at 1,
+and the greatest at 28. So 8 visits on `Mon Tue Wed` are 2 to 5 days apart, and 3 visits on `Tue` are
+5 to 14. If the widest limits leave no pattern, the customer is declined.
+
+Only the customer's own row decides this. Gaps never widen to suit a driver's working days, to make
+room or to save driving. So stating both gaps, as wide as the customer will accept, leaves the planner
+freer.
 
 ## What's checked, and how
 **Checked on every run.** The search's plan goes through a check before anything is printed, and the

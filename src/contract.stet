@@ -54,8 +54,9 @@ pub fn Contract.allows(self, days: [Day]) -> Bool {
     and every at in 0..days.size { @min_gap <= gap_after(days, at) <= @max_gap }
 }
 
-// The gaps for a contract that states none. The usual frequencies are spaced as evenly as whole
-// days allow. The others get a day's slack each way, without which most couldn't skip a weekend.
+// Where a blank gap starts, before any widening. The usual frequencies are spaced as evenly as
+// whole days allow. The others get a day's slack each way, without which most couldn't skip a
+// weekend.
 pub fn default_gaps(visits: Visits) -> (Gap, Gap) {
   claim match visits {
     1 => result == (28, 28)

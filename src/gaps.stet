@@ -2,6 +2,7 @@
 // other customer can loosen them.
 import ./calendar { Day, Weekday, cycle_days }
 import ./contract { Contract, Gap, Visits, can_be_kept, default_gaps }
+import ./patterns { cheapest_pattern }
 
 // What a customer's row asks for. A gap is none if it's left blank.
 pub data Request { visits: Visits, weekdays: List<Weekday>, min_gap: Gap?, max_gap: Gap? }
@@ -43,11 +44,37 @@ pub fn Request.contract(self) -> Contract {
       and every fewer in 0..steps { not can_be_kept(@after_steps(fewer)) }
   }
 
-  (min_gap, max_gap) = if @min_gap is none and @max_gap is none {
-    default_gaps(@visits)
-  } else {
-    (@min_gap else 1, @max_gap else cycle_days)
+  (least, greatest) = default_gaps(@visits)
+  var contract = @filled_with(least, greatest)
+  widest = @filled_with(1, cycle_days)
+
+  // If even the widest limits leave no pattern, there's no need to try each step on the way.
+  if contract == widest or not has_pattern(widest) { return widest }
+
+  spec var steps = 0
+  while not has_pattern(contract) {
+    invariant 0 <= steps < 28 and contract == @after_steps(steps)
+    invariant every fewer in 0..steps { not can_be_kept(@after_steps(fewer)) }
+
+    contract = @filled_with(max(contract.min_gap - 1, 1), min(contract.max_gap + 1, cycle_days))
+    spec steps += 1
   }
 
-  Contract { visits: @visits, weekdays: @weekdays, min_gap, max_gap }
+  contract
+}
+
+// The contract that has these limits in place of the blanks.
+fn Request.filled_with(self, least: Gap, greatest: Gap) -> Contract {
+  Contract {
+    visits: @visits,
+    weekdays: @weekdays,
+    min_gap: @min_gap else least,
+    max_gap: @max_gap else greatest,
+  }
+}
+
+fn has_pattern(contract: Contract) -> Bool {
+  claim result == can_be_kept(contract)
+
+  cheapest_pattern(contract, [some(0); cycle_days]) is not none
 }

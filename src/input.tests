@@ -47,11 +47,17 @@ test "each of a customer's columns is read" {
   ]
 }
 
-test "blank cells allow any day and driver, and gaps default only if both are blank" {
+test "blank cells allow any day and driver, and each blank gap has its own default" {
   customers = customers_in("A,,0,0,5,8,,,,\nB,,0,0,5,8,,2,,\nC,,0,0,5,8,,,5,\n")
   expect customers[0].contract.weekdays.size == 7 and customers[0].required_driver is none
   expect customers.map(each_one => (each_one.contract.min_gap, each_one.contract.max_gap))
-    == [(3, 4), (2, 28), (1, 5)]
+    == [(3, 4), (2, 4), (3, 5)]
+}
+
+test "blank gaps widen together, a day at a time" {
+  customers = customers_in("A,,0,0,5,8,Mon Tue Wed,,,\nB,,0,0,5,3,Tue,,,\nC,,0,0,5,3,,1,,\n")
+  expect customers.map(each_one => (each_one.contract.min_gap, each_one.contract.max_gap))
+    == [(2, 5), (5, 14), (1, 11)]
 }
 
 fn contract_in(visits: Visits, weekdays: [Weekday], min_gap: Int?, max_gap: Int?) -> Contract {

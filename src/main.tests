@@ -1,8 +1,8 @@
 // These tests run the real main on a simulated machine.
 import server/scenarios { CommandResult, run_command }
 
-const heading = "name,address,latitude,longitude,minutes,visits,days,driver\n"
-const cafe = "Cafe,1 High St,51.5,-2.6,45,2,Tue,\n"
+const heading = "name,address,latitude,longitude,minutes,visits,days,driver,min_gap,max_gap\n"
+const cafe = "Cafe,1 High St,51.5,-2.6,45,2,Tue,,,\n"
 const drivers = "name,latitude,longitude,tue,wed\nAnn,51.4,-2.6,08:00-09:30,08:00-09:30\n"
 
 fn with_customers(rows: Str, scene: fn()) {
@@ -55,7 +55,8 @@ test "at a lower speed there's no time for the trip home" with scenarios {
 
 test "declined customers are listed with the reason, and the rest are still planned"
     with scenarios {
-  rows = "{cafe}Gym,,51.4,-2.6,5,8,Tue Wed,\nInn,,51.4,-2.6,5,4,Sun,Ann\nSpa,,51.4,-2.6,80,4,Tue,\n"
+  rows = "{cafe}Gym,,51.4,-2.6,5,8,Tue Wed,,3,4\n"
+    + "Inn,,51.4,-2.6,5,4,Sun,Ann,,\nSpa,,51.4,-2.6,80,4,Tue,,,\n"
   expected = """
     == DECLINED ==
 
@@ -71,7 +72,7 @@ test "declined customers are listed with the reason, and the rest are still plan
     == ROUNDS ==
     """
 
-  with_customers("{rows}Vet,,51.5,-2.6,45,2,Tue,\n", () => {
+  with_customers("{rows}Vet,,51.5,-2.6,45,2,Tue,,,\n", () => {
     result = run_command("c.csv d.csv")
     expect result.exit_code == 1 and result.stdout.starts_with("Accepted 2 of 5 customers.")
     expect result.stdout.contains(expected)
@@ -79,7 +80,7 @@ test "declined customers are listed with the reason, and the rest are still plan
 }
 
 test "a mistake in the input prints no plan" with scenarios {
-  with_customers("{cafe}Gym,,51.4,-2.6,5,8,,Bo\n", () => {
+  with_customers("{cafe}Gym,,51.4,-2.6,5,8,,Bo,,\n", () => {
     expect run_command("c.csv d.csv") == CommandResult {
       exit_code: 2,
       stderr: "rounds: c.csv: line 3: driver must be a name from the drivers' file, not \"Bo\"\n",
