@@ -33,6 +33,8 @@ None.
   even, however wide the gaps are. Nobody is visited twice in a day.
 - Stated gaps that can't add up to four weeks are a mistake in the file. Those that just don't suit
   the allowed weekdays get that customer declined, and the reason gives 1 or 28 for a blank gap.
+- If the allowed weekdays are fewer than a quarter of the visits, the reason says how many are needed,
+  whatever gaps are stated.
 - A round starts from whichever of its two end stops is listed first among the customers.
 - A driver leaves at the start of their hours and takes no break. Hours can't run past midnight.
 - Each drive is rounded up to the second, and each printed time up to the minute.

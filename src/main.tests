@@ -316,3 +316,37 @@ test "blank gaps don't widen to suit a driver's working days" with scenarios {
     anns_notices([("Shop", "Wednesday", 4)]),
   ])
 }
+
+test "a customer with no pattern is told whether the gaps or the weekdays are at fault"
+    with scenarios {
+  rows: [Str; 5] = [
+    "Cafe,51.45,-2.6,30,8,Mon Wed,2,,",
+    "Bakery,51.43,-2.6,15,8,Mon Wed,3,,",
+    "Dairy,51.44,-2.6,15,8,Mon Wed,,4,",
+    "Garage,51.46,-2.6,15,8,Mon,,,",
+    "School,51.47,-2.6,15,9,Tue Fri,2,6,",
+  ]
+
+  declined = """
+    == DECLINED ==
+
+    Bakery
+      8 visits can't be 3 to 28 days apart on only Monday and Wednesday.
+
+    Dairy
+      8 visits can't be 1 to 4 days apart on only Monday and Wednesday.
+
+    Garage
+      8 visits need at least 2 allowed weekdays, not only Monday.
+
+    School
+      9 visits need at least 3 allowed weekdays, not only Tuesday and Friday.
+    """
+
+  expect_report(rows, full_time_ann, 1, [
+    summary_of("1 of 5 customers", "8 visits in 8 rounds, with 2 h 54 min"),
+    "{declined}\n\n",
+    anns_rounds([("Monday", to_cafe), ("Wednesday", to_cafe)]),
+    anns_notices([("Cafe", "Monday and Wednesday", 8)]),
+  ])
+}

@@ -2,6 +2,7 @@
 import unicode
 import ./calendar { Day, StartDate, cycle_days, date_of, week_of, weekday_of }
 import ./company { Company, Customer, DriverId }
+import ./contract { Contract }
 import ./notice { Notice, RegularDays, notice_for }
 import ./plan { Plan }
 import ./refusal { Refusal }
@@ -56,7 +57,6 @@ fn summary(plan: Plan) -> Text {
 }
 
 fn explanation(company: Company, customer: Customer, refusal: Refusal) -> Text {
-  contract = customer.contract
   who = if customer.required_driver is some(id) {
     company.drivers[id].name
   } else {
@@ -64,16 +64,24 @@ fn explanation(company: Company, customer: Customer, refusal: Refusal) -> Text {
   }
 
   reason = match refusal {
-    :no_days => {
-      weekdays = listed(contract.weekdays.map(weekday => weekday.long))
-      "{contract.visits} visits can't be {contract.min_gap} to {contract.max_gap} days apart on only {weekdays}."
-    }
+    :no_days => why_no_days(customer.contract)
     :no_driver => "The visits don't fall within the working days of {who}."
     :out_of_reach => "A visit and the trip there and back don't fit in the hours of {who}."
     :no_room => "No room was found for all of the visits in the rounds of {who}."
   }
 
   "{name_and_address(customer)}\n  {reason}\n"
+}
+
+// A weekday comes four times in a cycle. With enough of them, only the gaps can be in the way.
+fn why_no_days(contract: Contract) -> Text {
+  weekdays = listed(contract.weekdays.map(weekday => weekday.long))
+  needed = contract.visits.ceil_div(4)
+  if contract.weekdays.size < needed {
+    "{contract.visits} visits need at least {needed} allowed weekdays, not only {weekdays}."
+  } else {
+    "{contract.visits} visits can't be {contract.min_gap} to {contract.max_gap} days apart on only {weekdays}."
+  }
 }
 
 fn round_sheet(plan: Plan, id: DriverId, day: Day, start: StartDate?) -> Text {
