@@ -350,3 +350,12 @@ test "a customer with no pattern is told whether the gaps or the weekdays are at
     anns_notices([("Cafe", "Monday and Wednesday", 8)]),
   ])
 }
+
+test "direction marks in pasted text are neither printed nor taken for mistakes" with scenarios {
+  shop = "\u{202a}Shop\u{202c},\u{200e}51.45,-2.601,20,4,Tue,,,Ann\u{200f}"
+  expect_report([shop], "\u{2066}Ann\u{2069},51.4,-2.6,{long_days},08:00-16:00", 0, [
+    summary_of("1 of 1 customer", "4 visits in 4 rounds, with 1 h 27 min"),
+    anns_rounds([("Tuesday", to_shop)]),
+    anns_notices([("Shop", "Tuesday", 4)]),
+  ])
+}
