@@ -147,3 +147,34 @@ test "damaged input is read or refused, and never crashes" (position: u16, new_t
   at = Int(position) % row.size
   _ = mistake_in("{row[..at]}{new_text}{row[at + 1..]}")
 }
+
+const direction_marks = "\u{61c}\u{200e}\u{200f}\u{202a}\u{202b}\u{202c}\u{202d}\u{202e}"
+  + "\u{2066}\u{2067}\u{2068}\u{2069}"
+
+// The text with one direction mark in it, for each mark and each place.
+fn with_a_mark(text: Str) -> List<Text> {
+  var marked = List<Text>()
+  for mark in direction_marks.chars {
+    for at in 0..=text.size {
+      if text.is_boundary(at) { marked.push("{text[..at]}{mark}{text[at..]}") }
+    }
+  }
+
+  marked
+}
+
+test "a direction mark changes nothing, wherever it is in either file" {
+  hours = "\u{feff}name,latitude,longitude,mon,tue,\r\n\"Ann\",51,-2,8:00-16:00,off,\r\n,,,,,\r\n"
+  drivers = read_drivers(hours)
+  for marked in with_a_mark(hours) { expect read_drivers(marked) == drivers }
+
+  rows = "{heading} Café  Noir ,\"1 High St, \"\"A\"\"\",51.5,-2.5,45,8,Mon - Wed,,5,Ann\n\n"
+  customers = read_customers(rows, drivers)
+  for marked in with_a_mark(rows) { expect read_customers(marked, drivers) == customers }
+}
+
+test "a direction mark neither hides a mistake nor changes how it's told" {
+  rows = each("A,,0,0,5,8,,,,\nA,,0,0,5,8,,,,", "\n,,0,0,5,8,,,,", "A,,north,0,5,8,,,,")
+  expect mistake_in(rows) != "no mistake"
+  for marked in with_a_mark(rows) { expect mistake_in(marked) == mistake_in(rows) }
+}

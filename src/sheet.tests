@@ -11,6 +11,12 @@ test "a cell can't send codes to the terminal" {
   expect rows_of("name\nA\u{1b}[2J\n")[0].text("name") == "A\u{fffd}[2J"
 }
 
+test "the characters on either side of the direction marks aren't dropped" {
+  name = "A\u{61b}\u{61d}\u{200c}\u{200d}\u{2010}\u{202f}\u{2065}\u{206a}B"
+  expect rows_of("name\n{name}\n")[0].text("name") == name
+  expect rows_of("name\nA\u{2029}B\n")[0].text("name") == "A\u{fffd}B"
+}
+
 test "columns that are missing, unknown or unnamed are refused" {
   expect rows_of("") fails Mistake { line: 1, message: "there's no column \"name\"" }
   expect rows_of("name,aeg\n") fails Mistake {
