@@ -29,7 +29,8 @@ It exits with 0 if everyone is accepted, 1 if the plan leaves someone out, 2 for
 command or a file, and 3 if the output couldn't be written.
 
 ## The two files
-Both are UTF-8 CSV with a heading row, as in example/.
+Both are UTF-8 CSV with a heading row, as in example/. They're read as though the invisible direction
+marks in pasted text weren't there: U+061C, U+200E, U+200F, U+202A to U+202E, and U+2066 to U+2069.
 
 | Customers' column | Meaning |
 |-|-|

@@ -9,9 +9,22 @@ pub type Row { line: Size, cells: Map<Text, Text> }
 
 // Any other column is refused, since ignoring a misspelled one would drop a customer's limits.
 pub fn read_rows(text: Str, required: [Str], optional: [Str]) -> List<Row> {
-  parse_rows(text, required, optional) catch csv.ParseError(e) {
+  parse_rows(without_direction_marks(text), required, optional) catch csv.ParseError(e) {
     fail Mistake { line: e.line, message: "{e.kind.message()}" }
   }
+}
+
+// Pasted text brings these invisible marks along. They go before the file is cut into cells, since
+// one can also be in a heading or outside a cell's quotes.
+fn without_direction_marks(text: Str) -> Text {
+  var kept = ""
+  for char in text.chars {
+    if Int(char) is not 0x061c | 0x200e | 0x200f | 0x202a..=0x202e | 0x2066..=0x2069 {
+      kept.push_char(char)
+    }
+  }
+
+  kept
 }
 
 fn parse_rows(text: Str, required: [Str], optional: [Str]) -> List<Row> {
