@@ -92,11 +92,11 @@ pub fn find_refusal(company: Company, rounds: [Rounds], id: CustomerId) -> Refus
   claim (result is none) == would_fit(company, rounds, id)
   claim if result is some(refusal) { refusal.is_true(company, rounds, id) }
 
-  if any_driver_has(company, rounds, id, :time_in_round) { return none }
   if cheapest_pattern(company.customers[id].contract, [some(0); cycle_days]) is none {
     return :no_days
   }
 
+  if any_driver_has(company, rounds, id, :time_in_round) { return none }
   if not any_driver_has(company, rounds, id, :at_work) { return :no_driver }
   if not any_driver_has(company, rounds, id, :time_alone) { return :out_of_reach }
   :no_room
