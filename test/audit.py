@@ -45,6 +45,41 @@ def make_company(seed, customer_count, driver_count):
     return customers, drivers
 
 
+def leave_gaps_blank(seed, customers):
+    """Also gives them few weekdays, so that many of the defaults won't do."""
+    rng = random.Random(seed)
+    for c in customers.values():
+        c["visits"] = rng.choice([c["visits"], rng.randint(1, 17)])
+        c["days"] = rng.sample(range(7), rng.randint(1, 4))
+        low, high = rng.randint(1, 28 // c["visits"]), -(-28 // c["visits"]) + rng.randrange(6)
+        c["gaps"] = rng.choice([(None, None), (low, None), (None, high)])
+
+
+def has_pattern(customer, low, high):
+    repeats = math.gcd(customer["visits"], 4)
+    for first in customer["days"]:
+        last = first + 28 // repeats
+        allowed = {day for day in range(first, last + 1) if day % 7 in customer["days"]}
+        reached = {first}
+        for _ in range(customer["visits"] // repeats):
+            reached = allowed & {day + gap for day in reached for gap in range(low, high + 1)}
+        if last in reached:
+            return True
+    return False
+
+
+def gap_limits(customer):
+    """The least and greatest gaps, by the rule in README.md, or None if no pattern keeps them."""
+    visits, (stated_low, stated_high) = customer["visits"], customer["gaps"]
+    slack = 0 if visits in (1, 2, 4, 8, 12) else 1
+    for wider in range(slack, 29):
+        low = stated_low or max(28 // visits - wider, 1)
+        high = stated_high or min(-(-28 // visits) + wider, 28)
+        if has_pattern(customer, low, high):
+            return low, high
+    return None
+
+
 def write_files(customers, drivers):
     def hours(shift):
         return "-".join(f"{minute // 60}:{minute % 60:02}" for minute in shift)
@@ -118,9 +153,11 @@ def days_in_notice(line):
     )
 
 
-def audit(seed, customer_count, driver_count, effort):
+def audit(seed, customer_count, driver_count, effort, has_blank_gaps=False):
     """Returns how many customers were accepted, and how many found no room with any driver."""
     customers, drivers = make_company(seed, customer_count, driver_count)
+    if has_blank_gaps:
+        leave_gaps_blank(seed, customers)
     write_files(customers, drivers)
     command = [os.environ["PROGRAM"], "customers.csv", "drivers.csv", "--effort", str(effort)]
     has_dates = seed % 2 == 1
@@ -138,6 +175,10 @@ def audit(seed, customer_count, driver_count, effort):
     accepted = [entry[0] for entry in sections["NOTICES"]]
     assert sorted(declined + accepted) == sorted(customers)
     assert run.returncode == (1 if declined else 0)
+    for name, reason in sections["DECLINED"]:
+        customer = customers[name]
+        assert ("allowed weekdays" in reason) == (not has_pattern(customer, 1, 28)), name
+        assert (" only " in reason) == (gap_limits(customer) is None), name
 
     visits = audit_rounds(sections["ROUNDS"], customers, drivers, has_dates)
     assert set(visits) == set(accepted)
@@ -149,7 +190,7 @@ def audit(seed, customer_count, driver_count, effort):
         assert customer["driver"] in ("", driver), name
         assert all(day % 7 in customer["days"] for day in days), name
 
-        low, high = customer["gaps"]
+        low, high = gap_limits(customer)
         two_cycles = days + [day + 28 for day in days]
         assert all(low <= b - a <= high for a, b in zip(two_cycles, two_cycles[1:])), name
         assert driver_line == f"  Your driver is {driver}." and days_in_notice(days_line) == days, name
@@ -175,3 +216,6 @@ else:
 
     expect_room_for_everyone(20, 300, 10, effort=20)
     expect_room_for_everyone(22, 2000, 66, effort=2)
+
+    accepted, _ = audit(23, 2000, 100, effort=1, has_blank_gaps=True)
+    assert accepted >= 1000, accepted
