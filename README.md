@@ -76,6 +76,9 @@ program stops if that fails. It's proved that in any plan that passes:
   days, even a lone trip is too long, or the rounds have no room.
 
 **Proved, with no check at run time:**
+- Once a row's cells are read, a stated gap is the contract's limit. Blank gaps are their defaults,
+  widened by the fewest steps that leave a pattern. If the contract has no pattern, its blank gaps are
+  1 and 28.
 - The days that are picked for a customer keep their contract, and such days are found whenever
   there are any among those on offer.
 - Whatever the search tries or undoes, each of its rounds fits the driver's hours, and each booking
@@ -94,7 +97,9 @@ the same input gives the same plan.
 - That the search's plan passes the check. It isn't proved that its rounds have each booked visit
   just once, that it books everyone who fits and gives the right reasons, or that it never panics. A
   slip there would stop the run, and couldn't print a plan that breaks the rules above.
-- Reading the files, and the distance between two places.
+- Reading the files, including that direction marks are ignored, and the distance between two places.
+- That a customer who states no gap has a pattern just when their weekdays are at least a quarter of
+  their visits. The test tries every number of visits on every set of weekdays.
 - The printed text, including its dates and the wording of notices and reasons. test/audit.py checks
   the printed rounds and notices with its own arithmetic, and slow/largest.sh does so for 10,000
   customers.
