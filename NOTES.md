@@ -10,25 +10,41 @@ None.
 2. The same driver comes every time.
 3. I'm visited only on weekdays that I allow, and on the same ones each week or fortnight if my
    number of visits divides that way.
-4. My visits are never too close together or too far apart, even from one cycle into the next.
+4. My visits are never too close together or too far apart, even from one cycle into the next. The
+   only exception is the changeover from a saved plan, if I'm moved, and then the company is told.
 5. As a driver, I'm home by the end of my hours, and I have no round on a day off.
 6. My notice names the driver and the days that the rounds do.
 7. The same files and options give the same plan.
 8. If my only customers are two or three neighbors, and one shared round suits them all and drives
-   least, they get it, unless I turn the search off with `--effort 0`. Rules 1 to 5 come first.
-9. A gap that I state is always kept, including from one cycle into the next.
+   least, they get it, unless I turn the search off with `--effort 0`. Rules 1 to 5 come first, and
+   so does keeping a returning customer's driver and days.
+9. A gap that I state is always kept, including from one cycle into the next, with the same
+   exception as in rule 4.
 10. If I state no gap and allow enough weekdays for my visits, I'm never declined for my gaps.
 11. A gap that I leave blank is no looser than its default, unless my own weekdays and stated gap
     force it, and then only by as many steps as they need.
+12. If my saved driver and days still suit me, and my saved rounds still fit, I keep them, whoever
+    joins or leaves.
+13. As a returning customer, I'm never declined if I'd fit in the finished rounds with the new
+    customers left out, and the other stops in the same order.
+14. I'm listed under CHANGES just when my visits start, stop or move.
+15. A saved plan is written whole or not at all, and never over the customers' or drivers' file.
 
 ## Other rules
 - When there isn't room for everyone, the planner accepts as many customers as it can, so it tends
-  to turn away those who take the most time.
+  to turn away those who take the most time. With `--keep`, returning customers come first.
 - After accepting the most customers, the planner aims for the least driving. It doesn't share work
   evenly, so with time to spare some days or drivers are left empty.
 - Neighbors may get a day or a driver that neither would get alone, if sharing a trip saves driving.
   That goes for a whole village too.
-- Each run plans afresh, so one new customer can change other people's days.
+- Without `--keep`, each run plans afresh, so one new customer can change other people's days.
+- A customer who was declined isn't in the saved plan, so they're new the next time.
+- If the plan couldn't be printed, it isn't saved, so that no change goes unseen.
+- A saved date may be before or after the new one, and a blank one isn't checked. One that isn't
+  written as 2027-01-15 is a mistake, even without `--start`.
+- The changeover gap is counted as though the new plan's cycle came straight after a saved one, and is
+  held to the customer's limits as they are now.
+- Someone who couldn't stay put, but is given their saved driver and days anyway, counts as kept.
 - Visits repeat each week if their number is a multiple of 4, and each fortnight if it's otherwise
   even, however wide the gaps are. Nobody is visited twice in a day.
 - Stated gaps that can't add up to four weeks are a mistake in the file. Those that just don't suit
