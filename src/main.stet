@@ -1,7 +1,7 @@
 // rounds CUSTOMERS DRIVERS
 //
 // Exits with 0 if everyone was accepted, 1 if the plan leaves someone out, 2 for a mistake in the
-// command or a file, and 3 if the output was lost.
+// command or a file, and 3 if the output was lost or the plan couldn't be saved.
 import cli
 import io
 import system
@@ -10,6 +10,7 @@ import ./company { Company }
 import ./input
 import ./planner
 import ./report { report }
+import ./saved { saved_text }
 import ./search { Effort }
 import ./sheet { Mistake }
 import ./travel { Speed }
@@ -23,6 +24,7 @@ data Options {
   speed: Speed = 40,     // the average speed on the road, in km/h
   effort: Effort = 100,  // how long to search for better rounds
   start: StartDate?,     // the Monday of week 1, such as 2027-01-11, to print dates
+  save: cli.File?,       // also write the plan to this CSV file
 }
 
 Options is cli.Cli {
@@ -30,7 +32,8 @@ Options is cli.Cli {
   drivers as "DRIVERS",
   speed as "--speed KMH",
   effort as "--effort N",
-  start as "--start DATE"
+  start as "--start DATE",
+  save as "--save FILE"
 }
 
 data BadInput { message: Text }
@@ -48,15 +51,36 @@ fn read_company(options: Options) -> Company {
   Company { customers, drivers, speed: options.speed }
 }
 
+fn is_an_input(file: cli.File, options: Options) -> Bool {
+  io.is_same_file(file.path(), options.customers.path())
+    or io.is_same_file(file.path(), options.drivers.path())
+}
+
+fn save(text: Str, file: cli.File, options: Options) {
+  if is_an_input(file, options) { fail io.error(file.path(), :denied) }
+  io.save(file.path(), text)
+}
+
 fn main() -> u8 {
   options = cli.read<Options>("rounds") catch e { return cli.report(e) }
   company = read_company(options) catch e {
     return io.report(2, "rounds: {system.unquoted_line(e.message)}")
   }
 
+  // A file that can't be looked at doesn't hold up the printed plan. It fails when it's saved.
+  if options.save is some(file) and (is_an_input(file, options) catch _ { false }) {
+    return cli.report(cli.invalid("rounds", "--save can't be the customers' or drivers' file"))
+  }
+
   plan = planner.make_plan(company, options.effort)
   io.with_stdout(add => add(report(plan, options.start))) catch e {
     return io.report(3, "rounds: the output is incomplete: {e}")
+  }
+
+  if options.save is some(file) {
+    save(saved_text(plan, options.start), file, options) catch e {
+      return io.report(3, "rounds: the plan wasn't saved: {system.unquoted_line(e.unquoted())}")
+    }
   }
 
   if plan.outcomes.all(outcome => outcome is :accepted(_)) { 0 } else { 1 }

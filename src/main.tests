@@ -1,5 +1,5 @@
 // These tests run the real main on a simulated machine.
-import server/scenarios { CommandResult, run_command }
+import server/scenarios { CommandResult, check_all_or_nothing, run_command }
 
 const heading = "name,address,latitude,longitude,minutes,visits,days,driver,min_gap,max_gap\n"
 const cafe = "Cafe,1 High St,51.5,-2.6,45,2,Tue,,,\n"
@@ -358,4 +358,50 @@ test "direction marks in pasted text are neither printed nor taken for mistakes"
     anns_rounds([("Tuesday", to_shop)]),
     anns_notices([("Shop", "Tuesday", 4)]),
   ])
+}
+
+const saved_heading = "week,day,date,driver,name,address,minutes\n"
+
+test "a saved plan has a row for each visit, even if someone is declined" with scenarios {
+  with_customers(
+    "Inn,,51.4,-2.6,5,4,Sun,,,\nCafe,\"1 High St, Bath\",51.5,-2.6,45,2,Tue,,,\n",
+    () => {
+      expect run_command("c.csv d.csv --save p.csv") == run_command("c.csv d.csv")
+      expect scenarios.read_file("p.csv")
+        == "{saved_heading}1,Tue,,Ann,Cafe,\"1 High St, Bath\",45\n"
+          + "3,Tue,,Ann,Cafe,\"1 High St, Bath\",45\n"
+
+      expect run_command("c.csv d.csv --save p.csv --start 2027-01-11").exit_code == 1
+      expect scenarios.read_file("p.csv")
+        == "{saved_heading}1,Tue,2027-01-12,Ann,Cafe,\"1 High St, Bath\",45\n"
+          + "3,Tue,2027-01-26,Ann,Cafe,\"1 High St, Bath\",45\n"
+    },
+  )
+}
+
+test "a plan is never saved over the customers or the drivers" with scenarios {
+  with_customers(cafe, () => {
+    result = run_command("c.csv d.csv --save {each("c.csv", "./d.csv")}")
+    expect result.exit_code == 2 and result.stdout.is_empty()
+    expect result.stderr.contains("--save can't be the customers' or drivers' file")
+    expect scenarios.read_file("c.csv") == "{heading}{cafe}"
+      and scenarios.read_file("d.csv") == drivers
+  })
+}
+
+test "a plan that can't be saved is still printed" with scenarios {
+  with_customers(cafe, () => {
+    expect run_command("c.csv d.csv --save gone/p.csv") == CommandResult {
+      exit_code: 3,
+      stdout: run_command("c.csv d.csv").stdout,
+      stderr: "rounds: the plan wasn't saved: gone/p.csv: no such file or folder\n",
+    }
+  })
+}
+
+test "a plan is saved whole or not at all" with scenarios {
+  with_customers(cafe, () => {
+    scenarios.write_file("p.csv", "{saved_heading}2,Wed,,Ann,Gym,,5\n")
+    check_all_or_nothing("c.csv d.csv --effort 0 --save p.csv")
+  })
 }
