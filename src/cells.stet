@@ -19,7 +19,7 @@ pub fn parse_weekdays(text: Str) -> List<Weekday>? {
   if weekdays.is_empty() { none } else { weekdays }
 }
 
-fn parse_weekday(text: Str) -> Weekday? {
+pub fn parse_weekday(text: Str) -> Weekday? {
   Weekday.all.first_where(weekday => {
     text.equals_no_case_ascii(weekday.short) or text.equals_no_case_ascii(weekday.long)
   })

@@ -1,4 +1,4 @@
-// What a service company enters: its customers and its drivers.
+// What a service company enters: its customers, its drivers and any plan to keep to.
 import ./calendar { Day }
 import ./contract { Contract }
 import ./travel { Place, Speed }
@@ -26,7 +26,40 @@ pub data Shift { start: MinuteOfDay, end: MinuteOfDay } where start < end
 // `shifts` begins with Monday, and has none for a day off.
 pub data Driver { name: Text, home: Place, shifts: [Shift?; 7] }
 
-pub data Company { customers: List<Customer>, drivers: List<Driver>, speed: Speed }
+pub type SavedDays = List<Day> where it.size > 0 and every at in 1..it.size { it[at - 1] < it[at] }
+
+// What a saved plan says of one customer.
+pub data SavedCustomer {
+  name: Text,
+  address: Text,
+  driver_name: Text,
+  driver: DriverId?,  // This is none if the driver has gone.
+  days: SavedDays,
+  minutes: VisitMinutes,
+}
+
+// An earlier plan, matched with today's customers and drivers.
+pub data SavedPlan {
+  returning: Map<CustomerId, SavedCustomer> = Map(),
+  gone: List<SavedCustomer> = [],  // In saved order.
+
+  // The returning customers in each round, in saved order.
+  rounds: Map<(DriverId, Day), List<CustomerId>> = Map(),
+}
+
+pub data Company {
+  customers: List<Customer>,
+  drivers: List<Driver>,
+  speed: Speed,
+  saved: SavedPlan? = none,
+}
+
+// Returns none for a new customer. With no saved plan, everyone is new.
+pub fn Company.saved_customer(self, id: CustomerId) -> read SavedCustomer? {
+  (try @saved).returning.get(id)
+}
+
+pub fn Company.is_returning(self, id: CustomerId) -> Bool { @saved_customer(id) is not none }
 
 pub fn Driver.shift_on(self, day: Day) -> Shift? { @shifts[day % 7] }
 

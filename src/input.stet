@@ -29,10 +29,19 @@ fn read_shift(row: Row, column: Str) -> Shift? {
   row.optional(column, "\"off\" or hours within one day, such as 08:00-16:30", parse_shift)
 }
 
-pub fn read_customers(text: Str, drivers: [Driver]) -> List<Customer> {
-  var driver_ids = Map<Text, DriverId>()
-  for id, driver in drivers { driver_ids[unicode.name_key(driver.name)] = id }
+pub fn ids_by_name(drivers: [Driver]) -> Map<Text, DriverId> {
+  var ids = Map<Text, DriverId>()
+  for id, driver in drivers { ids[unicode.name_key(driver.name)] = id }
+  ids
+}
 
+// Two rows are about the same customer if they have the same key.
+pub fn customer_key(name: Str, address: Str) -> (Text, Text) {
+  (unicode.name_key(name), unicode.name_key(address))
+}
+
+pub fn read_customers(text: Str, drivers: [Driver]) -> List<Customer> {
+  driver_ids = ids_by_name(drivers)
   rows = read_rows(
     text,
     ["name", "latitude", "longitude", "minutes", "visits"],
@@ -42,7 +51,7 @@ pub fn read_customers(text: Str, drivers: [Driver]) -> List<Customer> {
   var customers = List<Customer>(), seen = Set<(Text, Text)>()
   for row in rows {
     customer = read_customer(row, driver_ids)
-    if not seen.add((unicode.name_key(customer.name), unicode.name_key(customer.address))) {
+    if not seen.add(customer_key(customer.name, customer.address)) {
       fail row.mistake("{customer.name} is listed twice, with no address to tell them apart")
     }
 
@@ -57,9 +66,7 @@ fn read_customer(row: Row, driver_ids: Map<Text, DriverId>) -> Customer {
     name: read_name(row),
     address: row.text("address") else "",
     place: read_place(row),
-    minutes: row.required("minutes", "a whole number from 1 to 1440", cell => {
-      VisitMinutes.of(try cell.to_int())
-    }),
+    minutes: read_minutes(row),
     contract: read_contract(row),
     required_driver: row.optional("driver", "a name from the drivers' file", cell => {
       driver_ids.get(unicode.name_key(cell))
@@ -96,7 +103,13 @@ fn read_gap(row: Row, column: Str) -> Gap? {
   row.optional(column, "a whole number of days, from 1 up", cell => Gap.of(try cell.to_int()))
 }
 
-fn read_name(row: Row) -> Text { row.text("name") else fail row.mistake("name is blank") }
+pub fn read_minutes(row: Row) -> VisitMinutes {
+  row.required("minutes", "a whole number from 1 to 1440", cell => {
+    VisitMinutes.of(try cell.to_int())
+  })
+}
+
+pub fn read_name(row: Row) -> Text { row.text("name") else fail row.mistake("name is blank") }
 
 fn read_place(row: Row) -> Place {
   Place(
