@@ -1,5 +1,6 @@
 // The best score that a tiny company can have, found by trying every plan. It's written from the
 // rules, and shares only the time of a drive with the program.
+import ./calendar { Day }
 import ./company { Company, CustomerId, DriverId }
 import ./contract { Contract }
 import ./draft { Score }
@@ -26,6 +27,42 @@ fn patterns_from(contract: Contract, days: [Int]) -> List<List<Int>> {
   }
 
   found
+}
+
+fn fits_in_order(company: Company, driver: DriverId, day: Day, stops: [CustomerId]) -> Bool {
+  person = company.drivers[driver]
+  shift = person.shifts[day % 7] else return false
+  var here = person.home, seconds = 0
+  for stop in stops {
+    customer = company.customers[stop]
+    seconds += drive_seconds(here, customer.place, company.speed) + customer.minutes * 60
+    here = customer.place
+  }
+
+  seconds + drive_seconds(here, person.home, company.speed) <= (shift.end - shift.start) * 60
+}
+
+// The returning customers who have to keep their saved driver and days.
+pub fn who_stays_put(company: Company) -> List<CustomerId> {
+  var staying = List<CustomerId>()
+  plan = company.saved else return staying
+  for is_longer in [false, true] {
+    for id, customer in company.customers {
+      saved = plan.returning.get(id) else continue
+      driver = saved.driver else continue
+      if (customer.minutes > saved.minutes) != is_longer { continue }
+      if customer.required_driver is some(required) and required != driver { continue }
+      if not patterns_from(customer.contract, []).has(saved.days.map(day => Int(day))) { continue }
+      fits = saved.days.all(day => {
+        round = plan.rounds.get((driver, day)) else panic("it has this customer")
+        fits_in_order(company, driver, day, round.filter(stop => stop == id or staying.has(stop)))
+      })
+
+      if fits { staying.push(id) }
+    }
+  }
+
+  staying
 }
 
 // Bit n is set if customer n is in it.

@@ -66,3 +66,8 @@ pub fn Driver.shift_on(self, day: Day) -> Shift? { @shifts[day % 7] }
 pub fn Customer.accepts(self, driver: DriverId) -> Bool {
   @required_driver is none or @required_driver == driver
 }
+
+pub fn Company.saved_round(self, driver: DriverId, day: Day) -> [CustomerId] {
+  saved = @saved else return []
+  saved.rounds.get((driver, day)) else []
+}

@@ -1,5 +1,6 @@
 // A plan that's being worked on. Customers are booked and canceled whole, with all of their visits,
-// and the changes since the last `keep` can be undone.
+// and the changes since the last `keep` can be undone. Those who stay put from a saved plan are
+// pinned, and can't be canceled.
 part proofs/draft
 
 import random
@@ -23,6 +24,7 @@ pub fn Score.is_as_good_as(self, other: Score, allowance: Int = 0) -> Bool {
 pub type Draft {
   pub readonly company: read Company,
   pub readonly services: List<Service?>,  // One for each customer.
+  pub readonly is_pinned: List<Bool>,     // Likewise.
   pub readonly score: Score,
   routes: List<Route>,  // By `route_index`.
 
@@ -49,7 +51,7 @@ spec fn is_fair_booking(company: Company, id: Int, service: Service?) -> Bool {
   suits_customer(company, id, booked.driver, booked.days)
 }
 
-type RouteChange = add(CustomerId) | remove(CustomerId) | tighten
+type RouteChange = add(CustomerId) | add_at(Size, CustomerId) | remove(CustomerId) | tighten
 
 fn route_index(driver: DriverId, day: Day) -> Size { driver * cycle_days + day }
 
@@ -83,11 +85,16 @@ pub fn Draft.new(company: Company) -> Draft {
 
   services: List<Service?> = List.filled_by(company.customers.size, _ => none)
   score = Score { accepted: 0, driving_seconds: 0 }
-  Draft { company, services, score, routes, kept_score: score }
+  is_pinned = List.filled(company.customers.size, false)
+  Draft { company, services, is_pinned, score, routes, kept_score: score }
 }
 
 pub fn Draft.route(self, driver: DriverId, day: Day) -> read Route {
   @routes[route_index(driver, day)]
+}
+
+pub fn Draft.has_opening(self, id: CustomerId, driver: DriverId, day: Day) -> Bool {
+  @route(driver, day).best_opening(Stop(id, @company.customers[id])) is not none
 }
 
 pub fn Draft.is_idle(self, driver: DriverId) -> Bool {
@@ -109,6 +116,44 @@ pub fn Draft.rounds(self, driver: DriverId) -> Rounds {
   }
 
   rounds
+}
+
+// Gives a returning customer their saved driver and days for good, if those suit them and fit
+// beside the others who are pinned, with the stops in saved order. Nobody else may be booked yet.
+pub fn Draft.try_pinning(edit self, id: CustomerId) {
+  require @services[id] is none
+
+  customer = @company.customers[id]
+  saved = @company.saved_customer(id) else return
+  driver = saved.driver else return
+  if driver >= @company.drivers.size { panic("a saved driver is one of the company's") }
+  if not customer.accepts(driver) or not customer.contract.allows(saved.days) { return }
+
+  stop = Stop(id, customer)
+  positions = saved.days.map(day => @saved_position(id, driver, day))
+  for at, day in saved.days {
+    if not @route(driver, day).fits_at(positions[at], stop) { return }
+  }
+
+  for at, day in saved.days {
+    @change_route(route_index(driver, day), :add_at(positions[at], id))
+  }
+
+  @set_service(id, Service { driver, days: saved.days })
+  @keep()
+  @is_pinned[id] = true
+}
+
+// How many of those who are pinned came before the customer in this saved round.
+fn Draft.saved_position(self, id: CustomerId, driver: DriverId, day: Day) -> Size {
+  round = @company.saved_round(driver, day)
+  at = round.find(id) else panic("a saved visit is in its round")
+  round[..at].count(other => @is_pinned[other])
+}
+
+// The stops that could be canceled.
+pub fn Draft.movable_stops(self, driver: DriverId, day: Day) -> List<CustomerId> {
+  @route(driver, day).stops.filter(stop => not @is_pinned[stop.customer]).map(stop => stop.customer)
 }
 
 // Books the customer with whichever of these drivers, and on whichever days, add the least driving.
@@ -227,6 +272,8 @@ fn Draft.best_pattern(edit self, id: CustomerId, driver: DriverId) -> Pattern? {
 
 // Takes all of the customer's visits out, if they have any.
 pub fn Draft.cancel(edit self, id: CustomerId) {
+  require not @is_pinned[id]
+
   service = @services[id] else return
   for day in service.days { @change_route(route_index(service.driver, day), :remove(id)) }
   @set_service(id, none)
@@ -266,6 +313,11 @@ fn RouteChange.apply(self, edit route: Route, company: Company) {
       stop = Stop(id, company.customers[id])
       opening = route.best_opening(stop) else panic("the pattern's days have room")
       route.insert(opening.at, stop)
+    }
+    :add_at(at, id) => {
+      stop = Stop(id, company.customers[id])
+      if not route.fits_at(at, stop) { panic("the saved days have room") }
+      route.insert(at, stop)
     }
     :remove(id) => route.remove(id)
     :tighten => route.tighten()

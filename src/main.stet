@@ -10,7 +10,7 @@ import ./company { Company }
 import ./input
 import ./planner
 import ./report { report }
-import ./saved { saved_text }
+import ./saved { read_saved, saved_text }
 import ./search { Effort }
 import ./sheet { Mistake }
 import ./travel { Speed }
@@ -24,6 +24,7 @@ data Options {
   speed: Speed = 40,     // the average speed on the road, in km/h
   effort: Effort = 100,  // how long to search for better rounds
   start: StartDate?,     // the Monday of week 1, such as 2027-01-11, to print dates
+  keep: cli.File?,       // a saved plan, whose days and drivers are kept where they can be
   save: cli.File?,       // also write the plan to this CSV file
 }
 
@@ -33,6 +34,7 @@ Options is cli.Cli {
   speed as "--speed KMH",
   effort as "--effort N",
   start as "--start DATE",
+  keep as "--keep FILE",
   save as "--save FILE"
 }
 
@@ -48,7 +50,12 @@ fn read_file<T: Owned>(file: cli.File, parse: fn(Str) -> T fails Mistake) -> T {
 fn read_company(options: Options) -> Company {
   drivers = read_file(options.drivers, input.read_drivers)
   customers = read_file(options.customers, text => input.read_customers(text, drivers))
-  Company { customers, drivers, speed: options.speed }
+  var company = Company { customers, drivers, speed: options.speed }
+  if options.keep is some(file) {
+    company.saved = read_file(file, text => read_saved(text, company, options.start))
+  }
+
+  company
 }
 
 fn is_an_input(file: cli.File, options: Options) -> Bool {

@@ -405,3 +405,37 @@ test "a plan is saved whole or not at all" with scenarios {
     check_all_or_nothing("c.csv d.csv --effort 0 --save p.csv")
   })
 }
+
+test "a saved plan keeps a customer on a day that a fresh plan wouldn't pick" with scenarios {
+  with_customers(cafe, () => {
+    saved = "{saved_heading}2,Tue,,Ann,Cafe,1 High St,45\n4,Tue,,Ann,Cafe,1 High St,45\n"
+    scenarios.write_file("p.csv", saved)
+    result = run_command("c.csv d.csv --keep p.csv --save p.csv")
+    expect result.exit_code == 0 and result.stdout.contains("We come on Tuesday of weeks 2 and 4.")
+    expect scenarios.read_file("p.csv") == saved
+  })
+}
+
+test "a mistake in the saved plan prints no plan, and saves none" with scenarios {
+  (rows, options, message) = each(
+    (
+      "1,Tue,2027-01-12,Ann,Village Inn,,30\n2,Fri,2027-01-22,Ann,Farm Shop,,30\n",
+      " --start 2027-01-25",
+      "line 2: 2027-01-12 isn't a whole number of four-week cycles from 2027-01-26, its date with this --start",
+    ),
+    (
+      "1,Tue,,Ann,Village Inn,,30\n2,Fri,,Ann,Farm Shop,,30\n4,Fri,,Bilal,Farm Shop,,30\n",
+      "",
+      "line 4: Farm Shop's driver is Bilal here, but Ann above",
+    ),
+  )
+
+  with_customers("Farm Shop,,51.7,-2.6,30,2,,,,\nVillage Inn,,51.7,-2.601,30,1,,,,\n", () => {
+    scenarios.write_file("p.csv", "{saved_heading}{rows}")
+    expect run_command("c.csv d.csv --keep p.csv --save p.csv{options}")
+      == CommandResult { exit_code: 2, stderr: "rounds: p.csv: {message}\n" }
+    expect scenarios.read_file("p.csv") == "{saved_heading}{rows}"
+    expect run_command("c.csv d.csv --keep x.csv")
+      == CommandResult { exit_code: 2, stderr: "rounds: x.csv: no such file or folder\n" }
+  })
+}

@@ -12,12 +12,14 @@ pub fn make_plan(company: Company, effort: Effort) -> Plan uses nothing {
   claim identical(result.company, company)
 
   obstacles = List.filled_by(company.customers.size, id => obstacle(company, id))
+  pinned = pinned_draft(company)
   var candidates = List<CustomerId>()
   for id, refusal in obstacles {
-    if refusal is none { candidates.push(id) }
+    if refusal is none and not pinned.is_pinned[id] { candidates.push(id) }
   }
 
-  var draft = improve(first_draft(company, candidates), candidates, effort)
+  hopefuls = candidates.filter(id => has_room(pinned, id))
+  var draft = improve(first_draft(pinned, hopefuls), pinned, hopefuls, effort)
   fill(edit draft, candidates)
 
   var outcomes = List<Outcome>()
@@ -35,11 +37,26 @@ pub fn make_plan(company: Company, effort: Effort) -> Plan uses nothing {
   Plan.checked(company, outcomes, rounds) else panic("the planner broke one of its rules")
 }
 
+// A draft of just those who stay put. Anyone whose visits have grown goes last, so that they can't
+// push out someone who hasn't changed.
+fn pinned_draft(company: Company) -> Draft {
+  var draft = Draft(company), longer = List<CustomerId>()
+  for id, customer in company.customers {
+    saved = company.saved_customer(id) else continue
+    if customer.minutes > saved.minutes { longer.push(id) } else { draft.try_pinning(id) }
+  }
+
+  for id in longer { draft.try_pinning(id) }
+  draft.tighten_routes()
+  draft.keep()
+  draft
+}
+
 // Frequent customers are the hardest to fit, so they should go first if there's room for everyone.
 // If there isn't, more get in when those who take the least time go first. This tries both.
-fn first_draft(company: Company, candidates: [CustomerId]) -> Draft {
-  customers = company.customers
-  var hardest_first = Draft(company), lightest_first = Draft(company)
+fn first_draft(start: Draft, candidates: [CustomerId]) -> Draft {
+  customers = start.company.customers
+  var hardest_first = copy start, lightest_first = copy start
   fill(edit hardest_first, candidates.sorted_by(id => -customers[id].contract.visits))
   fill(
     edit lightest_first,
@@ -81,6 +98,14 @@ fn obstacle(company: Company, id: CustomerId) -> Refusal? {
   }
 
   refusal
+}
+
+// Whether the customer could be booked with nobody else moved.
+fn has_room(draft: Draft, id: CustomerId) -> Bool {
+  customer = draft.company.customers[id]
+  any driver in 0..draft.company.drivers.size {
+    customer.accepts(driver) and has_pattern(customer, day => draft.has_opening(id, driver, day))
+  }
 }
 
 fn has_pattern(customer: Customer, is_open: fn(Day) -> Bool) -> Bool {

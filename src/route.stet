@@ -107,6 +107,16 @@ pub fn Route.best_opening(self, stop: Stop) -> Opening? {
   best
 }
 
+// Whether the driver would be home in time with the stop at just this position.
+pub fn Route.fits_at(self, at: Size, stop: Stop) -> Bool {
+  require at <= @stops.size
+  claim result == @has_time_for(at, stop)
+
+  proof inserting_changes_one_leg(@home, @stops, at, stop, @speed)
+  by_way_of_stop = @drive(@place_at(at - 1), stop.place) + @drive(stop.place, @place_at(at))
+  by_way_of_stop - @times.legs[at] + stop.seconds <= @spare_seconds()
+}
+
 pub fn Route.insert(edit self, at: Size, stop: Stop) {
   proved require @has_time_for(at, stop)
   claim @home == old @home and @speed == old @speed and @shift_seconds == old @shift_seconds

@@ -3,6 +3,8 @@ import random
 import ./calendar { Weekday }
 import ./company { Company, Customer, Driver, MinuteOfDay, Shift, VisitMinutes }
 import ./contract { Contract, Visits, default_gaps }
+import ./planner { make_plan }
+import ./saved { read_saved, saved_text }
 import ./travel { Place, Speed }
 
 // At this speed, a kilometer in a straight line takes a minute.
@@ -53,4 +55,53 @@ pub fn random_company(seed: Int, customer_count: Size, driver_count: Size) -> Co
   }
 
   company(customers, drivers)
+}
+
+// Gives the company a saved plan. Its customers are named C0 and so on, and its drivers D0.
+pub fn with_saved(take business: Company, text: Str) -> Company {
+  business = numbered(business)
+  business.saved = read_saved(text, business, none)
+  business
+}
+
+fn numbered(take business: Company) -> Company {
+  for id, edit person in business.customers { person.name = "C{id}" }
+  for id, edit person in business.drivers { person.name = "D{id}" }
+  business
+}
+
+// The company some time after a plan was saved, with every kind of change to its two lists.
+pub fn after_changes(seed: Int, business: Company) -> Company {
+  var rng = random.new(seed), earlier = numbered(business), later = numbered(business)
+  earlier.customers.retain(_ => rng.chance(0.75))
+  text = saved_text(make_plan(earlier, 0), none)
+
+  for edit person in later.customers {
+    match rng.below(12) {
+      0 => person.minutes += rng.between(1, 40)
+      1 => person.minutes = rng.between(1, person.minutes)
+      2 => person.place = place(rng.below(20), rng.below(20))
+      3 => person.contract.weekdays = rng.sample(Weekday.all, rng.between(2, 5))
+      4 => person.contract = customer(person.place, 1 << rng.below(3)).contract
+      5 => person.required_driver = rng.below(later.drivers.size)
+      6 => person.name = "Not {person.name}"
+      else => {}
+    }
+  }
+
+  for edit person in later.drivers {
+    if rng.chance(0.2) { person.name = "Not {person.name}" }
+    for edit hours in person.shifts {
+      shift = hours else continue
+      match rng.below(6) {
+        0 => hours = none
+        1 => hours = Shift { start: shift.start, end: shift.end - rng.below(40) }
+        else => {}
+      }
+    }
+  }
+
+  rng.shuffle(edit later.customers)
+  later.saved = read_saved(text, later, none)
+  later
 }

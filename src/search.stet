@@ -3,8 +3,8 @@
 // will do, which lets the search out of dead ends, and that allowance shrinks in stages.
 import random
 import ./calendar { cycle_days }
-import ./company { Company, CustomerId, DriverId }
-import ./draft { Draft, is_in_reach }
+import ./company { CustomerId, DriverId }
+import ./draft { Draft }
 import ./neighbors
 import ./patterns { DayCosts, cheapest_pattern }
 import ./plan { Service }
@@ -34,20 +34,26 @@ const max_small_party = 3
 const max_circles = 4
 
 type Search {
+  pinned: read Draft,
   candidates: List<CustomerId>,
   neighbors: Map<CustomerId, List<CustomerId>>,
   rng: random.Rng,
   waiting: List<CustomerId> = [],  // The candidates who had no room when this stage began.
 }
 
-// Returns the best draft that it finds, which is never worse than the one given. The candidates are
-// the customers whom some driver could serve if there were no others.
-pub fn improve(take start: Draft, candidates: [CustomerId], effort: Effort) -> Draft {
+// Returns the best draft that it finds, which is never worse than the one given. `pinned` has just
+// those who stay put, and the candidates are the others who would each fit in it.
+pub fn improve(
+  take start: Draft,
+  pinned: Draft,
+  candidates: [CustomerId],
+  effort: Effort,
+) -> Draft {
   claim result.score.is_as_good_as(old start.score)
 
-  if start.score.accepted == 0 or effort == 0 { return start }
+  if candidates.is_empty() or start.score.accepted == 0 or effort == 0 { return start }
 
-  var search = Search(start, candidates), current = copy start, best = start
+  var search = Search(pinned, candidates), current = copy start, best = start
   typical_seconds = F64(best.score.driving_seconds) / F64(best.score.accepted)
   work_per_stage = effort * work_per_customer * candidates.size / stages
   for stage in 0..stages {
@@ -68,14 +74,14 @@ pub fn improve(take start: Draft, candidates: [CustomerId], effort: Effort) -> D
   best
 }
 
-fn Search.new(start: Draft, candidates: [CustomerId]) -> Search {
-  places = candidates.map(id => start.company.customers[id].place)
+fn Search.new(pinned: Draft, candidates: [CustomerId]) -> Search {
+  places = candidates.map(id => pinned.company.customers[id].place)
   var near = Map<CustomerId, List<CustomerId>>()
   for at, positions in neighbors.nearest(places, neighbor_count) {
     near[candidates[at]] = positions.map(position => candidates[position])
   }
 
-  Search { candidates: copy candidates, neighbors: near, rng: random.new(1) }
+  Search { pinned, candidates: copy candidates, neighbors: near, rng: random.new(1) }
 }
 
 // `mean_allowance` is in seconds of driving.
@@ -192,11 +198,11 @@ fn Search.stretches(edit self, current: Draft, area: [CustomerId]) -> List<Custo
       continue
     }
 
-    stops = current.route(service.driver, service.days[@rng.below(service.days.size)]).stops
-    at = stops.find_where(stop => stop.customer == id) else panic("a booked customer has a stop")
+    stops = current.movable_stops(service.driver, service.days[@rng.below(service.days.size)])
+    at = stops.find(id) else panic("a booked customer has a stop")
     length = @rng.between(1, min(stops.size, max_stretch))
     first = @rng.between(max(at + 1 - length, 0), min(at, stops.size - length))
-    for stop in stops[first..first + length] { group.push_unique(stop.customer) }
+    for stop in stops[first..first + length] { group.push_unique(stop) }
 
     wanted -= 1
     if wanted == 0 { break }
@@ -212,14 +218,18 @@ fn Search.in_the_way(edit self, current: Draft, area: [CustomerId]) -> List<Cust
   center = area[0]
   customer = company.customers[center]
   nearby_driver = current.services[area[@rng.below(area.size)]]?.driver
-  service = @possible_service(company, center, nearby_driver else @rng.below(company.drivers.size))
+  service = @possible_service(center, nearby_driver else @rng.below(company.drivers.size))
 
   var group: List<CustomerId> = [center]
   for day in service.days {
     var route = copy current.route(service.driver, day)
     for id in group { route.remove(id) }
     while route.best_opening(Stop(center, customer)) is none {
-      leaving = route.stops[@rng.below(route.stops.size)].customer
+      // The pinned stops may be in another order by now, which leaves less room.
+      movable = route.stops.filter(stop => not current.is_pinned[stop.customer])
+      if movable.is_empty() { break }
+
+      leaving = movable[@rng.below(movable.size)].customer
       route.remove(leaving)
       group.push(leaving)
     }
@@ -228,14 +238,11 @@ fn Search.in_the_way(edit self, current: Draft, area: [CustomerId]) -> List<Cust
   group
 }
 
-// Random days that would suit the customer if there were no others, with the first driver from
-// `preferred` on who has any. That may be a distant one, if the nearby ones work the wrong days.
-fn Search.possible_service(
-  edit self,
-  company: Company,
-  id: CustomerId,
-  preferred: DriverId,
-) -> Service {
+// Random days that would suit the customer beside just those who are pinned, with the first driver
+// from `preferred` on who has any. That may be a distant one, if the nearby ones work the wrong
+// days.
+fn Search.possible_service(edit self, id: CustomerId, preferred: DriverId) -> Service {
+  company = @pinned.company
   customer = company.customers[id]
   for step in 0..company.drivers.size {
     driver = (preferred + step) % company.drivers.size
@@ -243,7 +250,7 @@ fn Search.possible_service(
 
     var costs: DayCosts = [none; cycle_days]
     for day in 0..cycle_days {
-      if is_in_reach(company, id, driver, day) { costs[day] = @rng.below(1000) }
+      if @pinned.has_opening(id, driver, day) { costs[day] = @rng.below(1000) }
     }
 
     if cheapest_pattern(customer.contract, costs) is some(pattern) {

@@ -1,6 +1,6 @@
 import ./best_plan { best_possible_score }
 import ./calendar { Day, Weekday, weekday_of }
-import ./company { Customer, Driver, Shift }
+import ./company { Company, Customer, Driver, Shift }
 import ./contract { Visits }
 import ./draft { Score }
 import ./plan { Rounds }
@@ -291,7 +291,8 @@ test "a declined neighbor is fitted in with a distant driver who has time for bo
     + List.filled(300, driver(place(0, 0), [:monday], 30))
     + [driver(place(0, 45), [:friday])]
   business = samples.company(customers, drivers)
-  var current = Draft(business), search = Search(current, [0, 1])
+  empty = Draft(business)
+  var current = Draft(business), search = Search(empty, [0, 1])
   expect current.book(0, [0])
 
   search.bring_together(edit current, 0)
@@ -306,7 +307,8 @@ test "canceling those in the way makes room for all eight visits of a declined c
   for id in 0..8 { expect current.book(id, [0]) }
   expect not current.book(8, [0])
 
-  var search = Search(current, List.filled_by(9, id => id))
+  empty = Draft(business)
+  var search = Search(empty, List.filled_by(9, id => id))
   for id in search.in_the_way(current, [8, 0]) { current.cancel(id) }
   expect current.book(8, [0])
 }
@@ -322,6 +324,7 @@ test "way is made with a distant driver, if the neighbors' driver works the wron
   var current = Draft(business)
   expect current.book(1, [0]) and current.book(2, [1]) and not current.book(0, [0, 1])
 
-  var search = Search(current, [0, 1, 2])
+  empty = Draft(business)
+  var search = Search(empty, [0, 1, 2])
   for _ in 0..10 { expect search.in_the_way(current, [0, 1]) == [0, 2] }
 }

@@ -58,7 +58,7 @@ pub fn in_nearest_rounds(draft: Draft, center: CustomerId, count: Int) -> List<C
   customers = draft.company.customers
   var party = circle_of(draft, center), booked = List<CustomerId>()
   for id, service in draft.services {
-    if service is not none { booked.push(id) }
+    if service is not none and not draft.is_pinned[id] { booked.push(id) }
   }
 
   for _ in 1..count {
@@ -72,15 +72,15 @@ pub fn in_nearest_rounds(draft: Draft, center: CustomerId, count: Int) -> List<C
 }
 
 // The customer, those who share a round with them, those who share one with any of those, and so
-// on. Their rounds have nobody else.
+// on. Their rounds have nobody else who can be moved.
 fn circle_of(draft: Draft, id: CustomerId) -> Set<CustomerId> {
   var circle = Set.of([id])
   service = draft.services[id] else return circle
   var days = copy service.days, at = 0
   while at < days.size {
-    for stop in draft.route(service.driver, days[at]).stops {
-      if not circle.add(stop.customer) { continue }
-      theirs = draft.services[stop.customer] else panic("whoever has a stop is booked")
+    for stop in draft.movable_stops(service.driver, days[at]) {
+      if not circle.add(stop) { continue }
+      theirs = draft.services[stop] else panic("whoever has a stop is booked")
       for day in theirs.days { days.push_unique(day) }
     }
 
