@@ -3,7 +3,7 @@
 import ./calendar { Day }
 import ./company { Company, CustomerId, DriverId }
 import ./contract { Contract }
-import ./draft { Score }
+import ./draft { Continuity, Score }
 import ./travel { Place, drive_seconds }
 
 // Every pattern that keeps the contract and begins with these days.
@@ -97,7 +97,31 @@ type Trial {
   patterns: List<List<List<Int>>>,  // For each customer.
   times: List<List<RoundTimes>>,    // For each driver, and each party.
   parties: List<[Party; 28]>,       // For each driver, and each day.
+  staying: List<CustomerId>,
   best: Score = Score { accepted: 0, driving_seconds: 0 },
+}
+
+// The aims in their order, where more is better.
+fn aims(score: Score) -> [Int; 5] {
+  returning = score.continuity
+  new = score.accepted - returning.accepted
+  [returning.accepted, returning.same_driver, returning.same_days, new, -score.driving_seconds]
+}
+
+// The score with one more customer accepted, before any driving for them.
+pub fn with_booking(
+  take score: Score,
+  company: Company,
+  id: CustomerId,
+  driver: DriverId,
+  days: [Int],
+) -> Score {
+  score.accepted += 1
+  saved = company.saved_customer(id) else return score
+  score.continuity.accepted += 1
+  if saved.driver == driver { score.continuity.same_driver += 1 }
+  if saved.days.map(day => Int(day)) == days { score.continuity.same_days += 1 }
+  score
 }
 
 pub fn best_possible_score(company: Company) -> Score {
@@ -108,6 +132,7 @@ pub fn best_possible_score(company: Company) -> Score {
       List.filled_by(1 << company.customers.size, party => round_times(company, driver.home, party))
     }),
     parties: company.drivers.map(_ => [0; 28]),
+    staying: who_stays_put(company),
   }
 
   trial.try_all(0, Score { accepted: 0, driving_seconds: 0 })
@@ -117,31 +142,41 @@ pub fn best_possible_score(company: Company) -> Score {
 // Tries each way to serve or decline the customers from `next` on.
 fn Trial.try_all(edit self, next: CustomerId, so_far: Score) {
   // Serving more customers never takes less driving.
-  most_accepted = so_far.accepted + @company.customers.size - next
-  if (-most_accepted, so_far.driving_seconds) >= (-@best.accepted, @best.driving_seconds) { return }
+  var at_most = aims(so_far)
+  for id in next..@company.customers.size {
+    if @company.is_returning(id) {
+      for aim in 0..3 { at_most[aim] += 1 }
+    } else {
+      at_most[3] += 1
+    }
+  }
+
+  if at_most <= aims(@best) { return }
   if next == @company.customers.size {
     @best = so_far
     return
   }
 
+  stays_put = @staying.has(next)
   for driver in 0..@company.drivers.size {
     if @company.customers[next].required_driver is some(required) and required != driver {
       continue
     }
 
     for days in copy @patterns[next] {
-      added = @added_driving(next, driver, days) else continue
-      for day in days { @parties[driver][day] += 1 << next }
-      @try_all(next + 1, Score {
-        accepted: so_far.accepted + 1,
-        driving_seconds: so_far.driving_seconds + added,
-      })
+      var score = with_booking(so_far, @company, next, driver, days)
+      is_kept = score.continuity.same_driver > so_far.continuity.same_driver
+        and score.continuity.same_days > so_far.continuity.same_days
+      if stays_put and not is_kept { continue }
 
+      score.driving_seconds += @added_driving(next, driver, days) else continue
+      for day in days { @parties[driver][day] += 1 << next }
+      @try_all(next + 1, score)
       for day in days { @parties[driver][day] -= 1 << next }
     }
   }
 
-  @try_all(next + 1, so_far)
+  if not stays_put { @try_all(next + 1, so_far) }
 }
 
 // Returns none if the driver would be late or off on one of the days.

@@ -12,13 +12,36 @@ import ./route { Route, Stop, customers_of, driving, visiting }
 import ./timetable { round_seconds }
 import ./travel { Place, Speed, drive_seconds }
 
-pub data Score { accepted: Int, driving_seconds: Int }
+// How many returning customers are accepted, have their saved driver and have their saved days.
+// Those are the first aims, in that order.
+pub data Continuity { accepted: Int = 0, same_driver: Int = 0, same_days: Int = 0 }
 
-// Accepting another customer is worth any amount of driving. With as many accepted, this score may
-// have up to `allowance` seconds more.
+pub Continuity is Ordered
+
+pub data Score { continuity: Continuity = Continuity {}, accepted: Int, driving_seconds: Int }
+
+// After continuity, accepting another customer is worth any amount of driving. With as many
+// accepted, this score may have up to `allowance` seconds more.
 pub fn Score.is_as_good_as(self, other: Score, allowance: Int = 0) -> Bool {
+  if @continuity != other.continuity { return @continuity > other.continuity }
   if @accepted != other.accepted { return @accepted > other.accepted }
   @driving_seconds <= other.driving_seconds + allowance
+}
+
+// What one customer's booking counts for.
+fn continuity_of(company: Company, id: CustomerId, driver: DriverId, days: [Day]) -> Continuity {
+  saved = company.saved_customer(id) else return Continuity {}
+  Continuity {
+    accepted: 1,
+    same_driver: Int(saved.driver == driver),
+    same_days: Int(saved.days == days),
+  }
+}
+
+fn Continuity.add(edit self, other: Continuity, times: Int) {
+  @accepted += times * other.accepted
+  @same_driver += times * other.same_driver
+  @same_days += times * other.same_days
 }
 
 pub type Draft {
@@ -157,15 +180,20 @@ pub fn Draft.movable_stops(self, driver: DriverId, day: Day) -> List<CustomerId>
 }
 
 // Books the customer with whichever of these drivers, and on whichever days, add the least driving.
-// That's what brings neighbors together. Returns false if there's no room.
+// That's what brings neighbors together. A saved driver and saved days come before that. Returns
+// false if there's no room.
 pub fn Draft.book(edit self, id: CustomerId, drivers: [DriverId]) -> Bool {
   require @services[id] is none
 
-  var best: (DriverId, Pattern)? = none
+  var best: (DriverId, Pattern)? = none, to_beat = Continuity {}
   for driver in drivers {
     pattern = @best_pattern(id, driver) else continue
-    if best is some((_, cheapest)) and cheapest.cost <= pattern.cost { continue }
-    best = (driver, pattern)
+    continuity = continuity_of(@company, id, driver, pattern.days)
+    if best is some((_, chosen)) and (continuity, chosen.cost) <= (to_beat, pattern.cost) {
+      continue
+    }
+
+    (best, to_beat) = ((driver, pattern), continuity)
   }
 
   (driver, pattern) = best else return false
@@ -208,7 +236,8 @@ pub fn Draft.book_ahead_of(
     common.max_gap = min(common.max_gap, contract.max_gap)
   }
 
-  pattern = cheapest_pattern(common, costs)
+  pattern = saved_pattern(@company, id, costs)
+    else cheapest_pattern(common, costs)
     else cheapest_pattern(customer.contract, costs)
     else return false
   @book_on(id, driver, pattern.days)
@@ -267,7 +296,17 @@ fn Draft.best_pattern(edit self, id: CustomerId, driver: DriverId) -> Pattern? {
     @work += route.stops.size
   }
 
-  cheapest_pattern(customer.contract, detours)
+  saved_pattern(@company, id, detours) else cheapest_pattern(customer.contract, detours)
+}
+
+// The customer's saved days, if those still keep their contract and are all on offer.
+pub fn saved_pattern(company: Company, id: CustomerId, costs: DayCosts) -> Pattern? {
+  saved = try company.saved_customer(id)
+  if not company.customers[id].contract.allows(saved.days) { return none }
+
+  var cost = 0
+  for day in saved.days { cost += try costs[day] }
+  Pattern { days: saved.days, cost }
 }
 
 // Takes all of the customer's visits out, if they have any.
@@ -328,6 +367,14 @@ fn Draft.set_service(edit self, id: CustomerId, take service: Service?) {
   proved require is_fair_booking(@company, id, service)
 
   @score.accepted += Int(service is not none) - Int(@services[id] is not none)
+  if @services[id] is some(lost) {
+    @score.continuity.add(continuity_of(@company, id, lost.driver, lost.days), -1)
+  }
+
+  if service is some(gained) {
+    @score.continuity.add(continuity_of(@company, id, gained.driver, gained.days), 1)
+  }
+
   before = replace(edit @services[id], service)
   if not @kept_services.has(id) { @kept_services[id] = before }
 }

@@ -18,8 +18,16 @@ pub fn make_plan(company: Company, effort: Effort) -> Plan uses nothing {
     if refusal is none and not pinned.is_pinned[id] { candidates.push(id) }
   }
 
+  // Those who are returning are planned by themselves first, with no new customers in their way.
+  candidates.sort_by(id => not company.is_returning(id))
   hopefuls = candidates.filter(id => has_room(pinned, id))
-  var draft = improve(first_draft(pinned, hopefuls), pinned, hopefuls, effort)
+  returning = hopefuls.filter(id => company.is_returning(id))
+  var draft = copy pinned
+  if 0 < returning.size < hopefuls.size {
+    draft = improve(first_draft(draft, returning), pinned, returning, effort)
+  }
+
+  draft = improve(first_draft(draft, hopefuls), pinned, hopefuls, effort)
   fill(edit draft, candidates)
 
   var outcomes = List<Outcome>()
@@ -54,9 +62,9 @@ fn pinned_draft(company: Company) -> Draft {
 
 // Frequent customers are the hardest to fit, so they should go first if there's room for everyone.
 // If there isn't, more get in when those who take the least time go first. This tries both.
-fn first_draft(start: Draft, candidates: [CustomerId]) -> Draft {
+fn first_draft(take start: Draft, candidates: [CustomerId]) -> Draft {
   customers = start.company.customers
-  var hardest_first = copy start, lightest_first = copy start
+  var hardest_first = copy start, lightest_first = start
   fill(edit hardest_first, candidates.sorted_by(id => -customers[id].contract.visits))
   fill(
     edit lightest_first,
