@@ -2,7 +2,7 @@
 // a plan that's printed keeps the rules.
 import ./calendar { Day, cycle_days }
 import ./company { Company, CustomerId, Driver, DriverId }
-import ./refusal { Refusal, find_refusal, would_fit }
+import ./refusal { Refusal, find_refusal, fits_without_new, would_fit, would_fit_without_new }
 import ./timetable { are_customers, round_seconds, timetable }
 
 pub data Service { driver: DriverId, days: List<Day> }
@@ -27,6 +27,19 @@ pub type Plan {
     if outcome is :declined(refusal) {
       not would_fit(@company, @rounds, customer) and refusal.is_true(@company, @rounds, customer)
     }
+  }
+
+  // No returning customer is declined for the sake of new ones.
+  claim every customer, outcome in @outcomes {
+    if outcome is :declined(_) and @company.is_returning(customer) {
+      not would_fit_without_new(@company, @rounds, customer)
+    }
+  }
+
+  // Whoever's saved driver and days suit them, and whose saved rounds fit, has that driver and
+  // days.
+  claim every customer, outcome in @outcomes {
+    if is_undisturbed(@company, customer) { outcome.is_as_saved(@company, customer) }
   }
 
   // Each stop is at a customer.
@@ -72,6 +85,23 @@ pub spec fn suits_customer(company: Company, id: Int, driver: DriverId, days: [D
     and if customer.required_driver is some(required) { driver == required }
 }
 
+// The saved rounds are timed as things are now, without the customers who have gone.
+spec fn is_undisturbed(company: Company, id: CustomerId) -> Bool {
+  saved = company.saved_customer(id) else return false
+  driver = saved.driver else return false
+  person = company.drivers.get(driver) else return false
+  suits_customer(company, id, driver, saved.days) and every day in saved.days {
+    is_home_in_time(company, person, day, company.saved_round(driver, day))
+  }
+}
+
+pub fn Outcome.is_as_saved(self, company: Company, id: CustomerId) -> Bool {
+  self is :accepted(service)
+    and company.saved_customer(id) is some(saved)
+    and saved.driver == service.driver
+    and saved.days == service.days
+}
+
 fn Outcome.is_due(self, driver: DriverId, day: Day) -> Bool {
   self is :accepted(service) and service.driver == driver and service.days.has(day)
 }
@@ -84,6 +114,8 @@ pub fn Plan.checked(company: Company, outcomes: [Outcome], rounds: [Rounds]) -> 
   if not stops_were_promised(outcomes, rounds) { return none }
   if not rounds_fit_shifts(company, rounds) { return none }
   if not refusals_are_true(company, outcomes, rounds) { return none }
+  if not returning_come_first(company, outcomes, rounds) { return none }
+  if not undisturbed_stay_put(company, outcomes) { return none }
 
   // A promised visit is made once, and every stop was promised, so any other count is 0.
   prove every driver in 0..rounds.size {
@@ -128,6 +160,55 @@ fn refusals_are_true(company: Company, outcomes: [Outcome], rounds: [Rounds]) ->
     if outcome is :declined(refusal) and find_refusal(company, rounds, id) != refusal {
       return false
     }
+  }
+
+  true
+}
+
+fn returning_come_first(company: Company, outcomes: [Outcome], rounds: [Rounds]) -> Bool {
+  claim if result {
+    every customer, outcome in outcomes {
+      if outcome is :declined(_) and company.is_returning(customer) {
+        not would_fit_without_new(company, rounds, customer)
+      }
+    }
+  }
+
+  for id, outcome in outcomes {
+    if outcome is :declined(_)
+        and company.is_returning(id)
+        and fits_without_new(company, rounds, id) {
+      return false
+    }
+  }
+
+  true
+}
+
+fn undisturbed_stay_put(company: Company, outcomes: [Outcome]) -> Bool {
+  claim if result {
+    every customer, outcome in outcomes {
+      if is_undisturbed(company, customer) { outcome.is_as_saved(company, customer) }
+    }
+  }
+
+  for id, outcome in outcomes {
+    if not outcome.is_as_saved(company, id) and could_stay(company, id) { return false }
+  }
+
+  true
+}
+
+fn could_stay(company: Company, id: CustomerId) -> Bool {
+  claim result == is_undisturbed(company, id)
+
+  saved = company.saved_customer(id) else return false
+  driver = saved.driver else return false
+  (customer, person) = (company.customers[id], company.drivers[driver])
+  if not customer.accepts(driver) or not customer.contract.allows(saved.days) { return false }
+
+  for day in saved.days {
+    if not fits_shift(company, person, day, company.saved_round(driver, day)) { return false }
   }
 
   true

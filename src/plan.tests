@@ -81,3 +81,31 @@ test "a late return, or a round on a day off, is caught" {
   expect not passes(promise(2, [0, 14]), [(2, 0), (2, 14)])
   expect not passes(promise(0, [1, 15]), [(0, 1), (0, 15)])
 }
+
+test "moving a customer whose saved rounds still suit and fit is caught" {
+  saved_with = each(0..3)
+  business = samples.with_saved(
+    one_customer(),
+    "week,day,driver,name,minutes\n2,Mon,D{saved_with},C0,30\n4,Mon,D{saved_with},C0,30\n",
+  )
+
+  // The last driver has too little time, so their customer is free to move.
+  expect passes(promise(1, [7, 21]), [(1, 7), (1, 21)], business) == (saved_with != 0)
+  expect passes(promise(1, [0, 14]), [(1, 0), (1, 14)], business) == (saved_with == 2)
+}
+
+test "declining a returning customer is caught if it's a new one who has the room" {
+  saved_rows = each("", "1,Tue,Gone,C0,10\n", "1,Tue,Gone,C0,10\n1,Tue,Gone,C1,10\n")
+  business = samples.with_saved(
+    samples.company(List.filled(2, customer(place(0, 0), 4, 10)), [
+      driver(place(0, 0), [:monday], 10),
+    ]),
+    "week,day,driver,name,minutes\n{saved_rows}",
+  )
+
+  mondays: List<Day> = [0, 7, 14, 21]
+  var rounds = [List<CustomerId>(); cycle_days]
+  for day in mondays { rounds[day] = [1] }
+  expect (Plan.checked(business, [:declined(:no_room), promise(0, mondays)], [rounds]) is none)
+    == (business.is_returning(0) and not business.is_returning(1))
+}

@@ -29,6 +29,7 @@ pub fn make_plan(company: Company, effort: Effort) -> Plan uses nothing {
 
   draft = improve(first_draft(draft, hopefuls), pinned, hopefuls, effort)
   fill(edit draft, candidates)
+  while make_way(edit draft, candidates) { fill(edit draft, candidates) }
 
   var outcomes = List<Outcome>()
   for id, service in draft.services {
@@ -79,7 +80,7 @@ fn first_draft(take start: Draft, candidates: [CustomerId]) -> Draft {
 
 // Tightens the routes and books whoever fits, until nobody else does.
 fn fill(edit draft: Draft, candidates: [CustomerId]) {
-  drivers: List<DriverId> = List.filled_by(draft.company.drivers.size, driver => driver)
+  drivers = all_drivers(draft.company)
   loop {
     draft.tighten_routes()
     before = draft.score.accepted
@@ -90,6 +91,39 @@ fn fill(edit draft: Draft, candidates: [CustomerId]) {
     draft.keep()
     if draft.score.accepted == before { return }
   }
+}
+
+// Books one returning customer whom only new ones are keeping out, and cancels the new customers in
+// those rounds. Returns false if there's nobody like that.
+fn make_way(edit draft: Draft, candidates: [CustomerId]) -> Bool {
+  company = draft.company
+  declined = candidates.filter(id => company.is_returning(id) and draft.services[id] is none)
+  if declined.is_empty() { return false }
+
+  var without_new = copy draft
+  for id in candidates {
+    if not company.is_returning(id) { without_new.cancel(id) }
+  }
+
+  drivers = all_drivers(company)
+  for id in declined {
+    if not without_new.book(id, drivers) { continue }
+    service = without_new.services[id] else panic("they were just booked")
+    for day in service.days {
+      for other in draft.movable_stops(service.driver, day) {
+        if not company.is_returning(other) { draft.cancel(other) }
+      }
+    }
+
+    if not draft.book(id, [service.driver]) { panic("those rounds have the same room") }
+    return true
+  }
+
+  false
+}
+
+fn all_drivers(company: Company) -> List<DriverId> {
+  List.filled_by(company.drivers.size, driver => driver)
 }
 
 // Why this customer couldn't be served even if there were no others.

@@ -96,6 +96,24 @@ test "someone who stays put isn't moved to let others in" {
     == [:accepted(Service { driver: 0, days: [0] }), :declined(:no_room), :declined(:no_room)]
 }
 
+test "way is made for a returning customer whom only new ones keep out" {
+  // The first was monthly and is now weekly. The last is in another driver's round.
+  customers = [4, 1, 1].map(visits => customer(place(0, 0), visits, 10))
+  business = samples.with_saved(
+    samples.company(customers, [
+      driver(place(0, 0), [:monday], 10),
+      driver(place(9, 0), [:friday]),
+    ]),
+    "week,day,driver,name,minutes\n1,Mon,D0,C0,10\n",
+  )
+
+  var draft = Draft(business)
+  expect draft.book(1, [0]) and draft.book(2, [1])
+  expect make_way(edit draft, [0, 1, 2])
+  expect draft.services.map(service => service?.driver) == [some(0), none, some(1)]
+  expect not make_way(edit draft, [0, 1, 2])
+}
+
 type SomeDrivers = Int where 1 <= it <= 3
 
 test "just those whom the rule names are pinned, and they keep their driver and days" (

@@ -13,7 +13,7 @@ pub type Refusal =
   | no_room       // The rounds are full.
 
 // What a driver needs on each of a customer's days.
-type Need = at_work | time_alone | time_in_round
+type Need = at_work | time_alone | time_in_round | time_without_new
 
 // The reason is the first thing that stands in the customer's way.
 pub spec fn Refusal.is_true(self, company: Company, rounds: [Rounds], id: CustomerId) -> Bool {
@@ -31,6 +31,11 @@ pub spec fn Refusal.is_true(self, company: Company, rounds: [Rounds], id: Custom
 // Whether the customer could be added to one driver's rounds, with no other stop moved.
 pub spec fn would_fit(company: Company, rounds: [Rounds], id: CustomerId) -> Bool {
   could_serve(company, rounds, id, :time_in_round)
+}
+
+// The same, if the new customers were taken out of those rounds.
+pub spec fn would_fit_without_new(company: Company, rounds: [Rounds], id: CustomerId) -> Bool {
+  could_serve(company, rounds, id, :time_without_new)
 }
 
 // Whether a driver who may come has what's needed.
@@ -71,6 +76,9 @@ spec fn Need.is_met(
     :at_work => true
     :time_alone => round_seconds(company, driver.home, [id]) <= seconds
     :time_in_round => has_room(company, driver, stops, id, seconds)
+    :time_without_new => {
+      has_room(company, driver, stops.filter(stop => company.is_returning(stop)), id, seconds)
+    }
   }
 }
 
@@ -100,6 +108,13 @@ pub fn find_refusal(company: Company, rounds: [Rounds], id: CustomerId) -> Refus
   if not any_driver_has(company, rounds, id, :at_work) { return :no_driver }
   if not any_driver_has(company, rounds, id, :time_alone) { return :out_of_reach }
   :no_room
+}
+
+pub fn fits_without_new(company: Company, rounds: [Rounds], id: CustomerId) -> Bool {
+  require rounds.size == company.drivers.size, id < company.customers.size
+  claim result == would_fit_without_new(company, rounds, id)
+
+  any_driver_has(company, rounds, id, :time_without_new)
 }
 
 fn any_driver_has(company: Company, rounds: [Rounds], id: CustomerId, need: Need) -> Bool {
@@ -154,6 +169,9 @@ fn day_has(
     :at_work => true
     :time_alone => timetable(company, driver.home, [id]).back_home <= seconds
     :time_in_round => fits_somewhere(company, driver, stops, id, seconds)
+    :time_without_new => {
+      fits_somewhere(company, driver, stops.filter(stop => company.is_returning(stop)), id, seconds)
+    }
   }
 }
 
