@@ -439,3 +439,254 @@ test "a mistake in the saved plan prints no plan, and saves none" with scenarios
       == CommandResult { exit_code: 2, stderr: "rounds: x.csv: no such file or folder\n" }
   })
 }
+
+fn write_company(customer_rows: [Str], driver_rows: [Str]) {
+  customers = "name,latitude,longitude,minutes,visits,days\n{customer_rows.join("\n")}\n"
+  scenarios.write_file("c.csv", customers)
+  scenarios.write_file(
+    "d.csv",
+    "name,latitude,longitude,mon,tue,wed,thu,fri\n{driver_rows.join("\n")}\n",
+  )
+}
+
+// Expects the whole report from keeping to p.csv.
+fn expect_kept(options: Str, exit_code: u8, summary: [Str], sections: [Text]) {
+  expect run_command("c.csv d.csv --keep p.csv{options}")
+    == CommandResult { exit_code, stdout: "{summary.join("\n")}\n\n{sections.join("")}" }
+}
+
+fn changes_section(entries: [Str]) -> Text { "== CHANGES ==\n\n{entries.join("\n\n")}\n\n" }
+
+const to_school = "09:10  20 min  School\n10:39          Back home"
+const full_time_bilal = "Bilal,51.68,-2.6,{long_days},08:00-16:00"
+
+test "customers keep their days as others join and leave, even if moving would share a trip"
+    with scenarios {
+  with_customers("", () => {
+    write_company(["{farm_shop},4,Mon Fri", "{village_inn},4,Tue Fri"], [full_time_ann])
+    expect run_command("c.csv d.csv --save p.csv") == CommandResult {
+      stdout: summary_of("2 of 2 customers", "8 visits in 4 rounds, with 8 h 41 min")
+        + anns_rounds([("Friday", shop_and_inn.join("\n"))])
+        + anns_notices([("Farm Shop", "Friday", 4), ("Village Inn", "Friday", 4)]),
+    }
+
+    write_company(
+      [
+        "School,51.72,-2.605,20,4,Mon",
+        "{farm_shop},4,Mon Fri",
+        "Old Mill,51.69,-2.57,45,4,Wed Fri",
+      ],
+      [full_time_ann],
+    )
+    accepted = "Accepted 3 of 3 customers."
+    totals = "Each cycle has 12 visits in 8 rounds, with 18 h 6 min of driving."
+    since = "Since the saved plan: 1 kept, 0 moved, 2 new, 1 stopped."
+    expect_kept(
+      " --save p.csv",
+      0,
+      [accepted, totals, since],
+      [
+        changes_section([
+          "School\n  New.",
+          "Old Mill\n  New.",
+          "Village Inn\n  Stopped. It was Ann, every Friday.",
+        ]),
+        anns_rounds([
+          ("Monday", to_school),
+          ("Friday", "09:06  30 min  Farm Shop\n09:40  45 min  Old Mill\n11:28          Back home"),
+        ]),
+        anns_notices([
+          ("School", "Monday", 4),
+          ("Farm Shop", "Friday", 4),
+          ("Old Mill", "Friday", 4),
+        ]),
+      ],
+    )
+
+    write_company(
+      ["Old Mill,51.69,-2.57,45,4,", "FARM SHOP,51.7,-2.6,30,4,", "School,51.72,-2.605,20,4,"],
+      [full_time_ann],
+    )
+    expect_kept(
+      "",
+      0,
+      [accepted, totals, "Since the saved plan: 3 kept, 0 moved, 0 new, 0 stopped."],
+      [
+        anns_rounds([
+          ("Monday", to_school),
+          ("Friday", "09:04  45 min  Old Mill\n09:53  30 min  FARM SHOP\n11:28          Back home"),
+        ]),
+        anns_notices([
+          ("Old Mill", "Friday", 4),
+          ("FARM SHOP", "Friday", 4),
+          ("School", "Monday", 4),
+        ]),
+      ],
+    )
+  })
+}
+
+const shop_moved = "Farm Shop\n  Moved. It was Ann, every Friday.\n"
+  + "  The changeover gap is 3 days, outside their limits."
+
+const shop_for_an_hour: [Str; 2] = ["09:06  60 min  Farm Shop", "11:11          Back home"]
+
+test "the customer whose visits grew is the one who moves, and keeps their driver" with scenarios {
+  with_customers("", () => {
+    write_company(
+      ["Farm Shop,51.7,-2.6,60,4,Mon Fri", "{village_inn},4,Mon Fri"],
+      ["Ann,51.4,-2.6,08:00-16:00,off,off,off,08:00-11:30", full_time_bilal],
+    )
+    rows =
+      [1, 2, 3, 4].map(week => "{week},Fri,,Ann,Farm Shop,,30\n{week},Fri,,Ann,Village Inn,,30\n")
+    scenarios.write_file("p.csv", "{saved_heading}{rows.join("")}")
+
+    summary: [Str; 3] = [
+      "Accepted 2 of 2 customers.",
+      "Each cycle has 8 visits in 8 rounds, with 17 h 21 min of driving.",
+      "Since the saved plan: 1 kept, 1 moved, 0 new, 0 stopped.",
+    ]
+
+    expect_kept("", 0, summary, [
+      changes_section([shop_moved]),
+      "== ROUNDS ==\n\n",
+      in_each_week([
+        round_from_eight("Monday: Ann, until 16:00", shop_for_an_hour),
+        round_from_eight("Friday: Ann, until 11:30", inn_alone),
+      ]),
+      anns_notices([("Farm Shop", "Monday", 4), ("Village Inn", "Friday", 4)]),
+    ])
+  })
+}
+
+test "when a driver leaves, their customers keep their days" with scenarios {
+  rounds_and_notices = """
+    == ROUNDS ==
+
+    Week 1, Tuesday 2027-03-09: Bilal, until 16:00
+      08:00          Leave home
+      08:05  30 min  Village Inn
+      08:39          Back home
+
+    Week 2, Friday 2027-03-19: Bilal, until 16:00
+      08:00          Leave home
+      08:05  30 min  Farm Shop
+      08:39          Back home
+
+    Week 4, Friday 2027-04-02: Bilal, until 16:00
+      08:00          Leave home
+      08:05  30 min  Farm Shop
+      08:39          Back home
+
+    == NOTICES ==
+
+    Farm Shop
+      Your driver is Bilal.
+      We come on Friday of weeks 2 and 4.
+      That's 2 visits in each four-week cycle.
+      Week 1 begins on 2027-03-08. In that cycle, we come on:
+        Fri 2027-03-19  Fri 2027-04-02
+
+    Village Inn
+      Your driver is Bilal.
+      We come on Tuesday of week 1.
+      That's 1 visit in each four-week cycle.
+      Week 1 begins on 2027-03-08. In that cycle, we come on:
+        Tue 2027-03-09
+
+    """
+
+  with_customers("", () => {
+    write_company(["{farm_shop},2,", "{village_inn},1,"], [full_time_bilal])
+    rows = "1,Tue,2027-01-12,Ann,Village Inn,,30\n2,Fri,2027-01-22,Ann,Farm Shop,,30\n"
+      + "4,Fri,2027-02-05,Ann,Farm Shop,,30\n"
+    scenarios.write_file("p.csv", "{saved_heading}{rows}")
+
+    summary: [Str; 3] = [
+      "Accepted 2 of 2 customers.",
+      "Each cycle has 3 visits in 3 rounds, with 0 h 27 min of driving.",
+      "Since the saved plan: 0 kept, 2 moved, 0 new, 0 stopped.",
+    ]
+
+    expect_kept(" --start 2027-03-08", 0, summary, [
+      changes_section([
+        "Farm Shop\n  Moved. It was Ann, on Friday of weeks 2 and 4.",
+        "Village Inn\n  Moved. It was Ann, on Tuesday of week 1.",
+      ]),
+      rounds_and_notices,
+    ])
+  })
+}
+
+test "one returning customer comes before two new ones" with scenarios {
+  with_customers("", () => {
+    write_company(
+      [
+        "Old Mill,51.69,-2.57,20,4,Mon",
+        "School,51.72,-2.605,20,4,Mon",
+        "Farm Shop,51.7,-2.6,60,4,Mon Fri",
+        "{village_inn},2,Fri",
+      ],
+      ["Ann,51.4,-2.6,08:00-11:20,off,off,off,off"],
+    )
+    rows = "1,Fri,,Ann,Farm Shop,,60\n2,Fri,,Ann,Farm Shop,,60\n2,Fri,,Ann,Village Inn,,30\n"
+      + "3,Fri,,Ann,Farm Shop,,60\n4,Fri,,Ann,Farm Shop,,60\n4,Fri,,Ann,Village Inn,,30\n"
+    scenarios.write_file("p.csv", "{saved_heading}{rows}")
+
+    summary: [Str; 3] = [
+      "Accepted 1 of 4 customers.",
+      "Each cycle has 4 visits in 4 rounds, with 8 h 41 min of driving.",
+      "Since the saved plan: 0 kept, 1 moved, 0 new, 1 stopped.",
+    ]
+
+    no_room = "  No room was found for all of the visits in the rounds of any one driver.\n\n"
+    expect_kept("", 1, summary, [
+      changes_section([
+        shop_moved,
+        "Village Inn\n  Stopped. It was Ann, on Friday of weeks 2 and 4.",
+      ]),
+      "== DECLINED ==\n\nOld Mill\n{no_room}School\n{no_room}",
+      "Village Inn\n  The visits don't fall within the working days of any one driver.\n\n",
+      "== ROUNDS ==\n\n",
+      in_each_week([round_from_eight("Monday: Ann, until 11:20", shop_for_an_hour)]),
+      anns_notices([("Farm Shop", "Monday", 4)]),
+    ])
+  })
+}
+
+test "a changeover gap is told if it's too short or too long, and those who have gone come last"
+    with scenarios {
+  expected = """
+    Since the saved plan: 0 kept, 3 moved, 0 new, 2 stopped.
+
+    == CHANGES ==
+
+    Gym
+      Moved. It was Ann, on Monday of week 1.
+      The changeover gap is 29 days, outside their limits.
+
+    Inn
+      Moved. It was Ann, on Monday of week 4.
+
+    Spa, 2 Mill Lane
+      Moved. It was Ann, on Sunday of week 4.
+      The changeover gap is 2 days, outside their limits.
+
+    Zoo, 9 Park Rd
+      Stopped. It was Cy, on Tuesday of week 1.
+
+    Bar
+      Stopped. It was Ann, on Wednesday of week 1.
+
+    == ROUNDS ==
+    """
+
+  rows =
+    "Gym,,51.4,-2.6,5,4,Tue,,,\nInn,,51.4,-2.6,5,4,Tue,,,8\nSpa,2 Mill Lane,51.4,-2.6,5,4,Tue,,3,\n"
+  with_customers(rows, () => {
+    saved = "1,Mon,,Ann,gym,,5\n1,Tue,,Cy,Zoo,9 Park Rd,5\n1,Wed,,Ann,Bar,,5\n4,Mon,,Ann,Inn,,5\n"
+      + "4,Sun,,Ann,Spa,2 MILL LANE,5\n"
+    scenarios.write_file("p.csv", "{saved_heading}{saved}")
+    expect run_command("c.csv d.csv --keep p.csv").stdout.contains(expected)
+  })
+}

@@ -38,7 +38,7 @@ pub fn RegularDays.new(days: [Day]) -> RegularDays {
 }
 
 // Whether any round stops at the customer on this day.
-spec fn is_visited_on(plan: Plan, id: CustomerId, day: Day) -> Bool {
+pub spec fn is_visited_on(plan: Plan, id: CustomerId, day: Day) -> Bool {
   any rounds in plan.rounds { rounds[day].has(id) }
 }
 

@@ -1,7 +1,9 @@
-// Words a plan for people: a summary, who was declined, each day's rounds, and the notices.
+// Words a plan for people: a summary, what has changed, who was declined, each day's rounds, and
+// the notices.
 import unicode
 import ./calendar { Day, StartDate, cycle_days, date_of, week_of, weekday_of }
-import ./company { Company, Customer, DriverId }
+import ./changes { Change, change_for }
+import ./company { Company, Customer, DriverId, SavedCustomer, SavedPlan }
 import ./contract { Contract }
 import ./notice { Notice, RegularDays, notice_for }
 import ./plan { Plan }
@@ -28,6 +30,7 @@ pub fn report(plan: Plan, start: StartDate?) -> Text uses nothing {
   }
 
   summary(plan)
+    + (if plan.company.saved is some(saved) { changes_since(saved, plan) } else { "" })
     + section("DECLINED", declined)
     + section("ROUNDS", rounds)
     + section("NOTICES", notices)
@@ -56,6 +59,46 @@ fn summary(plan: Plan) -> Text {
     + "with {minutes / 60} h {minutes % 60} min of driving.\n"
 }
 
+// The summary's third line, and the section that follows it.
+fn changes_since(saved: SavedPlan, plan: Plan) -> Text {
+  var entries = List<Text>(), kept = 0, moved = 0, new = 0, stopped = saved.gone.size
+  for id, customer in plan.company.customers {
+    change = change_for(plan, id) else {
+      if plan.outcomes[id] is :accepted(_) { kept += 1 }
+      continue
+    }
+
+    entries.push(change_text(name_and_address(customer.name, customer.address), change))
+    match change {
+      :new => new += 1
+      :moved(_, _) => moved += 1
+      :stopped(_) => stopped += 1
+    }
+  }
+
+  for gone in saved.gone {
+    entries.push(change_text(name_and_address(gone.name, gone.address), :stopped(gone)))
+  }
+
+  "Since the saved plan: {kept.with_commas()} kept, {moved.with_commas()} moved, "
+    + "{new.with_commas()} new, {stopped.with_commas()} stopped.\n"
+    + section("CHANGES", entries)
+}
+
+fn change_text(who: Str, change: Change) -> Text {
+  match change {
+    :new => "{who}\n  New.\n"
+    :moved(was, none) => "{who}\n  Moved. {what_it_was(was)}\n"
+    :moved(was, some(gap)) => "{who}\n  Moved. {what_it_was(was)}\n"
+      + "  The changeover gap is {gap.with_noun("day", "days")}, outside their limits.\n"
+    :stopped(was) => "{who}\n  Stopped. {what_it_was(was)}\n"
+  }
+}
+
+fn what_it_was(saved: SavedCustomer) -> Text {
+  "It was {saved.driver_name}, {in_words(RegularDays(saved.days))}."
+}
+
 fn explanation(company: Company, customer: Customer, refusal: Refusal) -> Text {
   who = if customer.required_driver is some(id) {
     company.drivers[id].name
@@ -70,7 +113,7 @@ fn explanation(company: Company, customer: Customer, refusal: Refusal) -> Text {
     :no_room => "No room was found for all of the visits in the rounds of {who}."
   }
 
-  "{name_and_address(customer)}\n  {reason}\n"
+  "{name_and_address(customer.name, customer.address)}\n  {reason}\n"
 }
 
 // A weekday comes four times in a cycle. With enough of them, only the gaps can be in the way.
@@ -99,7 +142,7 @@ fn round_sheet(plan: Plan, id: DriverId, day: Day, start: StartDate?) -> Text {
       "",
       clock(departure + times.arrivals[at]),
       "{customer.minutes} min",
-      name_and_address(customer),
+      name_and_address(customer.name, customer.address),
     ])
   }
 
@@ -110,7 +153,8 @@ fn round_sheet(plan: Plan, id: DriverId, day: Day, start: StartDate?) -> Text {
 }
 
 fn notice_text(company: Company, notice: Notice, start: StartDate?) -> Text {
-  "{name_and_address(company.customers[notice.customer])}\n"
+  customer = company.customers[notice.customer]
+  "{name_and_address(customer.name, customer.address)}\n"
     + "  Your driver is {notice.driver_name}.\n"
     + "  We come {in_words(notice.regular)}.\n"
     + "  That's {notice.days.size.with_noun("visit", "visits")} in each four-week cycle.\n"
@@ -139,8 +183,8 @@ fn week_numbers(numbers: [Int]) -> Text {
   "{if words.size == 1 { "week" } else { "weeks" }} {listed(words.map(word => word[..]))}"
 }
 
-fn name_and_address(customer: Customer) -> Text {
-  if customer.address.is_empty() { customer.name } else { "{customer.name}, {customer.address}" }
+fn name_and_address(name: Str, address: Str) -> Text {
+  if address.is_empty() { name } else { "{name}, {address}" }
 }
 
 // As in "a, b and c".

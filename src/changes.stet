@@ -1,0 +1,71 @@
+// What has changed for each customer since the saved plan, before it's put in words.
+import ./calendar { Day, cycle_days }
+import ./company { CustomerId, SavedCustomer }
+import ./notice { is_visited_on }
+import ./plan { Plan }
+
+pub type Change =
+  | new
+  // The changeover gap, if it's outside their limits.
+  | moved(was: SavedCustomer, broken_gap: Int?)
+  | stopped(was: SavedCustomer)
+
+spec fn is_served(plan: Plan, id: CustomerId) -> Bool {
+  any day in 0..28 { is_visited_on(plan, id, day) }
+}
+
+// Whether the rounds come with just the saved driver, and on just the saved days.
+spec fn comes_as_saved(plan: Plan, id: CustomerId, saved: SavedCustomer) -> Bool {
+  every driver in 0..plan.rounds.size {
+    every day in 0..28 {
+      plan.rounds[driver][day].has(id) == (saved.driver == driver and saved.days.has(day))
+    }
+  }
+}
+
+spec fn is_first_visit(plan: Plan, id: CustomerId, day: Day) -> Bool {
+  is_visited_on(plan, id, day) and every earlier in 0..day { not is_visited_on(plan, id, earlier) }
+}
+
+// Returns none for someone who's kept, or who is new and declined.
+pub fn change_for(plan: Plan, id: CustomerId) -> Change? {
+  require id < plan.outcomes.size
+
+  // There's a change just when the customer's visits start, stop or move.
+  claim if plan.company.saved_customer(id) is some(saved) {
+    match result {
+      none => is_served(plan, id) and comes_as_saved(plan, id, saved)
+      some(:moved(was, _)) =>
+        was == saved and is_served(plan, id) and not comes_as_saved(plan, id, saved)
+      some(:stopped(was)) => was == saved and not is_served(plan, id)
+      some(:new) => false
+    }
+  } else {
+    if is_served(plan, id) { result is some(:new) } else { result is none }
+  }
+
+  // Whether they're kept or moved, no gap between the two plans breaks their limits unannounced.
+  spec contract = plan.company.customers[id].contract
+  claim every first in 0..28 {
+    if plan.company.saved_customer(id) is some(saved) and is_first_visit(plan, id, first) {
+      gap = first + 28 - saved.days[saved.days.size - 1]
+      if contract.min_gap <= gap <= contract.max_gap {
+        result is none or result is some(:moved(_, none))
+      } else {
+        result is some(:moved(_, some(told))) and told == gap
+      }
+    }
+  }
+
+  outcome = plan.outcomes[id]
+  was = plan.company.saved_customer(id) else {
+    return if outcome is :accepted(_) { :new } else { none }
+  }
+
+  :accepted(service) = outcome else return :stopped(was)
+  if outcome.is_as_saved(plan.company, id) { return none }
+
+  limits = plan.company.customers[id].contract
+  changeover = service.days[0] + cycle_days - was.days[was.days.size - 1]
+  :moved(was, if limits.min_gap <= changeover <= limits.max_gap { none } else { changeover })
+}
