@@ -74,7 +74,12 @@ spec fn is_fair_booking(company: Company, id: Int, service: Service?) -> Bool {
   suits_customer(company, id, booked.driver, booked.days)
 }
 
-type RouteChange = add(CustomerId) | add_at(Size, CustomerId) | remove(CustomerId) | tighten
+type RouteChange =
+  | add(CustomerId)
+  | add_at(Size, CustomerId)
+  | remove(CustomerId)
+  | make_room_for(CustomerId)
+  | tighten
 
 fn route_index(driver: DriverId, day: Day) -> Size { driver * cycle_days + day }
 
@@ -318,6 +323,23 @@ pub fn Draft.cancel(edit self, id: CustomerId) {
   @set_service(id, none)
 }
 
+// Reorders each round that the customer could join, but for the order of its stops.
+pub fn Draft.make_room_for(edit self, id: CustomerId) {
+  require @services[id] is none
+
+  customer = @company.customers[id]
+  stop = Stop(id, customer)
+  for driver in 0..@company.drivers.size {
+    if not customer.accepts(driver) { continue }
+    for day in 0..cycle_days {
+      if not customer.contract.weekdays.has(weekday_of(day)) { continue }
+      if @route(driver, day).is_near_miss(stop) {
+        @change_route(route_index(driver, day), :make_room_for(id))
+      }
+    }
+  }
+}
+
 pub fn Draft.tighten_routes(edit self) {
   for index in 0..@routes.size { @change_route(index, :tighten) }
 }
@@ -359,6 +381,7 @@ fn RouteChange.apply(self, edit route: Route, company: Company) {
       route.insert(at, stop)
     }
     :remove(id) => route.remove(id)
+    :make_room_for(id) => route.make_room_for(Stop(id, company.customers[id]))
     :tighten => route.tighten()
   }
 }

@@ -20,14 +20,10 @@ pub fn make_plan(company: Company, effort: Effort) -> Plan uses nothing {
 
   // Those who are returning are planned by themselves first, with no new customers in their way.
   candidates.sort_by(id => not company.is_returning(id))
-  hopefuls = candidates.filter(id => has_room(pinned, id))
-  returning = hopefuls.filter(id => company.is_returning(id))
+  returning = candidates.filter(id => company.is_returning(id))
   var draft = copy pinned
-  if 0 < returning.size < hopefuls.size {
-    draft = improve(first_draft(draft, returning), pinned, returning, effort)
-  }
-
-  draft = improve(first_draft(draft, hopefuls), pinned, hopefuls, effort)
+  if 0 < returning.size < candidates.size { draft = planned(draft, pinned, returning, effort) }
+  draft = planned(draft, pinned, candidates, effort)
   fill(edit draft, candidates)
   while make_way(edit draft, candidates) { fill(edit draft, candidates) }
 
@@ -59,6 +55,34 @@ fn pinned_draft(company: Company) -> Draft {
   draft.tighten_routes()
   draft.keep()
   draft
+}
+
+// The draft with these candidates planned around those who are pinned.
+fn planned(take start: Draft, pinned: Draft, candidates: [CustomerId], effort: Effort) -> Draft {
+  hopefuls = candidates.filter(id => start.services[id] is not none or has_room(pinned, id))
+  var draft = improve(first_draft(start, hopefuls), pinned, hopefuls, effort)
+  if draft.is_pinned.has(true) {
+    for id in candidates {
+      if draft.services[id] is none or draft.company.is_returning(id) { squeeze_in(edit draft, id) }
+    }
+  }
+
+  draft
+}
+
+// The search finds new orders for a round by canceling its stops, which it can't do to pinned ones.
+// So this reorders rounds to suit the customer, and books them again. That's undone unless it's
+// better.
+fn squeeze_in(edit draft: Draft, id: CustomerId) {
+  draft.keep()
+  before = draft.score
+  draft.cancel(id)
+  draft.make_room_for(id)
+  if draft.book(id, all_drivers(draft.company)) and not before.is_as_good_as(draft.score) {
+    draft.keep()
+  } else {
+    draft.undo()
+  }
 }
 
 // Frequent customers are the hardest to fit, so they should go first if there's room for everyone.

@@ -96,6 +96,19 @@ test "someone who stays put isn't moved to let others in" {
     == [:accepted(Service { driver: 0, days: [0] }), :declined(:no_room), :declined(:no_room)]
 }
 
+test "those who stay put are reordered, if that lets someone else in" {
+  // All four take 40 minutes of driving, but 45 if the first three are in their own best order.
+  customers = [place(8, 3), place(-9, 2), place(0, 1), place(-1, 9)].map(at => customer(at, 1, 10))
+  all_day = List.filled(3, customer(place(0, 0), 1, 81))
+  var business = samples.company(copy customers + all_day, [driver(place(0, 0), [:monday], 81)])
+  rows = "week,day,driver,name,minutes\n1,Mon,D0,C0,10\n1,Mon,D0,C1,10\n1,Mon,D0,C2,10\n"
+    + "2,Mon,D0,C4,81\n3,Mon,D0,C5,81\n4,Mon,D0,C6,81\n"
+
+  // The fourth is new, or has lost their driver, and the other Mondays are full.
+  business = samples.with_saved(business, rows + each("", "1,Tue,Gone,C3,10\n"))
+  expect make_plan(business, each(0, 10)).rounds[0][0] == [1, 3, 0, 2]
+}
+
 test "way is made for a returning customer whom only new ones keep out" {
   // The first was monthly and is now weekly. The last is in another driver's round.
   customers = [4, 1, 1].map(visits => customer(place(0, 0), visits, 10))

@@ -127,7 +127,8 @@ pub fn Route.insert(edit self, at: Size, stop: Stop) {
 }
 
 pub fn Route.remove(edit self, customer: CustomerId) {
-  claim @is_within(old self)
+  claim @is_within(old self) and @spare_seconds() >= old @spare_seconds()
+  claim every stop in @stops { stop.customer != customer }
 
   proof leaving_out_saves_time(@home, @stops, @home, customer, @speed)
   @stops.retain(stop => stop.customer != customer)
@@ -144,6 +145,29 @@ pub fn Route.tighten(edit self) {
     @move_stops()
     if @driving_seconds() >= before { return }
   }
+}
+
+// Whether the stop has no opening, but might have one if the others were in another order.
+pub fn Route.is_near_miss(self, stop: Stop) -> Bool {
+  least_driving = max(@driving_seconds(), 2 * @drive(@home, stop.place))
+  least_driving + @times.visiting_seconds + stop.seconds <= @shift_seconds
+    and @best_opening(stop) is none
+}
+
+// Puts the stops in an order that has an opening for this one, if it can find such an order.
+pub fn Route.make_room_for(edit self, stop: Stop) {
+  claim @is_within(old self)
+
+  // This is enough for a separate trip, with a minute for rounding.
+  overtime = 2 * @drive(@home, stop.place) + stop.seconds + 60
+  var longer = Route { ..self, shift_seconds: @shift_seconds + overtime }
+  opening = longer.best_opening(stop) else panic("there's time for a separate trip")
+  longer.insert(opening.at, stop)
+  longer.tighten()
+  if longer.spare_seconds() < overtime { return }
+
+  longer.remove(stop.customer)
+  self = Route { ..longer, shift_seconds: @shift_seconds }
 }
 
 fn Route.reverse_stretches(edit self) {

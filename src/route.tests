@@ -53,3 +53,16 @@ test "tightening keeps each stop, adds no driving and agrees with the timetable"
   expect timetable(samples.company(customers, []), place(0, 0), order).back_home
     == route.driving_seconds() + spots.size * 600
 }
+
+test "making room keeps each stop, and changes the order only to give an opening" (
+  spots: List<(i8, i8)>,
+  spare_minutes: u8,
+) {
+  stops = List.filled_by(spots.size, id => ten_minutes_at(id, spots[id].0, spots[id].1))
+  [extra, ..] = stops else return
+  driving_minutes = route_through(stops[1..], 1_000_000).driving_seconds().ceil_div(60)
+  var route = route_through(stops[1..], driving_minutes + 10 * (stops.size - 1) + spare_minutes)
+  route.make_room_for(extra)
+  expect route.stops.sorted_by(stop => stop.customer) == stops[1..]
+  expect route.stops == stops[1..] or route.best_opening(extra) is not none
+}

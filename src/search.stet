@@ -42,7 +42,7 @@ type Search {
 }
 
 // Returns the best draft that it finds, which is never worse than the one given. `pinned` has just
-// those who stay put, and the candidates are the others who would each fit in it.
+// those who stay put, and the candidates include everyone else who's booked.
 pub fn improve(
   take start: Draft,
   pinned: Draft,
@@ -218,7 +218,8 @@ fn Search.in_the_way(edit self, current: Draft, area: [CustomerId]) -> List<Cust
   center = area[0]
   customer = company.customers[center]
   nearby_driver = current.services[area[@rng.below(area.size)]]?.driver
-  service = @possible_service(center, nearby_driver else @rng.below(company.drivers.size))
+  preferred = nearby_driver else @rng.below(company.drivers.size)
+  service = @possible_service(center, preferred) else return [center]
 
   var group: List<CustomerId> = [center]
   for day in service.days {
@@ -240,8 +241,8 @@ fn Search.in_the_way(edit self, current: Draft, area: [CustomerId]) -> List<Cust
 
 // Random days that would suit the customer beside just those who are pinned, with the first driver
 // from `preferred` on who has any. That may be a distant one, if the nearby ones work the wrong
-// days.
-fn Search.possible_service(edit self, id: CustomerId, preferred: DriverId) -> Service {
+// days. Returns none for someone who fits only if the pinned stops are reordered.
+fn Search.possible_service(edit self, id: CustomerId, preferred: DriverId) -> Service? {
   company = @pinned.company
   customer = company.customers[id]
   for step in 0..company.drivers.size {
@@ -258,7 +259,7 @@ fn Search.possible_service(edit self, id: CustomerId, preferred: DriverId) -> Se
     }
   }
 
-  panic("some driver could serve each candidate")
+  none
 }
 
 // Trying every driver would be slow in a large company. So this picks the group's own, those of a
