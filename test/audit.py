@@ -158,9 +158,14 @@ def audit(seed, customer_count, driver_count, effort, has_blank_gaps=False):
     customers, drivers = make_company(seed, customer_count, driver_count)
     if has_blank_gaps:
         leave_gaps_blank(seed, customers)
+    printed, sections, _ = audit_run(customers, drivers, effort, has_dates=seed % 2 == 1)
+    return len(sections["NOTICES"]), len(re.findall("No room .* any one driver", printed))
+
+
+def audit_run(customers, drivers, effort, has_dates, options=()):
+    """Returns what was printed, its sections, and the (day, driver) of each customer's visits."""
     write_files(customers, drivers)
-    command = [os.environ["PROGRAM"], "customers.csv", "drivers.csv", "--effort", str(effort)]
-    has_dates = seed % 2 == 1
+    command = [os.environ["PROGRAM"], "customers.csv", "drivers.csv", "--effort", str(effort), *options]
     if has_dates:
         command += ["--start", str(START)]
     run = subprocess.run(command, capture_output=True, text=True)
@@ -197,7 +202,102 @@ def audit(seed, customer_count, driver_count, effort, has_blank_gaps=False):
         assert count_line.split()[1] == str(len(days)), name
         dates = [word for day in days for word in (WEEKDAYS[day % 7][:3], date_of(day))]
         assert " ".join(date_lines[1:]).split() == (dates if has_dates else []), name
-    return len(accepted), len(re.findall("No room .* any one driver", run.stdout))
+    return run.stdout, sections, dict(visits)
+
+
+def read_saved(sections, customers, has_dates):
+    """Checks plan.csv against the printed rounds, and returns each (day, driver)'s stops."""
+    rounds, rows = {}, ["week day date driver name address minutes".split()]
+    for title, _, *stops, _ in sections["ROUNDS"]:
+        week, weekday, driver = re.match(r"Week (\d), (\w+).*?: (\w+),", title).groups()
+        day = (int(week) - 1) * 7 + WEEKDAYS.index(weekday)
+        rounds[day, driver] = [line.split()[-1] for line in stops]
+        date = date_of(day) if has_dates else ""
+        rows += [[week, weekday[:3], date, driver, name, "", str(customers[name]["minutes"])]
+                 for name in rounds[day, driver]]
+    with open("plan.csv", newline="") as file:
+        assert list(csv.reader(file)) == rows
+    return rounds
+
+
+def change_company(seed, customers, drivers):
+    """A twentieth of the customers leave, as many join and more change. So do some drivers."""
+    rng = random.Random(seed)
+    others = list(make_company(seed + 1000, len(customers), len(drivers))[0].values())
+    later_drivers = {name: d for name, d in drivers.items() if name == "D0" or rng.random() > 0.05}
+    for name in rng.sample(list(later_drivers), 1 + len(drivers) // 20):
+        shifts = {day: (start, end - 30) for day, (start, end) in drivers[name]["shifts"].items()}
+        later_drivers[name] = {**drivers[name], "shifts": shifts}
+
+    rows = []
+    for (name, c), other in zip(customers.items(), others):
+        fields = {0: ["minutes"], 1: ["place"], 2: ["days"], 3: ["visits", "gaps"]}.get(rng.randrange(40), [])
+        changed = {**c, **{field: other[field] for field in fields}}
+        rows.append((name, changed) if rng.random() > 0.05 else (f"New{name}", other))
+    rng.shuffle(rows)
+    return {name: {**c, "driver": c["driver"] if c["driver"] in later_drivers else ""}
+            for name, c in rows}, later_drivers
+
+
+def spare_minutes(customers, driver, day, stops):
+    start, end = driver["shifts"].get(day % 7, (0, 0))
+    places = [driver["place"], *(customers[name]["place"] for name in stops), driver["place"]]
+    driving = sum(drive_minutes(a, b) for a, b in zip(places, places[1:]))
+    return end - start - driving - sum(customers[name]["minutes"] for name in stops)
+
+
+def audit_changes(printed, sections, customers, before, after):
+    """`before` is in saved order."""
+    gone = [name for name in before if name not in customers]
+    changed = [name for name in list(customers) + gone if before.get(name) != after.get(name)]
+    assert [entry[0] for entry in sections["CHANGES"]] == changed
+
+    counts = {"Kept": len(after.keys() - changed), "Moved": 0, "New": 0, "Stopped": 0}
+    for name, line, *more in sections["CHANGES"]:
+        kind = "New" if name not in before else "Moved" if name in after else "Stopped"
+        counts[kind] += 1
+        if kind == "New":
+            assert line == "  New.", name
+        else:
+            assert line.startswith(f"  {kind}. It was {before[name][0][1]}, "), name
+            assert days_in_notice(line.split(",", 1)[1]) == [day for day, _ in before[name]], name
+
+        warnings = []
+        if kind == "Moved":
+            (low, high), gap = gap_limits(customers[name]), after[name][0][0] + 28 - before[name][-1][0]
+            if not low <= gap <= high:
+                warnings = [f"  The changeover gap is {gap} day{'s' * (gap > 1)}, outside their limits."]
+        assert more == warnings, name
+
+    totals = ", ".join(f"{count:,} {kind.lower()}" for kind, count in counts.items())
+    assert printed.splitlines()[2] == f"Since the saved plan: {totals}."
+
+
+def audit_keeping(seed, customer_count, driver_count, effort):
+    """Saves a plan, changes the company and keeps to the plan, and then keeps to that one."""
+    earlier, earlier_drivers = make_company(seed, customer_count, driver_count)
+    has_dates = seed % 2 == 1
+    _, sections, before = audit_run(earlier, earlier_drivers, min(effort, 2), has_dates, ["--save", "plan.csv"])
+    saved_rounds = read_saved(sections, earlier, has_dates)
+
+    customers, drivers = change_company(seed, earlier, earlier_drivers)
+    options = ["--keep", "plan.csv", "--save", "plan.csv"]
+    printed, sections, after = audit_run(customers, drivers, effort, has_dates, options)
+    read_saved(sections, customers, has_dates)
+    audit_changes(printed, sections, customers, before, after)
+
+    # Half a minute to spare covers the difference between these distances and the program's.
+    still_fit = {
+        (day, driver) for (day, driver), stops in saved_rounds.items()
+        if driver in drivers
+        and spare_minutes(customers, drivers[driver], day, [s for s in stops if s in customers]) > 0.5
+    }
+    undisturbed = [name for name, visits in before.items()
+                   if customers.get(name) == earlier[name] and still_fit.issuperset(visits)]
+    assert undisturbed and all(after.get(name) == before[name] for name in undisturbed)
+
+    _, _, again = audit_run(customers, drivers, 0, has_dates, options)
+    assert all(again.get(name) == visits for name, visits in after.items())
 
 
 def expect_room_for_everyone(seed, customer_count, driver_count, effort):
@@ -208,6 +308,7 @@ def expect_room_for_everyone(seed, customer_count, driver_count, effort):
 
 if sys.argv[1:] == ["--largest"]:
     expect_room_for_everyone(21, 10_000, 330, effort=100)
+    audit_keeping(24, 10_000, 330, effort=100)
 else:
     # Most of these companies have more work than they can take.
     for seed in range(20):
@@ -219,3 +320,8 @@ else:
 
     accepted, _ = audit(23, 2000, 100, effort=1, has_blank_gaps=True)
     assert accepted >= 1000, accepted
+
+    for seed in range(10):
+        audit_keeping(seed, 100, 1 + seed % 4, effort=5)
+
+    audit_keeping(25, 2000, 66, effort=2)
