@@ -58,6 +58,7 @@ pub fn change_for(plan: Plan, id: CustomerId) -> Change? {
   }
 
   outcome = plan.outcomes[id]
+  proof rounds_follow_outcome(plan, id)
   was = plan.company.saved_customer(id) else {
     return if outcome is :accepted(_) { :new } else { none }
   }
@@ -65,7 +66,50 @@ pub fn change_for(plan: Plan, id: CustomerId) -> Change? {
   :accepted(service) = outcome else return :stopped(was)
   if outcome.is_as_saved(plan.company, id) { return none }
 
+  prove if comes_as_saved(plan, id, was) { was.days == service.days } by {
+    prove plan.rounds[service.driver][service.days[0]].has(id)
+    prove every day in 0..28 { was.days.has(day) == service.days.has(day) }
+    same_days_are_one_list(was.days, service.days)
+  }
+
   limits = plan.company.customers[id].contract
   changeover = service.days[0] + cycle_days - was.days[was.days.size - 1]
   :moved(was, if limits.min_gap <= changeover <= limits.max_gap { none } else { changeover })
+}
+
+proof fn rounds_follow_outcome(plan: Plan, id: CustomerId) {
+  require id < plan.outcomes.size
+  claim every driver in 0..plan.rounds.size {
+    every day in 0..28 {
+      plan.rounds[driver][day].has(id)
+        == (plan.outcomes[id] is :accepted(service)
+          and driver == service.driver
+          and service.days.has(day))
+    }
+  }
+
+  claim is_served(plan, id) == (plan.outcomes[id] is :accepted(_))
+  claim every day in 0..28 {
+    if is_first_visit(plan, id, day) {
+      plan.outcomes[id] is :accepted(service) and day == service.days[0]
+    }
+  }
+
+  if plan.outcomes[id] is :accepted(service) {
+    prove plan.rounds[service.driver][service.days[0]].has(id)
+    prove is_visited_on(plan, id, service.days[0])
+    prove every at in 0..service.days.size { service.days[0] <= service.days[at] }
+  }
+}
+
+proof fn same_days_are_one_list(first: [Day], second: [Day]) {
+  require every at in 1..first.size { first[at - 1] < first[at] }
+  require every at in 1..second.size { second[at - 1] < second[at] }
+  require every day in 0..28 { first.has(day) == second.has(day) }
+  claim first == second
+
+  prove every day in first { second.has(day) }
+  prove every day in second { first.has(day) }
+
+  same_members_sorted(first, second, (a, b) => a < b)
 }

@@ -69,6 +69,11 @@ fn save(text: Str, file: cli.File, options: Options) {
 }
 
 fn main() -> u8 {
+  // Nothing is saved until the plan has been printed, or over one of the two lists.
+  claim before io.save(_, _, _) { io.with_stdout returned _ }
+  claim before io.save(_, _, _) { last is_an_input returned false }
+  claim never uses files except [files.read, io.save]
+
   options = cli.read<Options>("rounds") catch e { return cli.report(e) }
   company = read_company(options) catch e {
     return io.report(2, "rounds: {system.unquoted_line(e.message)}")
