@@ -241,7 +241,9 @@ pub fn Draft.book_ahead_of(
     common.max_gap = min(common.max_gap, contract.max_gap)
   }
 
-  pattern = saved_pattern(@company, id, costs)
+  // The saved days aren't always taken, since they may be what keeps a follower out.
+  prefers_saved = @company.is_returning(id) and rng.chance(0.5)
+  pattern = (if prefers_saved { saved_pattern(@company, id, costs) } else { none })
     else cheapest_pattern(common, costs)
     else cheapest_pattern(customer.contract, costs)
     else return false
@@ -305,7 +307,7 @@ fn Draft.best_pattern(edit self, id: CustomerId, driver: DriverId) -> Pattern? {
 }
 
 // The customer's saved days, if those still keep their contract and are all on offer.
-pub fn saved_pattern(company: Company, id: CustomerId, costs: DayCosts) -> Pattern? {
+fn saved_pattern(company: Company, id: CustomerId, costs: DayCosts) -> Pattern? {
   saved = try company.saved_customer(id)
   if not company.customers[id].contract.allows(saved.days) { return none }
 

@@ -363,3 +363,39 @@ test "after any changes to a tiny company, the search finds the plan that best m
   score = score_of_plan(business, 10)
   expect best.is_as_good_as(score) and score.is_as_good_as(best, allowance)
 }
+
+// Its saved plan was drawn with no regard for room, and most of the drivers in it have gone.
+fn upset_company(seed: Int) -> Company {
+  business = if seed % 2 == 0 { varied_company(seed) } else { crowded_company(seed) }
+  var rng = random.new(seed + 99999), text = "week,day,driver,name,minutes\n"
+  for id, person in business.customers {
+    if rng.chance(0.15) { continue }
+
+    var costs: DayCosts = [none; cycle_days]
+    for day in 0..cycle_days {
+      at_work = business.drivers.count(other => other.shifts[day % 7] is not none)
+      costs[day] = rng.below(100) - 1000 * at_work
+    }
+
+    pattern = cheapest_pattern(person.contract, costs) else continue
+    saved_driver = rng.below(business.drivers.size + 2)
+    for day in pattern.days {
+      text.add("{day / 7 + 1},{weekday_of(day).short},D{saved_driver},C{id},{person.minutes}\n")
+    }
+  }
+
+  samples.with_saved(business, text)
+}
+
+test "the search best meets the aims when most returning customers have to move" {
+  set_time_limit(120s)
+  business = upset_company(each(0..40))
+  expect score_of_plan(business, 10) == best_possible_score(business)
+}
+
+// In these two, the best plan is missed if each customer takes their saved days whenever they can.
+test "saved days are given up for the sake of other returning customers" {
+  set_time_limit(120s)
+  business = upset_company(each(152, 1607))
+  expect score_of_plan(business, 100) == best_possible_score(business)
+}
