@@ -406,6 +406,13 @@ test "a plan is saved whole or not at all" with scenarios {
   })
 }
 
+test "two runs that save at once leave one whole plan" with scenarios {
+  with_customers(cafe, () => {
+    command = "c.csv d.csv --effort 0 --save p.csv"
+    scenarios.check_concurrent(command, "{command} --start 2027-01-11")
+  })
+}
+
 test "a saved plan keeps a customer on a day that a fresh plan wouldn't pick" with scenarios {
   with_customers(cafe, () => {
     saved = "{saved_heading}2,Tue,,Ann,Cafe,1 High St,45\n4,Tue,,Ann,Cafe,1 High St,45\n"
