@@ -24,9 +24,61 @@ A round and a notice look like this:
 | `--start DATE` | The Monday of week 1. Rounds and notices then have dates. |
 | `--speed KMH` | The average speed, 40 by default. A road is taken to be 1.3 times the straight line. |
 | `--effort N` | How long to search, 100 by default. That takes a few seconds for 300 customers and a few minutes for 10,000, or up to ten times as long if most have a large odd number of visits. More tends to fit more customers, with less driving. With 0 there's no search, so neighbors may get separate trips. |
+| `--save FILE` | Also writes the plan as CSV, for a later `--keep`. |
+| `--keep FILE` | Plans from a saved file, so that customers keep their days and drivers. |
 
 It exits with 0 if everyone is accepted, 1 if the plan leaves someone out, 2 for a mistake in the
-command or a file, and 3 if the output couldn't be written.
+command or a file, and 3 if the output or the saved plan couldn't be written.
+
+## When the list changes
+Save the first plan. From then on, edit the two files as customers and drivers come and go, and plan
+from the saved one, starting a whole number of four-week cycles later:
+
+    tmp/rounds customers.csv drivers.csv --start 2027-01-11 --save plan.csv
+    tmp/rounds customers.csv drivers.csv --start 2027-02-08 --keep plan.csv --save plan.csv
+
+Leave out `--save` to try a change first. The summary has a third line, and only those under CHANGES
+need to be told anything:
+
+    Since the saved plan: 9 kept, 1 moved, 1 new, 1 stopped.
+
+    == CHANGES ==
+
+    Farm Shop
+      Moved. It was Ann, every Friday.
+      The changeover gap is 3 days, outside their limits.
+
+    School
+      New.
+
+    Village Inn
+      Stopped. It was Ann, on Friday of weeks 2 and 4.
+
+Kept means the same driver and days. New counts only those accepted, and stopped means declined or
+gone. The new plan takes over at the start of a cycle, so someone who's moved may have one gap that
+breaks their limits, from their last saved visit to their first new one. Ring them.
+
+**Who stays put.** A customer is *returning* if their name and address are in the saved file, in either
+case. They're taken in the order of the customers' file, with those whose visits are now longer last.
+Each keeps their driver and days if those still suit their row, and fit beside those already kept with
+the stops in saved order. They're then never moved, even to share a trip or let someone in, though a
+round's stops may be reordered.
+
+**Everyone else** is planned around them. The aims, in order, are to accept the most returning
+customers, leave the most with their driver, leave the most with their days, accept the most new
+customers, and drive least. So driving can creep up over many changes. To see by how much, run without
+either option.
+
+**The saved file** has a row for each visit, in the order of the printed rounds. The date is blank
+without `--start`.
+
+    week,day,date,driver,name,address,minutes
+    1,Fri,2027-01-15,Ann,Farm Shop,,30
+
+It's written after the plan is printed, whole or not at all, even if someone is declined. It can't be
+the customers' or drivers' file. It's read as those are, with `date` and `address` optional. It's a
+mistake if a customer's rows repeat a day or differ in driver or minutes, or if a date isn't a whole
+number of cycles from the one that `--start` gives that row.
 
 ## The two files
 Both are UTF-8 CSV with a heading row, as in example/. They're read as though the invisible direction
@@ -68,12 +120,16 @@ program stops if that fails. It's proved that in any plan that passes:
   one they asked for if they named one. A declined customer has none.
 - The visits are on allowed weekdays, and repeat each week or fortnight if their number divides that way.
 - As one cycle follows another, no two visits are closer than the least gap, and no wait is longer
-  than the greatest.
+  than the greatest. That leaves out the changeover from a saved plan.
 - No round is on a day off, and each one's drives, visits and trip home fit in the driver's hours.
 - Nobody is declined who could be added to the finished rounds with the other stops left in their
   order. So if any customer could be served alone, someone is accepted.
 - The reason for declining is true: no days keep the contract, no driver who may come works such
   days, even a lone trip is too long, or the rounds have no room.
+- A returning customer keeps their saved driver and days, if those suit their row and each of their
+  saved rounds still fits, with today's visit lengths and without those who have gone.
+- No returning customer is declined who could be added to the finished rounds with the new customers
+  taken out, and the other stops left in their order.
 
 **Proved, with no check at run time:**
 - Once a row's cells are read, a stated gap is the contract's limit. Blank gaps are their defaults,
@@ -85,6 +141,11 @@ program stops if that fails. It's proved that in any plan that passes:
   keeps the contract and has a driver whom the customer accepts.
 - Each accepted customer has a notice, which has the driver, the days and the number of visits that
   the rounds do. That's before it's put in words.
+- Someone in the customers' file counts as new, moved or stopped just when their visits in the rounds
+  start, move or stop. Their changeover gap is given just when it breaks their limits. That's before
+  it's put in words.
+- No file is saved until printing has succeeded, and a check has found that `--save` doesn't name the
+  customers' or drivers' file. That check is only tested.
 - Each arrival comes after just the drives and visits before it, which is before it's rounded to
   the minute.
 - A drive's time is within a few seconds of 1.3 times the distance, at the given speed.
@@ -98,11 +159,15 @@ the same input gives the same plan.
   just once, that it books everyone who fits and gives the right reasons, or that it never panics. A
   slip there would stop the run, and couldn't print a plan that breaks the rules above.
 - Reading the files, including that direction marks are ignored, and the distance between two places.
+- What a saved file holds, that it's written whole, and matching it with today's customers and
+  drivers, which includes finding those who have gone.
+- Who stays put when a saved round no longer fits. The tests compare that with a plain version of
+  the rule.
 - That a customer who states no gap has a pattern just when their weekdays are at least a quarter of
   their visits. The test tries every number of visits on every set of weekdays.
 - The printed text, including its dates and the wording of notices and reasons. test/audit.py checks
-  the printed rounds and notices with its own arithmetic, and slow/largest.sh does so for 10,000
-  customers.
+  the printed rounds, notices and changes with its own arithmetic, and slow/largest.sh does so for
+  10,000 customers.
 - That the days picked are the cheapest, and that neighbors share trips. The tests draw shared rounds
   for 2 to 100 neighbors, make up contracts and hours that allow them, and expect the plan to drive no
   more than those would.
@@ -110,5 +175,6 @@ the same input gives the same plan.
 **Not promised:** the best possible plan. The tests find it by trying every plan of 142 tiny
 companies, 102 of them drawn with monthly to twice-weekly visits, allowed weekdays, stated gaps, required
 drivers and uneven hours. The search matches it in all but one, which is kept as a known miss and
-drives 2% more. In other companies, even tiny ones, it may drive more than that, or decline someone
-whom another arrangement would have fitted in.
+drives 2% more. They do the same for 142 more that have a saved plan, where the one known miss drives
+16 seconds more. In other companies, even tiny ones, it may drive more than that, or decline or move
+someone whom another arrangement would have fitted in.
