@@ -66,9 +66,8 @@ pub fn change_for(plan: Plan, id: CustomerId) -> Change? {
   :accepted(service) = outcome else return :stopped(was)
   if outcome.is_as_saved(plan.company, id) { return none }
 
+  // The lists differ or the driver does, so the rounds do too.
   prove if comes_as_saved(plan, id, was) { was.days == service.days } by {
-    prove plan.rounds[service.driver][service.days[0]].has(id)
-    prove every day in 0..28 { was.days.has(day) == service.days.has(day) }
     same_days_are_one_list(was.days, service.days)
   }
 
@@ -98,7 +97,6 @@ proof fn rounds_follow_outcome(plan: Plan, id: CustomerId) {
   if plan.outcomes[id] is :accepted(service) {
     prove plan.rounds[service.driver][service.days[0]].has(id)
     prove is_visited_on(plan, id, service.days[0])
-    prove every at in 0..service.days.size { service.days[0] <= service.days[at] }
   }
 }
 

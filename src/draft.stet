@@ -194,7 +194,7 @@ pub fn Draft.book(edit self, id: CustomerId, drivers: [DriverId]) -> Bool {
   for driver in drivers {
     pattern = @best_pattern(id, driver) else continue
     continuity = continuity_of(@company, id, driver, pattern.days)
-    if best is some((_, chosen)) and (continuity, chosen.cost) <= (to_beat, pattern.cost) {
+    if best is some((_, chosen)) and (continuity, -pattern.cost) <= (to_beat, -chosen.cost) {
       continue
     }
 
