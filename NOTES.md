@@ -12,7 +12,7 @@ None.
    number of visits divides that way.
 4. My visits are never too close together or too far apart, even from one cycle into the next. The
    only exception is the changeover from a saved plan, if I'm moved, and then the company is told.
-5. As a driver, I'm home by the end of my hours, and I have no round on a day off.
+5. As a driver, I'm home by the end of my hours, even with my break, and I have no round on a day off.
 6. My notice names the driver and the days that the rounds do.
 7. The same files and options give the same plan.
 8. If my only customers are two or three neighbors, and one shared round suits them all and drives
@@ -29,6 +29,9 @@ None.
     customers left out, and the other stops in the same order.
 14. I'm listed under CHANGES just when my visits start, stop or move.
 15. A saved plan is written whole or not at all, and never over the customers' or drivers' file.
+16. As a driver with a break, I get all of it, just once, in every long round, and never partway
+    through a visit or a drive. I get none in any other round.
+17. The times on my sheet allow for my break.
 
 ## Other rules
 - When there isn't room for everyone, the planner accepts as many customers as it can, so it tends
@@ -52,7 +55,12 @@ None.
 - If the allowed weekdays are fewer than a quarter of the visits, the reason says how many are needed,
   whatever gaps are stated.
 - A round starts from whichever of its two end stops is listed first among the customers.
-- A driver leaves at the start of their hours and takes no break. Hours can't run past midnight.
+- A driver leaves at the start of their hours, which can't run past midnight.
+- A break comes out of the driver's hours, so wherever a rule says that a round fits, that's with its
+  break. Adding one can move or stop a returning customer.
+- If it's only the break that keeps a customer out, the reason is still that the visit and the trip
+  don't fit in the hours, or that no room was found. It doesn't mention the break.
+- The planner doesn't try to avoid a break, or to bring it nearer the middle of the day.
 - Each drive is rounded up to the second, and each printed time up to the minute.
 - An unknown column is refused, in case it's a misspelled limit. Headings, weekdays and drivers'
   names may be in either case.
