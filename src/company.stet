@@ -5,11 +5,15 @@ import ./travel { Place, Speed }
 
 pub const day_minutes = 24 * 60
 
+// A round is long if its drives and visits take more than this.
+pub const long_round_seconds = 4 * 3600
+
 // Positions in the company's lists.
 pub type CustomerId = Size
 pub type DriverId = Size
 
 pub type VisitMinutes = Int where 1 <= it <= day_minutes
+pub type BreakMinutes = Int where 0 <= it <= 120
 pub type MinuteOfDay = Int where 0 <= it <= day_minutes
 
 pub data Customer {
@@ -23,8 +27,8 @@ pub data Customer {
 
 pub data Shift { start: MinuteOfDay, end: MinuteOfDay } where start < end
 
-// `shifts` begins with Monday, and has none for a day off.
-pub data Driver { name: Text, home: Place, shifts: [Shift?; 7] }
+// `shifts` begins with Monday, and has none for a day off. A break of 0 minutes is no break.
+pub data Driver { name: Text, home: Place, shifts: [Shift?; 7], break_minutes: BreakMinutes = 0 }
 
 pub type SavedDays = List<Day> where it.size > 0 and every at in 1..it.size { it[at - 1] < it[at] }
 

@@ -282,5 +282,5 @@ fn fits_shift(company: Company, person: Driver, day: Day, stops: [CustomerId]) -
 
   if stops.is_empty() { return true }
   shift = person.shift_on(day) else return false
-  timetable(company, person.home, stops).back_home <= (shift.end - shift.start) * 60
+  timetable(company, person, stops).back_home <= (shift.end - shift.start) * 60
 }

@@ -38,7 +38,7 @@ fn could_join(plan: Plan, id: CustomerId, driver_id: DriverId, day: Day) -> Bool
   for at in 0..=plan.rounds[driver_id][day].size {
     var stops = copy plan.rounds[driver_id][day]
     stops.insert(at, id)
-    seconds = timetable(plan.company, person.home, stops).back_home
+    seconds = timetable(plan.company, person, stops).back_home
     if shift.start * 60 + seconds <= shift.end * 60 { return true }
   }
 

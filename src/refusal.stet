@@ -4,7 +4,7 @@ import ./company { Company, Customer, CustomerId, Driver, DriverId }
 import ./contract { can_be_kept }
 import ./patterns { DayCosts, are_open, cheapest_pattern }
 import ./plan { Rounds }
-import ./timetable { added_seconds, round_seconds, timetable }
+import ./timetable { added_seconds, round_seconds, timetable, work_seconds }
 
 pub type Refusal =
   | no_days       // No pattern keeps the contract, whoever drives.
@@ -167,7 +167,7 @@ fn day_has(
   seconds = (shift.end - shift.start) * 60
   match need {
     :at_work => true
-    :time_alone => timetable(company, driver.home, [id]).back_home <= seconds
+    :time_alone => timetable(company, driver, [id]).back_home <= seconds
     :time_in_round => fits_somewhere(company, driver, stops, id, seconds)
     :time_without_new => {
       fits_somewhere(company, driver, stops.filter(stop => company.is_returning(stop)), id, seconds)
@@ -184,7 +184,7 @@ fn fits_somewhere(
 ) -> Bool {
   claim result == has_room(company, driver, stops, id, seconds)
 
-  spare = seconds - timetable(company, driver.home, stops).back_home
+  spare = seconds - work_seconds(company, driver.home, stops)
   for at in 0..stops.size + 1 {
     if added_seconds(company, driver.home, stops, at, id) <= spare { return true }
   }

@@ -8,7 +8,7 @@ import ./contract { Contract }
 import ./notice { Notice, RegularDays, notice_for }
 import ./plan { Plan }
 import ./refusal { Refusal }
-import ./timetable { timetable }
+import ./timetable { timetable, work_seconds }
 
 // With a start date, it also gives the dates of the first cycle.
 pub fn report(plan: Plan, start: StartDate?) -> Text uses nothing {
@@ -47,7 +47,7 @@ fn summary(plan: Plan) -> Text {
       if stops.is_empty() { continue }
       rounds += 1
       visits += stops.size
-      driving_seconds += timetable(plan.company, driver.home, stops).back_home
+      driving_seconds += work_seconds(plan.company, driver.home, stops)
         - stops.sum(stop => plan.company.customers[stop].minutes * 60)
     }
   }
@@ -131,7 +131,7 @@ fn round_sheet(plan: Plan, id: DriverId, day: Day, start: StartDate?) -> Text {
   driver = plan.company.drivers[id]
   shift = driver.shift_on(day) else panic("a plan has no round on a day off")
   stops = plan.rounds[id][day]
-  times = timetable(plan.company, driver.home, stops)
+  times = timetable(plan.company, driver, stops)
   departure = shift.start * 60
 
   // The empty first column indents the table.

@@ -1,5 +1,5 @@
 import ./samples { customer, place }
-import ./timetable { timetable }
+import ./timetable { work_seconds }
 
 fn ten_minutes_at(id: CustomerId, east: Int, north: Int) -> Stop {
   Stop(id, customer(place(east, north), 1, 10))
@@ -50,7 +50,7 @@ test "tightening keeps each stop, adds no driving and agrees with the timetable"
   order = route.stops.map(stop => stop.customer)
   expect order.sorted() == List.filled_by(spots.size, id => id)
   expect route.driving_seconds() <= before
-  expect timetable(samples.company(customers, []), place(0, 0), order).back_home
+  expect work_seconds(samples.company(customers, []), place(0, 0), order)
     == route.driving_seconds() + spots.size * 600
 }
 

@@ -1,7 +1,7 @@
 // Small companies for tests.
 import random
 import ./calendar { Weekday }
-import ./company { Company, Customer, Driver, MinuteOfDay, Shift, VisitMinutes }
+import ./company { BreakMinutes, Company, Customer, Driver, MinuteOfDay, Shift, VisitMinutes }
 import ./contract { Contract, Visits, default_gaps }
 import ./planner { make_plan }
 import ./saved { read_saved, saved_text }
@@ -20,13 +20,18 @@ pub fn customer(place: Place, visits: Visits, minutes: VisitMinutes = 30) -> Cus
 }
 
 // Starts at 08:00 on each of these days.
-pub fn driver(home: Place, weekdays: [Weekday], minutes: MinuteOfDay = 480) -> Driver {
+pub fn driver(
+  home: Place,
+  weekdays: [Weekday],
+  minutes: MinuteOfDay = 480,
+  break_minutes: BreakMinutes = 0,
+) -> Driver {
   var shifts: [Shift?; 7] = [none; 7]
   for weekday in weekdays {
     shifts[Int(weekday)] = Shift { start: 480, end: 480 + minutes }
   }
 
-  Driver { name: "Driver", home, shifts }
+  Driver { name: "Driver", home, shifts, break_minutes }
 }
 
 pub fn company(customers: [Customer], drivers: [Driver]) -> Company {

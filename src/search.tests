@@ -6,7 +6,7 @@ import ./draft { Score }
 import ./plan { Rounds }
 import ./planner { make_plan }
 import ./samples { customer, driver, place }
-import ./timetable { timetable }
+import ./timetable { work_seconds }
 
 test "each village gets a day of its own" {
   // The villages take turns in the list, and a day has time for five visits.
@@ -47,7 +47,7 @@ fn driving_in(business: Company, rounds: [Rounds]) -> Int? {
 
 fn quickest_order(business: Company, id: DriverId, done: [CustomerId], left: [CustomerId]) -> Int {
   if left.is_empty() {
-    return timetable(business, business.drivers[id].home, done).back_home
+    return work_seconds(business, business.drivers[id].home, done)
   }
 
   left

@@ -5,11 +5,11 @@ import ./patterns { DayCosts, cheapest_pattern }
 import ./plan { Rounds }
 import ./planner { make_plan }
 import ./samples { customer, driver, place }
-import ./timetable { timetable }
+import ./timetable { work_seconds }
 
 fn driving_in(business: Company, id: DriverId, rounds: Rounds) -> Int {
   rounds.sum(stops => {
-    timetable(business, business.drivers[id].home, stops).back_home
+    work_seconds(business, business.drivers[id].home, stops)
       - stops.sum(stop => business.customers[stop].minutes * 60)
   })
 }
