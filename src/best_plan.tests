@@ -1,7 +1,7 @@
 // The best score that a tiny company can have, found by trying every plan. It's written from the
 // rules, and shares only the time of a drive with the program.
 import ./calendar { Day }
-import ./company { Company, CustomerId, DriverId }
+import ./company { Company, CustomerId, Driver, DriverId }
 import ./contract { Contract }
 import ./draft { Continuity, Score }
 import ./travel { Place, drive_seconds }
@@ -29,9 +29,15 @@ fn patterns_from(contract: Contract, days: [Int]) -> List<List<Int>> {
   found
 }
 
+// Whether drives and visits that take this long fit in the driver's day, along with any break.
+pub fn fits_in_day(person: Driver, day: Int, seconds: Int) -> Bool {
+  shift = person.shifts[day % 7] else return false
+  break_minutes = if seconds > 4 * 3600 { person.break_minutes } else { 0 }
+  seconds + break_minutes * 60 <= (shift.end - shift.start) * 60
+}
+
 fn fits_in_order(company: Company, driver: DriverId, day: Day, stops: [CustomerId]) -> Bool {
   person = company.drivers[driver]
-  shift = person.shifts[day % 7] else return false
   var here = person.home, seconds = 0
   for stop in stops {
     customer = company.customers[stop]
@@ -39,7 +45,7 @@ fn fits_in_order(company: Company, driver: DriverId, day: Day, stops: [CustomerI
     here = customer.place
   }
 
-  seconds + drive_seconds(here, person.home, company.speed) <= (shift.end - shift.start) * 60
+  fits_in_day(person, day, seconds + drive_seconds(here, person.home, company.speed))
 }
 
 // The returning customers who have to keep their saved driver and days.
@@ -183,10 +189,9 @@ fn Trial.try_all(edit self, next: CustomerId, so_far: Score) {
 fn Trial.added_driving(self, id: CustomerId, driver: DriverId, days: [Int]) -> Int? {
   var added = 0
   for day in days {
-    shift = try @company.drivers[driver].shifts[day % 7]
     party = @parties[driver][day]
     joined = @times[driver][party + (1 << id)]
-    if joined.whole > (shift.end - shift.start) * 60 { return none }
+    if not fits_in_day(@company.drivers[driver], day, joined.whole) { return none }
     added += joined.driving - @times[driver][party].driving
   }
 

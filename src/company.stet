@@ -67,6 +67,13 @@ pub fn Company.is_returning(self, id: CustomerId) -> Bool { @saved_customer(id) 
 
 pub fn Driver.shift_on(self, day: Day) -> Shift? { @shifts[day % 7] }
 
+// The most that a round's drives and visits can take in these hours. A long round has to leave time
+// for the break, but one that isn't long needs none.
+pub fn Driver.max_work_seconds(self, shift: Shift) -> Size {
+  seconds = (shift.end - shift.start) * 60
+  max(seconds - @break_minutes * 60, min(seconds, long_round_seconds))
+}
+
 pub fn Customer.accepts(self, driver: DriverId) -> Bool {
   @required_driver is none or @required_driver == driver
 }

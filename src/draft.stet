@@ -84,8 +84,8 @@ type RouteChange =
 fn route_index(driver: DriverId, day: Day) -> Size { driver * cycle_days + day }
 
 fn empty_route(driver: Driver, day: Day, speed: Speed) -> Route {
-  minutes = if driver.shift_on(day) is some(shift) { shift.end - shift.start } else { 0 }
-  Route(driver.home, speed, minutes * 60)
+  seconds = if driver.shift_on(day) is some(shift) { driver.max_work_seconds(shift) } else { 0 }
+  Route(driver.home, speed, seconds)
 }
 
 // Whether the driver would have time for this customer on this day, with no other stop.
@@ -368,7 +368,7 @@ fn Draft.change_route(edit self, index: Size, change: RouteChange) {
 
 fn RouteChange.apply(self, edit route: Route, company: Company) {
   claim route.home == old route.home and route.speed == old route.speed
-  claim route.shift_seconds == old route.shift_seconds
+  claim route.max_seconds == old route.max_seconds
   claim if are_true_stops(company, old route.stops) { are_true_stops(company, route.stops) }
 
   match self {

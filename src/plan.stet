@@ -3,7 +3,7 @@
 import ./calendar { Day, cycle_days }
 import ./company { Company, CustomerId, Driver, DriverId }
 import ./refusal { Refusal, find_refusal, fits_without_new, would_fit, would_fit_without_new }
-import ./timetable { are_customers, round_seconds, timetable }
+import ./timetable { are_customers, seconds_away, timetable }
 
 pub data Service { driver: DriverId, days: List<Day> }
 
@@ -57,7 +57,7 @@ pub type Plan {
     }
   }
 
-  // A driver who goes out is at work that day, and is home in time.
+  // A driver who goes out is at work that day, and is home in time, even with their break.
   claim every driver, person in @company.drivers {
     every day in 0..cycle_days { is_home_in_time(@company, person, day, @rounds[driver][day]) }
   }
@@ -70,7 +70,7 @@ pub spec fn is_home_in_time(
 ) -> Bool {
   stops.is_empty()
     or (driver.shifts[day % 7] is some(shift)
-      and shift.start * 60 + round_seconds(company, driver.home, stops) <= shift.end * 60)
+      and shift.start * 60 + seconds_away(company, driver, stops) <= shift.end * 60)
 }
 
 spec fn keeps_contract(company: Company, id: Int, outcome: Outcome) -> Bool {

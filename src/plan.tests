@@ -109,3 +109,14 @@ test "declining a returning customer is caught if it's a new one who has the roo
   expect (Plan.checked(business, [:declined(:no_room), promise(0, mondays)], [rounds]) is none)
     == (business.is_returning(0) and not business.is_returning(1))
 }
+
+test "a round that leaves no time for its break is caught, and so is declining one that does" {
+  // The trip takes 20 minutes, and the break 30.
+  (visit, hours, fits) = each((220, 240, true), (221, 270, false), (221, 271, true))
+  business =
+    samples.company([customer(place(10, 0), 1, visit)], [driver(place(0, 0), [:monday], hours, 30)])
+
+  expect passes(promise(0, [0]), [(0, 0)], business) == fits
+  reason = each(Refusal.all)
+  expect passes(:declined(reason), [], business) == (not fits and reason == :out_of_reach)
+}

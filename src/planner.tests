@@ -148,3 +148,38 @@ test "just those whom the rule names are pinned, and they keep their driver and 
       and saved.days == service.days
   }
 }
+
+test "a stop that makes a round long needs time for the break too" {
+  (second, hours, is_accepted) =
+    each((40, 240, true), (40, 269, true), (41, 270, false), (41, 271, true))
+  customers = [customer(place(0, 0), 4, 200), customer(place(0, 0), 4, second)]
+  plan = make_plan(samples.company(customers, [driver(place(0, 0), [:monday], hours, 30)]), 1)
+  expect plan.outcomes.count(outcome => outcome == :declined(:no_room)) == Int(not is_accepted)
+  expect plan.rounds[0][0].size == 1 + Int(is_accepted)
+}
+
+test "a break that's longer than the day doesn't stop a short round" {
+  person = driver(place(0, 0), [:monday], 30, 120)
+  expect make_plan(samples.company([customer(place(0, 0), 4, 30)], [person]), 0).rounds[0][0] == [0]
+}
+
+test "when drivers are given breaks, only those whose saved rounds still fit are pinned" (
+  seed: u32,
+  customer_count: CustomerCount,
+  driver_count: SomeDrivers,
+  effort: LittleEffort,
+) {
+  set_time_limit(120s)
+  later = samples.with_breaks(seed, samples.random_company(seed, customer_count, driver_count))
+  var earlier = copy later
+  for edit person in earlier.drivers { person.break_minutes = 0 }
+
+  var business = samples.after_changes(seed, earlier)
+  for id, edit person in business.drivers { person.break_minutes = later.drivers[id].break_minutes }
+  staying = who_stays_put(business)
+  expect pinned_draft(business).is_pinned == List.filled_by(customer_count, id => staying.has(id))
+
+  // That a plan comes back at all shows that it passed the check of the rules.
+  plan = make_plan(business, effort)
+  expect staying.all(id => plan.outcomes[id].is_as_saved(business, id))
+}

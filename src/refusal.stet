@@ -1,10 +1,10 @@
 // The reasons for declining a customer, and when each of them is true.
 import ./calendar { Day, cycle_days }
-import ./company { Company, Customer, CustomerId, Driver, DriverId }
+import ./company { Company, Customer, CustomerId, Driver, DriverId, Shift }
 import ./contract { can_be_kept }
 import ./patterns { DayCosts, are_open, cheapest_pattern }
 import ./plan { Rounds }
-import ./timetable { added_seconds, round_seconds, timetable, work_seconds }
+import ./timetable { added_seconds, seconds_away, timetable, work_seconds }
 
 pub type Refusal =
   | no_days       // No pattern keeps the contract, whoever drives.
@@ -74,7 +74,7 @@ spec fn Need.is_met(
   seconds = shift.end * 60 - shift.start * 60
   match self {
     :at_work => true
-    :time_alone => round_seconds(company, driver.home, [id]) <= seconds
+    :time_alone => seconds_away(company, driver, [id]) <= seconds
     :time_in_round => has_room(company, driver, stops, id, seconds)
     :time_without_new => {
       has_room(company, driver, stops.filter(stop => company.is_returning(stop)), id, seconds)
@@ -90,7 +90,7 @@ spec fn has_room(
   seconds: Int,
 ) -> Bool {
   any at in 0..stops.size + 1 {
-    round_seconds(company, driver.home, stops[..at] + [id] + stops[at..]) <= seconds
+    seconds_away(company, driver, stops[..at] + [id] + stops[at..]) <= seconds
   }
 }
 
@@ -164,13 +164,12 @@ fn day_has(
   claim result == need.is_met(company, driver, day, stops, id)
 
   shift = driver.shift_on(day) else return false
-  seconds = (shift.end - shift.start) * 60
   match need {
     :at_work => true
-    :time_alone => timetable(company, driver, [id]).back_home <= seconds
-    :time_in_round => fits_somewhere(company, driver, stops, id, seconds)
+    :time_alone => timetable(company, driver, [id]).back_home <= (shift.end - shift.start) * 60
+    :time_in_round => fits_somewhere(company, driver, stops, id, shift)
     :time_without_new => {
-      fits_somewhere(company, driver, stops.filter(stop => company.is_returning(stop)), id, seconds)
+      fits_somewhere(company, driver, stops.filter(stop => company.is_returning(stop)), id, shift)
     }
   }
 }
@@ -180,11 +179,11 @@ fn fits_somewhere(
   driver: Driver,
   stops: [CustomerId],
   id: CustomerId,
-  seconds: Int,
+  shift: Shift,
 ) -> Bool {
-  claim result == has_room(company, driver, stops, id, seconds)
+  claim result == has_room(company, driver, stops, id, shift.end * 60 - shift.start * 60)
 
-  spare = seconds - work_seconds(company, driver.home, stops)
+  spare = driver.max_work_seconds(shift) - work_seconds(company, driver.home, stops)
   for at in 0..stops.size + 1 {
     if added_seconds(company, driver.home, stops, at, id) <= spare { return true }
   }

@@ -18,12 +18,12 @@ pub data Opening { at: Size, detour: Int }
 pub type Route {
   pub readonly home: Place,
   pub readonly speed: Speed,
-  pub readonly shift_seconds: Size,
+  pub readonly max_seconds: Size,  // For drives and visits. It leaves time for any break.
   pub readonly stops: List<Stop> = [],
   times: Times = Times {},
 }
   // The driver is home in time.
-  claim driving(@home, @stops, @home, @speed) + visiting(@stops) <= @shift_seconds
+  claim driving(@home, @stops, @home, @speed) + visiting(@stops) <= @max_seconds
   claim @times.are_for(@home, @stops, @speed)
 
 // These follow from a route's stops. A leg is the drive to a stop, and the last is the trip home.
@@ -47,20 +47,20 @@ pub spec fn Route.has_time_for(self, at: Int, stop: Stop) -> Bool {
     and driving(@home, @stops[..at] + [stop] + @stops[at..], @home, @speed)
         + visiting(@stops)
         + stop.seconds
-      <= @shift_seconds
+      <= @max_seconds
 }
 
 // Whether it's the same driver's day as the other, with no stops but the other's.
 pub spec fn Route.is_within(self, other: Route) -> Bool {
   @home == other.home
     and @speed == other.speed
-    and @shift_seconds == other.shift_seconds
+    and @max_seconds == other.max_seconds
     and every stop in @stops { other.stops.has(stop) }
 }
 
-// A day off is a shift of 0 seconds, which no stop fits.
-pub fn Route.new(home: Place, speed: Speed, shift_seconds: Size) -> Route {
-  Route { home, speed, shift_seconds }
+// A day off has 0 seconds, which no stop fits.
+pub fn Route.new(home: Place, speed: Speed, max_seconds: Size) -> Route {
+  Route { home, speed, max_seconds }
 }
 
 pub fn Route.driving_seconds(self) -> Int {
@@ -70,7 +70,7 @@ pub fn Route.driving_seconds(self) -> Int {
 }
 
 pub fn Route.spare_seconds(self) -> Int {
-  @shift_seconds - @times.driving_seconds - @times.visiting_seconds
+  @max_seconds - @times.driving_seconds - @times.visiting_seconds
 }
 
 // The customers in the order that they're visited. A round takes as long backwards as forwards, so
@@ -119,7 +119,7 @@ pub fn Route.fits_at(self, at: Size, stop: Stop) -> Bool {
 
 pub fn Route.insert(edit self, at: Size, stop: Stop) {
   proved require @has_time_for(at, stop)
-  claim @home == old @home and @speed == old @speed and @shift_seconds == old @shift_seconds
+  claim @home == old @home and @speed == old @speed and @max_seconds == old @max_seconds
   claim @stops == (old @stops)[..at] + [stop] + (old @stops)[at..]
 
   @stops.insert(at, stop)
@@ -150,7 +150,7 @@ pub fn Route.tighten(edit self) {
 // Whether the stop has no opening, but might have one if the others were in another order.
 pub fn Route.is_near_miss(self, stop: Stop) -> Bool {
   least_driving = max(@driving_seconds(), 2 * @drive(@home, stop.place))
-  least_driving + @times.visiting_seconds + stop.seconds <= @shift_seconds
+  least_driving + @times.visiting_seconds + stop.seconds <= @max_seconds
     and @best_opening(stop) is none
 }
 
@@ -160,14 +160,14 @@ pub fn Route.make_room_for(edit self, stop: Stop) {
 
   // This is enough for a separate trip, with a minute for rounding.
   overtime = 2 * @drive(@home, stop.place) + stop.seconds + 60
-  var longer = Route { ..self, shift_seconds: @shift_seconds + overtime }
+  var longer = Route { ..self, max_seconds: @max_seconds + overtime }
   opening = longer.best_opening(stop) else panic("there's time for a separate trip")
   longer.insert(opening.at, stop)
   longer.tighten()
   if longer.spare_seconds() < overtime { return }
 
   longer.remove(stop.customer)
-  self = Route { ..longer, shift_seconds: @shift_seconds }
+  self = Route { ..longer, max_seconds: @max_seconds }
 }
 
 fn Route.reverse_stretches(edit self) {

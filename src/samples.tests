@@ -62,6 +62,21 @@ pub fn random_company(seed: Int, customer_count: Size, driver_count: Size) -> Co
   company(customers, drivers)
 }
 
+// The company with longer visits and hours, so that its rounds fall on both sides of four hours,
+// and with breaks for most of its drivers.
+pub fn with_breaks(seed: Int, take business: Company) -> Company {
+  var rng = random.new(seed)
+  for edit person in business.customers { person.minutes *= 3 }
+  for edit person in business.drivers {
+    person.break_minutes = if rng.chance(0.8) { rng.between(1, 120) } else { 0 }
+    for edit hours in person.shifts {
+      if hours is some(shift) { hours = Shift { start: shift.start, end: shift.end + 150 } }
+    }
+  }
+
+  business
+}
+
 // Gives the company a saved plan. Its customers are named C0 and so on, and its drivers D0.
 pub fn with_saved(take business: Company, text: Str) -> Company {
   business = numbered(business)

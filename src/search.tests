@@ -1,4 +1,4 @@
-import ./best_plan { best_possible_score, with_booking }
+import ./best_plan { best_possible_score, fits_in_day, with_booking }
 import ./calendar { Day, Weekday, weekday_of }
 import ./company { Company, Customer, Driver, Shift }
 import ./contract { Visits }
@@ -35,9 +35,8 @@ fn driving_in(business: Company, rounds: [Rounds]) -> Int? {
   for id, person in business.drivers {
     for day, stops in rounds[id] {
       if stops.is_empty() { continue }
-      shift = try person.shifts[day % 7]
       seconds = quickest_order(business, id, [], stops)
-      if seconds > (shift.end - shift.start) * 60 { return none }
+      if not fits_in_day(person, day, seconds) { return none }
       total += seconds - stops.sum(stop => business.customers[stop].minutes * 60)
     }
   }
@@ -398,4 +397,12 @@ test "saved days are given up for the sake of other returning customers" {
   set_time_limit(120s)
   business = upset_company(each(152, 1607))
   expect score_of_plan(business, 100) == best_possible_score(business)
+}
+
+test "the search finds the best plan when drivers have breaks" {
+  set_time_limit(120s)
+  seed = each(0..40)
+  earlier = if seed % 2 == 0 { varied_company(seed) } else { crowded_company(seed) }
+  business = samples.with_breaks(seed, earlier)
+  expect score_of_plan(business, 10) == best_possible_score(business)
 }

@@ -14,8 +14,8 @@ spec fn is_route_at(company: Company, index: Int, route: Route) -> Bool {
   index >= 0
     and route.home == driver.home
     and route.speed == company.speed
-    and route.shift_seconds
-      == (if driver.shifts[index % 7] is some(shift) { (shift.end - shift.start) * 60 } else { 0 })
+    and route.max_seconds
+      == (if driver.shifts[index % 7] is some(shift) { driver.max_work_seconds(shift) } else { 0 })
     and are_true_stops(company, route.stops)
 }
 
