@@ -2,7 +2,7 @@
 import unicode
 import ./calendar { Weekday, cycle_days }
 import ./cells { parse_shift, parse_weekdays }
-import ./company { Customer, Driver, DriverId, Shift, VisitMinutes }
+import ./company { BreakMinutes, Customer, Driver, DriverId, Shift, VisitMinutes }
 import ./contract { Contract, Gap, Visits }
 import ./gaps { Request }
 import ./sheet { Row, read_rows }
@@ -12,13 +12,13 @@ const shift_columns: [Str; 7] = ["mon", "tue", "wed", "thu", "fri", "sat", "sun"
 
 pub fn read_drivers(text: Str) -> List<Driver> {
   var drivers = List<Driver>(), seen = Set<Text>()
-  for row in read_rows(text, ["name", "latitude", "longitude"], shift_columns) {
+  for row in read_rows(text, ["name", "latitude", "longitude"], shift_columns + ["break"]) {
     name = read_name(row)
     if not seen.add(unicode.name_key(name)) { fail row.mistake("{name} is listed twice") }
 
     var shifts: [Shift?; 7] = [none; 7]
     for at, column in shift_columns { shifts[at] = read_shift(row, column) }
-    drivers.push(Driver { name, home: read_place(row), shifts })
+    drivers.push(Driver { name, home: read_place(row), shifts, break_minutes: read_break(row) })
   }
 
   drivers
@@ -27,6 +27,12 @@ pub fn read_drivers(text: Str) -> List<Driver> {
 fn read_shift(row: Row, column: Str) -> Shift? {
   if row.text(column) is some(cell) and cell.equals_no_case_ascii("off") { return none }
   row.optional(column, "\"off\" or hours within one day, such as 08:00-16:30", parse_shift)
+}
+
+fn read_break(row: Row) -> BreakMinutes {
+  row.optional("break", "a whole number of minutes from 0 to 120", cell => {
+    BreakMinutes.of(try cell.to_int())
+  }) else 0
 }
 
 pub fn ids_by_name(drivers: [Driver]) -> Map<Text, DriverId> {

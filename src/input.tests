@@ -33,6 +33,20 @@ test "mistakes in the drivers' file" {
   expect read_drivers("{drivers_file}Cy,0,0,22:00-06:00,,\n") fails Mistake { line: 4, .. }
 }
 
+test "a break is from 0 to 120 minutes, and there's none if it's blank or left out" {
+  drivers = read_drivers("name,latitude,longitude,Break\nA,0,0,\nB,0,0,0\nC,0,0, 1 \nD,0,0,120\n")
+  expect drivers.map(driver => Int(driver.break_minutes)) == [0, 0, 1, 120]
+  expect read_drivers(drivers_file)[0].break_minutes == 0
+}
+
+test "any other break is a mistake" {
+  cell = each("121", "-1", "7.5", "30 min", "0:30", "off", "99999999999999999999")
+  expect read_drivers("name,latitude,longitude,break\nAnn,0,0,{cell}\n") fails Mistake {
+    line: 2,
+    message: "break must be a whole number of minutes from 0 to 120, not \"{cell}\"",
+  }
+}
+
 test "each of a customer's columns is read" {
   contract = Contract { visits: 8, weekdays: [:monday, :wednesday], min_gap: 2, max_gap: 5 }
   expect customers_in("Cafe,1 High St,51.5,-2.5,45,8,Mon Wed,2,5,bo\n") == [

@@ -20,7 +20,8 @@ import ./travel { Speed }
 data Options {
   // name, latitude, longitude, minutes, visits; optional: address, days, min_gap, max_gap, driver
   customers: cli.File,
-  drivers: cli.File,     // name, latitude, longitude; hours such as 08:00-16:30 under mon to sun
+  // name, latitude, longitude; hours such as 08:00-16:30 under mon to sun; minutes under break
+  drivers: cli.File,
   speed: Speed = 40,     // the average speed on the road, in km/h
   effort: Effort = 100,  // how long to search for better rounds
   start: StartDate?,     // the Monday of week 1, such as 2027-01-11, to print dates

@@ -144,6 +144,10 @@ fn round_sheet(plan: Plan, id: DriverId, day: Day, start: StartDate?) -> Text {
       "{customer.minutes} min",
       name_and_address(customer.name, customer.address),
     ])
+
+    if times.rest is some(rest) and rest.after == at {
+      rows.push(["", clock(departure + rest.start), "", "Break for {driver.break_minutes} min"])
+    }
   }
 
   rows.push(["", clock(departure + times.back_home), "", "Back home"])
