@@ -1,6 +1,7 @@
 #!/bin/sh
 # Audits a plan for 10,000 customers and 330 drivers, at the default effort, and one that keeps to a
-# saved plan of that size. It takes a few minutes. Set PROGRAM to the built program's full path.
+# saved plan of that size, each with and without breaks. It takes several minutes. Set PROGRAM to the
+# built program's full path.
 set -e
 
 audit=$(cd "$(dirname "$0")/../test" && pwd)/audit.py

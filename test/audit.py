@@ -29,7 +29,7 @@ def make_company(seed, customer_count, driver_count):
     for number in range(driver_count):
         starts = {day: rng.randrange(360, 600) for day in rng.sample(range(7), rng.randint(3, 6))}
         shifts = {day: (start, start + rng.randrange(180, 540)) for day, start in starts.items()}
-        drivers[f"D{number}"] = {"place": place(), "shifts": shifts}
+        drivers[f"D{number}"] = {"place": place(), "shifts": shifts, "break": 0}
 
     customers = {}
     for number in range(customer_count):
@@ -53,6 +53,12 @@ def leave_gaps_blank(seed, customers):
         c["days"] = rng.sample(range(7), rng.randint(1, 4))
         low, high = rng.randint(1, 28 // c["visits"]), -(-28 // c["visits"]) + rng.randrange(6)
         c["gaps"] = rng.choice([(None, None), (low, None), (None, high)])
+
+
+def give_breaks(seed, drivers):
+    rng = random.Random(seed)
+    for d in drivers.values():
+        d["break"] = rng.choice([0, 30, 45, rng.randint(1, 120)])
 
 
 def has_pattern(customer, low, high):
@@ -92,9 +98,10 @@ def write_files(customers, drivers):
             out.writerow([name, *c["place"], c["minutes"], c["visits"], days, *c["gaps"], c["driver"]])
     with open("drivers.csv", "w", newline="") as file:
         out = csv.writer(file)
-        out.writerow(["name", "latitude", "longitude"] + [day[:3] for day in WEEKDAYS])
+        out.writerow(["name", "latitude", "longitude", "break"] + [day[:3] for day in WEEKDAYS])
         for name, d in drivers.items():
-            out.writerow([name, *d["place"]] + [hours(d["shifts"].get(day, ())) for day in range(7)])
+            week = [hours(d["shifts"].get(day, ())) for day in range(7)]
+            out.writerow([name, *d["place"], d["break"] or "", *week])
 
 
 def drive_minutes(a, b):
@@ -113,11 +120,31 @@ def date_of(day):
     return str(START + datetime.timedelta(day))
 
 
+def visit_lines(lines):
+    return [line for line in lines if "Break" not in line]
+
+
+def audit_break(title, lines, minutes, ends, work):
+    """`ends` are the visits' and `work` is the whole round's, in minutes from home with no break."""
+    # This covers the difference between these distances and the program's.
+    margin = len(lines) * 1.25 / 60
+    positions = [at for at, line in enumerate(lines) if "Break" in line]
+    if not positions:
+        assert minutes == 0 or work <= 240 + margin, title
+        return
+
+    [at] = positions
+    assert minutes > 0 and work > 240 - margin and at > 0, title
+    assert at == 1 or ends[at - 1] <= 240 + margin, title
+    assert all(end > 240 - margin for end in ends[at:]), title
+
+
 def audit_rounds(rounds, customers, drivers, has_dates):
     """Drives each round, and returns the (day, driver) of each customer's visits."""
     visits, seen = defaultdict(list), set()
     rows = {name: row for row, name in enumerate(customers)}
-    for title, leave, *stops, back in rounds:
+    for title, leave, *lines, back in rounds:
+        stops = visit_lines(lines)
         week, weekday, date, name = re.match(r"Week (\d), (\w+) ?(.*?): (\w+),", title).groups()
         day = (int(week) - 1) * 7 + WEEKDAYS.index(weekday)
         assert date == (date_of(day) if has_dates else ""), title
@@ -128,19 +155,30 @@ def audit_rounds(rounds, customers, drivers, has_dates):
         home = drivers[name]["place"]
         now, end = drivers[name]["shifts"][day % 7]
         assert minute_of(leave) == now, title
-        here = home
-        for legs, line in enumerate(stops + [back], 1):
+        here, legs, work, ends = home, 0, 0, []
+        for before, line in zip([leave] + lines, lines + [back]):
+            if "Break" in line:
+                assert line.split()[1:] == ["Break", "for", str(drivers[name]["break"]), "min"], title
+                assert minute_of(line) == minute_of(before) + int(before.split()[1]), title
+                now += drivers[name]["break"]
+                continue
+
+            legs += 1
             customer = None if line is back else customers[line.split()[-1]]
             there = customer["place"] if customer else home
             now += drive_minutes(here, there)
+            work += drive_minutes(here, there)
             # The program keeps places to the meter, and rounds up each leg to the second and each
             # printed time to the minute.
             assert now - legs * 0.25 / 60 <= minute_of(line) <= now + 1 + legs * 1.25 / 60, (title, line)
             if customer:
                 now += customer["minutes"]
+                work += customer["minutes"]
+                ends.append(work)
                 visits[line.split()[-1]].append((day, name))
             here = there
         assert minute_of(back) <= end, title
+        audit_break(title, lines, drivers[name]["break"], ends, work)
     return visits
 
 
@@ -153,12 +191,15 @@ def days_in_notice(line):
     )
 
 
-def audit(seed, customer_count, driver_count, effort, has_blank_gaps=False):
+def audit(seed, customer_count, driver_count, effort, has_blank_gaps=False, has_breaks=False):
     """Returns how many customers were accepted, and how many found no room with any driver."""
     customers, drivers = make_company(seed, customer_count, driver_count)
     if has_blank_gaps:
         leave_gaps_blank(seed, customers)
+    if has_breaks:
+        give_breaks(seed, drivers)
     printed, sections, _ = audit_run(customers, drivers, effort, has_dates=seed % 2 == 1)
+    assert ("Break for" in printed) == has_breaks, seed
     return len(sections["NOTICES"]), len(re.findall("No room .* any one driver", printed))
 
 
@@ -211,7 +252,7 @@ def read_saved(sections, customers, has_dates):
     for title, _, *stops, _ in sections["ROUNDS"]:
         week, weekday, driver = re.match(r"Week (\d), (\w+).*?: (\w+),", title).groups()
         day = (int(week) - 1) * 7 + WEEKDAYS.index(weekday)
-        rounds[day, driver] = [line.split()[-1] for line in stops]
+        rounds[day, driver] = [line.split()[-1] for line in visit_lines(stops)]
         date = date_of(day) if has_dates else ""
         rows += [[week, weekday[:3], date, driver, name, "", str(customers[name]["minutes"])]
                  for name in rounds[day, driver]]
@@ -243,7 +284,9 @@ def spare_minutes(customers, driver, day, stops):
     start, end = driver["shifts"].get(day % 7, (0, 0))
     places = [driver["place"], *(customers[name]["place"] for name in stops), driver["place"]]
     driving = sum(drive_minutes(a, b) for a, b in zip(places, places[1:]))
-    return end - start - driving - sum(customers[name]["minutes"] for name in stops)
+    work = driving + sum(customers[name]["minutes"] for name in stops)
+    # A round that's within half a minute of being long may be so by the program's distances.
+    return end - start - work - (driver["break"] if work > 239.5 else 0)
 
 
 def audit_changes(printed, sections, customers, before, after):
@@ -273,7 +316,7 @@ def audit_changes(printed, sections, customers, before, after):
     assert printed.splitlines()[2] == f"Since the saved plan: {totals}."
 
 
-def audit_keeping(seed, customer_count, driver_count, effort):
+def audit_keeping(seed, customer_count, driver_count, effort, adds_breaks=False):
     """Saves a plan, changes the company and keeps to the plan, and then keeps to that one."""
     earlier, earlier_drivers = make_company(seed, customer_count, driver_count)
     has_dates = seed % 2 == 1
@@ -281,6 +324,8 @@ def audit_keeping(seed, customer_count, driver_count, effort):
     saved_rounds = read_saved(sections, earlier, has_dates)
 
     customers, drivers = change_company(seed, earlier, earlier_drivers)
+    if adds_breaks:
+        give_breaks(seed, drivers)
     options = ["--keep", "plan.csv", "--save", "plan.csv"]
     printed, sections, after = audit_run(customers, drivers, effort, has_dates, options)
     read_saved(sections, customers, has_dates)
@@ -300,15 +345,17 @@ def audit_keeping(seed, customer_count, driver_count, effort):
     assert all(again.get(name) == visits for name, visits in after.items())
 
 
-def expect_room_for_everyone(seed, customer_count, driver_count, effort):
+def expect_room_for_everyone(seed, customer_count, driver_count, effort, has_breaks=False):
     """For a company whose drivers have about twice the hours that its visits need."""
-    accepted, without_room = audit(seed, customer_count, driver_count, effort)
+    accepted, without_room = audit(seed, customer_count, driver_count, effort, has_breaks=has_breaks)
     assert without_room == 0 and accepted >= 0.9 * customer_count, (accepted, without_room)
 
 
 if sys.argv[1:] == ["--largest"]:
     expect_room_for_everyone(21, 10_000, 330, effort=100)
     audit_keeping(24, 10_000, 330, effort=100)
+    expect_room_for_everyone(26, 10_000, 330, effort=100, has_breaks=True)
+    audit_keeping(27, 10_000, 330, effort=100, adds_breaks=True)
 else:
     # Most of these companies have more work than they can take.
     for seed in range(20):
@@ -325,3 +372,9 @@ else:
         audit_keeping(seed, 100, 1 + seed % 4, effort=5)
 
     audit_keeping(25, 2000, 66, effort=2)
+
+    for seed in range(10):
+        audit(seed, 150, 4, effort=5, has_breaks=True)
+        audit_keeping(seed, 100, 4, effort=5, adds_breaks=True)
+
+    expect_room_for_everyone(28, 2000, 66, effort=2, has_breaks=True)
