@@ -98,6 +98,22 @@ marks in pasted text weren't there: U+061C, U+200E, U+200F, U+202A to U+202E, an
 |-|-|
 | `name`, `latitude`, `longitude` | Who, and the home or depot where their rounds start and end. |
 | `mon` to `sun` (optional) | That day's hours, such as `08:00-16:30`. Blank or `off` is a day off. |
+| `break` (optional) | The break in a long round, in whole minutes from 0 to 120. Blank or 0 means none. |
+
+## Breaks
+A round is *long* if its drives and visits, with the trip home, come to more than four hours, counted
+to the second. A driver who has a break takes it once in each long round, and in no other. It starts as
+soon as a visit ends: the last one to end within four hours of leaving home, where exactly four hours
+counts, or the first if none ends that soon.
+
+    09:45  75 min  Village Inn
+    11:00          Break for 30 min
+    11:49  90 min  Old Mill
+
+The break comes out of the driver's hours, so they're still home in time. That leaves less room for
+visits. A customer may be declined because their visit and trip don't fit in what's left, and with
+`--keep`, a new or longer break can move or stop someone whose saved round no longer fits. Breaks
+aren't in the summary, the notices or a saved plan.
 
 ## Blank gaps
 A stated gap never moves. A blank gap starts at its default, whether or not the other is stated. By
@@ -121,7 +137,8 @@ program stops if that fails. It's proved that in any plan that passes:
 - The visits are on allowed weekdays, and repeat each week or fortnight if their number divides that way.
 - As one cycle follows another, no two visits are closer than the least gap, and no wait is longer
   than the greatest. That leaves out the changeover from a saved plan.
-- No round is on a day off, and each one's drives, visits and trip home fit in the driver's hours.
+- No round is on a day off, and each one's drives, visits, trip home and any break fit in the
+  driver's hours. Wherever a round is said to fit below, that's with its break too.
 - Nobody is declined who could be added to the finished rounds with the other stops left in their
   order. So if any customer could be served alone, someone is accepted.
 - The reason for declining is true: no days keep the contract, no driver who may come works such
@@ -146,8 +163,10 @@ program stops if that fails. It's proved that in any plan that passes:
   it's put in words.
 - No file is saved until printing has succeeded, and a check has found that `--save` doesn't name the
   customers' or drivers' file. That check is only tested.
-- Each arrival comes after just the drives and visits before it, which is before it's rounded to
-  the minute.
+- A round's timetable has a break just when the round is long and the driver has one. It starts as
+  the visit that the rule names ends, and the whole of it comes before the next drive.
+- Each arrival, and the return home, comes after just the drives, visits and any break before it.
+  That and the break's time are before they're rounded to the minute and printed.
 - A drive's time is within a few seconds of 1.3 times the distance, at the given speed.
 - Which week and weekday a day is, how often a pattern repeats, and the default gaps.
 
@@ -165,9 +184,9 @@ the same input gives the same plan.
   the rule.
 - That a customer who states no gap has a pattern just when their weekdays are at least a quarter of
   their visits. The test tries every number of visits on every set of weekdays.
-- The printed text, including its dates and the wording of notices and reasons. test/audit.py checks
-  the printed rounds, notices and changes with its own arithmetic, and slow/largest.sh does so for
-  10,000 customers.
+- The printed text, including its dates, the break's line and the wording of notices and reasons.
+  test/audit.py checks the printed rounds, breaks, notices and changes with its own arithmetic, and
+  slow/largest.sh does so for 10,000 customers.
 - That the days picked are the cheapest, and that neighbors share trips. The tests draw shared rounds
   for 2 to 100 neighbors, make up contracts and hours that allow them, and expect the plan to drive no
   more than those would.
@@ -176,5 +195,5 @@ the same input gives the same plan.
 companies, 102 of them drawn with monthly to twice-weekly visits, allowed weekdays, stated gaps, required
 drivers and uneven hours. The search matches it in all but one, which is kept as a known miss and
 drives 2% more. They do the same for 142 more that have a saved plan, where the one known miss drives
-16 seconds more. In other companies, even tiny ones, it may drive more than that, or decline or move
-someone whom another arrangement would have fitted in.
+16 seconds more, and for 40 with breaks, where there's no miss. In other companies, even tiny ones, it
+may drive more than that, or decline or move someone whom another arrangement would have fitted in.
