@@ -130,6 +130,9 @@ room or to save driving. So stating both gaps, as wide as the customer will acce
 freer.
 
 ## What's checked, and how
+The proofs cover what happens after the files are read, and before the plan is put in words and its
+times are rounded. Reading and printing are only tested.
+
 **Checked on every run.** The search's plan goes through a check before anything is printed, and the
 program stops if that fails. It's proved that in any plan that passes:
 - Each accepted customer has exactly the contracted number of visits, all from one driver, who is the
@@ -149,26 +152,26 @@ program stops if that fails. It's proved that in any plan that passes:
   taken out, and the other stops left in their order.
 
 **Proved, with no check at run time:**
-- Once a row's cells are read, a stated gap is the contract's limit. Blank gaps are their defaults,
-  widened by the fewest steps that leave a pattern. If the contract has no pattern, its blank gaps are
-  1 and 28.
+- A stated gap is never changed. Blank gaps are their defaults, widened by the fewest days that leave
+  a pattern, or to 1 and 28 if there's none.
 - The days that are picked for a customer keep their contract, and such days are found whenever
   there are any among those on offer.
 - Whatever the search tries or undoes, each of its rounds fits the driver's hours, and each booking
   keeps the contract and has a driver whom the customer accepts.
-- Each accepted customer has a notice, which has the driver, the days and the number of visits that
-  the rounds do. That's before it's put in words.
+- Each accepted customer has a notice, whose driver, days and number of visits match the rounds.
 - Someone in the customers' file counts as new, moved or stopped just when their visits in the rounds
-  start, move or stop. Their changeover gap is given just when it breaks their limits. That's before
-  it's put in words.
-- No file is saved until printing has succeeded, and a check has found that `--save` doesn't name the
-  customers' or drivers' file. That check is only tested.
-- A round's timetable has a break just when the round is long and the driver has one. It starts as
-  the visit that the rule names ends, and the whole of it comes before the next drive.
-- Each arrival, and the return home, comes after just the drives, visits and any break before it.
-  That and the break's time are before they're rounded to the minute and printed.
-- A drive's time is within a few seconds of 1.3 times the distance, at the given speed.
-- Which week and weekday a day is, how often a pattern repeats, and the default gaps.
+  start, move or stop.
+- A changeover gap is given just when it breaks the customer's limits, provided that the saved plan
+  is the one in use until the new one starts. Nothing checks that, so if you save twice before a cycle
+  begins, a broken gap can go unreported.
+- No file is saved until printing has succeeded. That it's never saved over the customers' or drivers'
+  file is only tested.
+- A round has a break just when it's long and its driver has one. The break starts at the end of the
+  visit that "Breaks" describes, and the driver gets all of it before driving on.
+- The time of each arrival, and of the return home, is the sum of the drives, visits and any break
+  before it.
+- A drive's time is within a few seconds of what 1.3 times the straight line takes at the given speed.
+- Each day of the cycle has the right week and weekday, and the default gaps are those given above.
 
 The compiler also sees to it that planning and reporting use no clock, file or outside randomness, so
 the same input gives the same plan.
