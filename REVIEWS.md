@@ -60,3 +60,83 @@ README.md or NOTES.md allows each of the first five, but they could hurt a user.
    visits have shifted by a week.
 6. **Runs of spaces in a name become one,** so `A  B` is saved as `A B`. It still matches on `--keep`.
    TICKET.md says that names are saved exactly as entered, and neither README.md nor NOTES.md mentions it.
+
+## 2027-01-07, a second review, of 2237815
+One bug that matters, in how compact the rounds are, and two very small ones. Nothing panicked. The
+code hasn't changed since the review above, so its findings still stand.
+
+**Tried,** with the built program, where that review didn't look:
+- Companies built from a known good plan, with 2 to 40 villages and 80 to 2,500 customers. They were
+  planned with the rows in different orders, and with and without each village tied to a driver.
+- 6,000 pairs and trios of neighbors with a known shared round, mostly at efforts 1 to 5, with breaks
+  and up to 50 rival drivers (rule 8 in NOTES.md). There was no miss.
+- Time at the default effort, with wide gaps, rounds of 1,200 stops and 1,000 drivers, and `--keep` at
+  effort 0 for up to 6,000 customers. One far-fetched company was slow: 300 customers took 33 s when 500
+  of its 501 drivers didn't work their day. One core and four gave the same plan.
+- Files as spreadsheets write them: a byte-order mark, UTF-16, Windows-1252, semicolons, cells of
+  several lines, and other ways to write a number. Then 2,000 lists with quotes, control characters and
+  invisible ones in their names, each saved and kept. Everyone was kept.
+
+Bug 1 uses this Python. It puts a village 17 km north, east, south and west of one depot, with a driver
+for each. `mixed` changes only the order of the rows.
+
+    def villages(houses, minutes, visits, mixed):
+        places = [(51.15, -2), (51, -1.76), (50.85, -2), (51, -2.24)]
+        rows = [(v, h) for v in range(4) for h in range(houses)]
+        with open("c.csv", "w") as f:
+            print("name,latitude,longitude,minutes,visits", file=f)
+            for v, h in sorted(rows, key=lambda row: row[1]) if mixed else rows:
+                place = f"{places[v][0] + h % 10 / 2000:.4f},{places[v][1] + h // 10 / 2000:.4f}"
+                print(f"{'NESW'[v]}{h},{place},{minutes},{visits}", file=f)
+        with open("d.csv", "w") as f:
+            print("name,latitude,longitude,mon,tue,wed,thu,fri", file=f)
+            for v in range(4):
+                print(f"D{v},51,-2" + ",08:00-16:00" * 5, file=f)
+
+### Bugs
+1. **Unless the list is sorted by place, every driver can tour every village, and a quarter of the
+   customers are declined.**
+   - Input: `villages(125, 3, 20, True)`, and then `rounds c.csv d.csv`.
+   - Right: all 500 accepted, with a village to each driver and about 100 h of driving. The program
+     finds that itself when `mixed` is false, and everyone is home by 15:32. README.md doesn't promise
+     the best plan, but SPEC.md asks for compact rounds in which neighbors tend to fall together.
+   - Seen: 374 accepted, with 264 h of driving, and 126 told that no room was found. 60 of the 80 rounds
+     go to all four villages, and the rest to three. Five random orders of the rows gave 360 to 370.
+   - `--effort 1000` accepts 435. The most, 10000, takes over five minutes and accepts 479, with 160 h.
+     Once the plan is saved, `--keep` holds it at 374 even if the list is then sorted.
+   - It also happens with weekly visits, and with hours to spare. An even scatter of 300 customers with
+     visits of 20 to 45 minutes was hardly affected by the order.
+
+     | Input | Sorted by village | Mixed |
+     |-|-|-|
+     | `villages(125, 3, 20, …)` | all 500, 100 h | 374, 264 h |
+     | `villages(200, 10, 4, …)` | all 800, 90 h | 739, 141 h |
+     | `villages(75, 4, 20, …)` | all 300, 95 h, home by 14:13 | 294, 246 h |
+2. **A Turkish name isn't matched in the other case** (very minor).
+   - Input: a monthly customer is saved as `IŞIK`, on Friday of week 4. Retype them as `Işık`, and keep.
+   - Right: kept, since README.md matches a returning customer "in either case".
+   - Seen: one stopped and one new, on Monday of week 1. That's 3 days later, with no warning of the gap.
+3. **A mistake in the headings is put on line 1, wherever they are** (very minor).
+   - Input: two empty lines, and then `name,latitude,longitude,minutes,visits,foo`.
+   - Right: line 3. Seen: `line 1: "foo" isn't one of the columns …`.
+
+### For the owner to decide
+1. **A move can break the changeover gap when there's no need.** A customer has 2 visits, gaps of 12 to
+   16, and Friday of weeks 2 and 4. They're the only customer. Change their days to `Thu`, and keep.
+   They get weeks 1 and 3, and a warning of a 6-day gap. Weeks 2 and 4 would give 13 days, for the same
+   driving. README.md allows a broken gap, but doesn't say that nothing is done to avoid one.
+2. **Filling in or correcting an address makes a customer new.** Save a monthly one with no address on
+   Friday of week 4, add `1 High St`, and keep. They're listed as stopped and as new, and get Monday of
+   week 1, 3 days later, with no warning of the gap. Changing the saved file too would avoid that, but
+   nothing suggests it.
+3. **A pasted no-break space makes a different customer, who looks the same.** `Old Mill` with U+00A0
+   for its space is stopped and new, as above. With both spellings in the list, they aren't refused as
+   listed twice, and are visited twice. A zero-width space, U+200B, also gets past that check.
+4. **Ditto marks swallow a customer.** In a file typed by hand with `address` last, give B and C, on
+   successive lines, the address `"`. That's valid CSV for one cell, so B's address becomes
+   `C,51,-2,30,1,`. C is neither accepted nor declined, and the exit code is 0.
+5. **The saved plan doesn't remember `--speed`.** Save with `--speed 25` a round that ends at 14:47, and
+   keep without it. Everyone is "kept", but the sheet now says 12:37, and nothing mentions the speed.
+6. **`--save` can replace the only copy of something, with exit code 0.** With `--keep plan.csv --save
+   plan.csv`, a customers' file that has only its headings stops everyone and empties the saved plan.
+   With `--save out.txt > out.txt`, the saved plan replaces the printed one.
