@@ -943,6 +943,49 @@ test "a break never brings a driver home late, even in a saved round" with scena
   })
 }
 
+test "the reason names the break, if only the break doesn't fit" with scenarios {
+  expected = """
+    Accepted 1 of 4 customers.
+    Each cycle has 4 visits in 4 rounds, with 2 h 0 min of driving.
+
+    == DECLINED ==
+
+    Chapel
+      A visit, the trip there and back, and the break don't fit in the hours of any one driver.
+
+    Hall
+      A visit, the trip there and back, and the break don't fit in the hours of Ann.
+
+    Surgery
+      A visit and the trip there and back don't fit in the hours of any one driver.
+
+    == ROUNDS ==
+    """
+
+  with_customers("", () => {
+    // The trip there and back takes half an hour.
+    rows = [
+      "School,51.46914,-2.6,210,4,Mon,",
+      "Chapel,51.46914,-2.6,211,4,,",
+      "Hall,51.46914,-2.6,230,4,,Ann",
+      "Surgery,51.46914,-2.6,241,4,,",
+    ]
+
+    write_breaks(rows, [("Ann", "30")], "08:00-12:30")
+    to_school_only = [
+      "08:00           Leave home",
+      "08:15  210 min  School",
+      "12:00           Back home",
+    ]
+    expect run_command("c.csv d.csv") == CommandResult {
+      exit_code: 1,
+      stdout: "{expected}\n\n"
+        + in_each_week(["Monday: Ann, until 12:30\n  {to_school_only.join("\n  ")}\n"])
+        + weekly_notices([("School", "Monday")]),
+    }
+  })
+}
+
 test "a name that starts with = is saved as it was entered" with scenarios {
   with_customers("", () => {
     write_breaks(["=Shop,51.5,-2.7,240,1,Mon,"], [("=Ann", "30")])
