@@ -4,16 +4,16 @@ import ./company { Company, Customer, CustomerId, Driver, DriverId, Shift }
 import ./contract { can_be_kept }
 import ./patterns { DayCosts, are_open, cheapest_pattern }
 import ./plan { Rounds }
-import ./timetable { added_seconds, seconds_away, timetable, work_seconds }
+import ./timetable { added_seconds, round_seconds, seconds_away, timetable, work_seconds }
 
 pub type Refusal =
   | no_days       // No pattern keeps the contract, whoever drives.
   | no_driver     // No driver who may come works on all the days of a pattern.
-  | out_of_reach  // Even a round with this one stop wouldn't fit in their hours.
+  | out_of_reach  // The visit and the trip there and back wouldn't fit in their hours.
   | no_room       // The rounds are full.
 
 // What a driver needs on each of a customer's days.
-type Need = at_work | time_alone | time_in_round | time_without_new
+type Need = at_work | time_without_break | time_alone | time_in_round | time_without_new
 
 // The reason is the first thing that stands in the customer's way.
 pub spec fn Refusal.is_true(self, company: Company, rounds: [Rounds], id: CustomerId) -> Bool {
@@ -22,7 +22,7 @@ pub spec fn Refusal.is_true(self, company: Company, rounds: [Rounds], id: Custom
     :no_days => not can_be_kept(customer.contract)
     :no_driver => can_be_kept(customer.contract) and not could_serve(company, rounds, id, :at_work)
     :out_of_reach => could_serve(company, rounds, id, :at_work)
-      and not could_serve(company, rounds, id, :time_alone)
+      and not could_serve(company, rounds, id, :time_without_break)
     :no_room => could_serve(company, rounds, id, :time_alone)
       and not could_serve(company, rounds, id, :time_in_round)
   }
@@ -74,6 +74,7 @@ spec fn Need.is_met(
   seconds = shift.end * 60 - shift.start * 60
   match self {
     :at_work => true
+    :time_without_break => round_seconds(company, driver.home, [id]) <= seconds
     :time_alone => seconds_away(company, driver, [id]) <= seconds
     :time_in_round => has_room(company, driver, stops, id, seconds)
     :time_without_new => {
@@ -166,6 +167,8 @@ fn day_has(
   shift = driver.shift_on(day) else return false
   match need {
     :at_work => true
+    :time_without_break =>
+      work_seconds(company, driver.home, [id]) <= (shift.end - shift.start) * 60
     :time_alone => timetable(company, driver, [id]).back_home <= (shift.end - shift.start) * 60
     :time_in_round => fits_somewhere(company, driver, stops, id, shift)
     :time_without_new => {
