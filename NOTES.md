@@ -58,8 +58,9 @@ None.
 - A driver leaves at the start of their hours, which can't run past midnight.
 - A break comes out of the driver's hours, so wherever a rule says that a round fits, that's with its
   break. Adding one can move or stop a returning customer.
-- If it's only the break that keeps a customer out, the reason is still that the visit and the trip
-  don't fit in the hours, or that no room was found. It doesn't mention the break.
+- The reason for declining names the break only if no driver who may come could serve the customer
+  alone, but one could without a break. If the break just leaves too little room beside other
+  customers, the reason is that no room was found.
 - The planner doesn't try to avoid a break, or to bring it nearer the middle of the day.
 - Each drive is rounded up to the second, and each printed time up to the minute.
 - An unknown column is refused, in case it's a misspelled limit. Headings, weekdays and drivers'

@@ -111,9 +111,9 @@ counts, or the first if none ends that soon.
     11:49  90 min  Old Mill
 
 The break comes out of the driver's hours, so they're still home in time. That leaves less room for
-visits. A customer may be declined because their visit and trip don't fit in what's left, and with
-`--keep`, a new or longer break can move or stop someone whose saved round no longer fits. Breaks
-aren't in the summary, the notices or a saved plan.
+visits. If a customer's visit and trip would fit a driver's hours but for the break, the reason for
+declining them says so. With `--keep`, a new or longer break can move or stop someone whose saved round
+no longer fits. Breaks aren't in the summary, the notices or a saved plan.
 
 ## Blank gaps
 A stated gap never moves. A blank gap starts at its default, whether or not the other is stated. By
@@ -145,7 +145,8 @@ program stops if that fails. It's proved that in any plan that passes:
 - Nobody is declined who could be added to the finished rounds with the other stops left in their
   order. So if any customer could be served alone, someone is accepted.
 - The reason for declining is true: no days keep the contract, no driver who may come works such
-  days, even a lone trip is too long, or the rounds have no room.
+  days, a lone trip is too long even with no break, it's too long only with the break, or the rounds
+  have no room.
 - A returning customer keeps their saved driver and days, if those suit their row and each of their
   saved rounds still fits, with today's visit lengths and without those who have gone.
 - No returning customer is declined who could be added to the finished rounds with the new customers

@@ -88,12 +88,6 @@ fn empty_route(driver: Driver, day: Day, speed: Speed) -> Route {
   Route(driver.home, speed, seconds)
 }
 
-// Whether the driver would have time for this customer on this day, with no other stop.
-pub fn is_in_reach(company: Company, id: CustomerId, driver: DriverId, day: Day) -> Bool {
-  route = empty_route(company.drivers[driver], day, company.speed)
-  route.best_opening(Stop(id, company.customers[id])) is not none
-}
-
 // The driving in a round that has no other stop.
 pub fn trip_seconds(company: Company, id: CustomerId, driver: DriverId) -> Int {
   2 * drive_seconds(company.drivers[driver].home, company.customers[id].place, company.speed)

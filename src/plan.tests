@@ -118,5 +118,5 @@ test "a round that leaves no time for its break is caught, and so is declining o
 
   expect passes(promise(0, [0]), [(0, 0)], business) == fits
   reason = each(Refusal.all)
-  expect passes(:declined(reason), [], business) == (not fits and reason == :out_of_reach)
+  expect passes(:declined(reason), [], business) == (not fits and reason == :no_time_for_break)
 }

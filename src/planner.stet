@@ -1,17 +1,19 @@
 // Makes a plan for a company.
 import ./calendar { Day, cycle_days }
 import ./company { Company, Customer, CustomerId, DriverId }
-import ./draft { Draft, is_in_reach }
+import ./draft { Draft }
 import ./patterns { DayCosts, cheapest_pattern }
-import ./plan { Outcome, Plan }
-import ./refusal { Refusal }
+import ./plan { Outcome, Plan, Rounds }
+import ./refusal { find_refusal }
 import ./search { Effort, improve }
 
 // It can't ask the clock or the machine for anything, so the same input gives the same plan.
 pub fn make_plan(company: Company, effort: Effort) -> Plan uses nothing {
   claim identical(result.company, company)
 
-  obstacles = List.filled_by(company.customers.size, id => obstacle(company, id))
+  // Why each customer couldn't be served even if there were no others.
+  no_rounds: List<Rounds> = company.drivers.map(_ => [List<CustomerId>(); cycle_days])
+  obstacles = List.filled_by(company.customers.size, id => find_refusal(company, no_rounds, id))
   pinned = pinned_draft(company)
   var candidates = List<CustomerId>()
   for id, refusal in obstacles {
@@ -148,22 +150,6 @@ fn make_way(edit draft: Draft, candidates: [CustomerId]) -> Bool {
 
 fn all_drivers(company: Company) -> List<DriverId> {
   List.filled_by(company.drivers.size, driver => driver)
-}
-
-// Why this customer couldn't be served even if there were no others.
-fn obstacle(company: Company, id: CustomerId) -> Refusal? {
-  customer = company.customers[id]
-  if not has_pattern(customer, _ => true) { return :no_days }
-
-  var refusal = Refusal.no_driver
-  for driver_id, driver in company.drivers {
-    if not customer.accepts(driver_id) { continue }
-    if not has_pattern(customer, day => driver.shift_on(day) is not none) { continue }
-    if has_pattern(customer, day => is_in_reach(company, id, driver_id, day)) { return none }
-    refusal = :out_of_reach
-  }
-
-  refusal
 }
 
 // Whether the customer could be booked with nobody else moved.

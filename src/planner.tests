@@ -1,6 +1,7 @@
 import ./best_plan { who_stays_put }
 import ./calendar { Weekday }
 import ./plan { Service }
+import ./refusal { Refusal }
 import ./samples { customer, driver, place }
 import ./timetable { timetable }
 
@@ -23,6 +24,27 @@ test "each refusal has its own reason" {
   expect plan.outcomes[..4]
     == [:declined(:no_days), :declined(:no_driver), :declined(:out_of_reach), :declined(:no_room)]
   expect plan.outcomes[4] is :accepted(_)
+}
+
+test "the break is the reason just when it alone keeps out every driver who may come" {
+  // The first driver has no break, and the second has 20 minutes more but a break of an hour.
+  drivers = [driver(place(0, 0), [:monday], 250), driver(place(0, 0), [:monday], 270, 60)]
+  (minutes, required, refusal): (Int, DriverId?, Refusal?) = each(
+    (250, none, none),
+    (250, some(1), some(:no_time_for_break)),
+    (251, some(0), some(:out_of_reach)),
+    (251, none, some(:no_time_for_break)),
+    (270, none, some(:no_time_for_break)),
+    (271, none, some(:out_of_reach)),
+  )
+
+  person = Customer { ..customer(place(0, 0), 4, minutes), required_driver: required }
+  outcome = make_plan(samples.company([person], drivers), 0).outcomes[0]
+  expect if refusal is some(reason) {
+    outcome == :declined(reason)
+  } else {
+    outcome is :accepted(_)
+  }
 }
 
 test "a company may have no customers, or no drivers" {

@@ -7,10 +7,11 @@ import ./plan { Rounds }
 import ./timetable { added_seconds, round_seconds, seconds_away, timetable, work_seconds }
 
 pub type Refusal =
-  | no_days       // No pattern keeps the contract, whoever drives.
-  | no_driver     // No driver who may come works on all the days of a pattern.
-  | out_of_reach  // The visit and the trip there and back wouldn't fit in their hours.
-  | no_room       // The rounds are full.
+  | no_days            // No pattern keeps the contract, whoever drives.
+  | no_driver          // No driver who may come works on all the days of a pattern.
+  | out_of_reach       // The visit and the trip there and back wouldn't fit in their hours.
+  | no_time_for_break  // They would, but not along with the break.
+  | no_room            // The rounds are full.
 
 // What a driver needs on each of a customer's days.
 type Need = at_work | time_without_break | time_alone | time_in_round | time_without_new
@@ -23,6 +24,8 @@ pub spec fn Refusal.is_true(self, company: Company, rounds: [Rounds], id: Custom
     :no_driver => can_be_kept(customer.contract) and not could_serve(company, rounds, id, :at_work)
     :out_of_reach => could_serve(company, rounds, id, :at_work)
       and not could_serve(company, rounds, id, :time_without_break)
+    :no_time_for_break => could_serve(company, rounds, id, :time_without_break)
+      and not could_serve(company, rounds, id, :time_alone)
     :no_room => could_serve(company, rounds, id, :time_alone)
       and not could_serve(company, rounds, id, :time_in_round)
   }
@@ -107,7 +110,8 @@ pub fn find_refusal(company: Company, rounds: [Rounds], id: CustomerId) -> Refus
 
   if any_driver_has(company, rounds, id, :time_in_round) { return none }
   if not any_driver_has(company, rounds, id, :at_work) { return :no_driver }
-  if not any_driver_has(company, rounds, id, :time_alone) { return :out_of_reach }
+  if not any_driver_has(company, rounds, id, :time_without_break) { return :out_of_reach }
+  if not any_driver_has(company, rounds, id, :time_alone) { return :no_time_for_break }
   :no_room
 }
 

@@ -110,6 +110,8 @@ fn explanation(company: Company, customer: Customer, refusal: Refusal) -> Text {
     :no_days => why_no_days(customer.contract)
     :no_driver => "The visits don't fall within the working days of {who}."
     :out_of_reach => "A visit and the trip there and back don't fit in the hours of {who}."
+    :no_time_for_break =>
+      "A visit, the trip there and back, and the break don't fit in the hours of {who}."
     :no_room => "No room was found for all of the visits in the rounds of {who}."
   }
 
