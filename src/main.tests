@@ -698,6 +698,63 @@ test "a changeover gap is told if it's too short or too long, and those who have
   })
 }
 
+// Both are saved for the cycle that starts on 2027-02-08. The shop's day changes, and the inn's
+// driver.
+fn expect_changeover(start: Str, shop_warning: Str) {
+  with_customers(
+    "Farm Shop,,51.5,-2.6,30,4,Wed,,6,8\nVillage Inn,,51.5,-2.601,30,4,Mon,,,\n",
+    () => {
+      scenarios.write_file(
+        "d.csv",
+        "name,latitude,longitude,mon,tue,wed,thu,fri\n{full_time_ann}\n",
+      )
+      dates = [("02-08", "02-11"), ("02-15", "02-18"), ("02-22", "02-25"), ("03-01", "03-04")]
+      var saved = copy saved_heading
+      for at, (monday, thursday) in dates {
+        saved.add("{at + 1},Mon,2027-{monday},Bilal,Village Inn,,30\n")
+        saved.add("{at + 1},Thu,2027-{thursday},Ann,Farm Shop,,30\n")
+      }
+
+      scenarios.write_file("p.csv", saved)
+      result = run_command("c.csv d.csv --keep p.csv{start}")
+      expect result.exit_code == 0
+      expect result.stdout.cut_text("== ROUNDS ==").0
+        == "Accepted 2 of 2 customers.\n"
+          + "Each cycle has 8 visits in 8 rounds, with 5 h 47 min of driving.\n"
+          + "Since the saved plan: 0 kept, 2 moved, 0 new, 0 stopped.\n\n"
+          + changes_section([
+            "Farm Shop\n  Moved. It was Ann, every Thursday.{shop_warning}",
+            "Village Inn\n  Moved. It was Bilal, every Monday.",
+          ])
+    },
+  )
+}
+
+const gap_is_unknown = "\n  The changeover gap is unknown, as the saved plan may not have begun."
+
+test "the changeover gap is unknown if the saved dates aren't over by the start" with scenarios {
+  expect_changeover(" --start {each("2027-02-08", "2027-01-11")}", gap_is_unknown)
+}
+
+test "with earlier dates or no start, the saved plan is taken to have run" with scenarios {
+  expect_changeover(each(" --start 2027-03-08", ""), "")
+}
+
+test "saving twice before a cycle starts doesn't hide a broken gap" with scenarios {
+  with_customers("Farm Shop,,51.5,-2.6,30,4,Fri,,6,8\n", () => {
+    scenarios.write_file("d.csv", "name,latitude,longitude,mon,tue,wed,thu,fri\n{full_time_ann}\n")
+    expect run_command("c.csv d.csv --start 2027-01-11 --save p.csv").exit_code == 0
+
+    again = "c.csv d.csv --start 2027-02-08 --keep p.csv --save p.csv"
+    scenarios.write_file("c.csv", "{heading}Farm Shop,,51.5,-2.6,30,4,Thu,,6,8\n")
+    expect run_command(again).stdout.contains("It was Ann, every Friday.\n\n")
+
+    // The last real visit is on Friday 5 February, which is 5 days before the first Wednesday.
+    scenarios.write_file("c.csv", "{heading}Farm Shop,,51.5,-2.6,30,4,Wed,,6,8\n")
+    expect run_command(again).stdout.contains("It was Ann, every Thursday.{gap_is_unknown}\n\n")
+  })
+}
+
 // Each driver is a name and a break. They all have the same home, and these hours on weekdays.
 fn write_breaks(customer_rows: [Str], breaks: [(Str, Str)], hours: Str = "08:00-17:00") {
   columns = "name,latitude,longitude,minutes,visits,days,driver"
