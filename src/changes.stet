@@ -1,14 +1,16 @@
 // What has changed for each customer since the saved plan, before it's put in words.
-import ./calendar { Day, cycle_days }
+import ./calendar { Day, StartDate, cycle_days }
 import ./company { CustomerId, SavedCustomer }
 import ./notice { is_visited_on }
 import ./plan { Plan }
 
 pub type Change =
   | new
-  // The changeover gap, if it's outside their limits.
-  | moved(was: SavedCustomer, broken_gap: Int?)
+  | moved(was: SavedCustomer, changeover: Changeover)
   | stopped(was: SavedCustomer)
+
+// The gap from a customer's last saved visit to their first new one.
+pub type Changeover = within_limits | broken(gap: Int) | unknown
 
 spec fn is_served(plan: Plan, id: CustomerId) -> Bool {
   any day in 0..28 { is_visited_on(plan, id, day) }
@@ -27,8 +29,21 @@ spec fn is_first_visit(plan: Plan, id: CustomerId, day: Day) -> Bool {
   is_visited_on(plan, id, day) and every earlier in 0..day { not is_visited_on(plan, id, earlier) }
 }
 
+// Whether the saved plan's last visit may not be the customer's last real one, and that matters
+// because the new visits are on other days.
+spec fn is_gap_in_doubt(
+  plan: Plan,
+  id: CustomerId,
+  saved: SavedCustomer,
+  start: StartDate?,
+) -> Bool {
+  first = start else return false
+  (any date in saved.dates { date >= first })
+    and any day in 0..28 { is_visited_on(plan, id, day) != saved.days.has(day) }
+}
+
 // Returns none for someone who's kept, or who is new and declined.
-pub fn change_for(plan: Plan, id: CustomerId) -> Change? {
+pub fn change_for(plan: Plan, id: CustomerId, start: StartDate?) -> Change? {
   require id < plan.outcomes.size
 
   // There's a change just when the customer's visits start, stop or move.
@@ -49,10 +64,12 @@ pub fn change_for(plan: Plan, id: CustomerId) -> Change? {
   claim every first in 0..28 {
     if plan.company.saved_customer(id) is some(saved) and is_first_visit(plan, id, first) {
       gap = first + 28 - saved.days[saved.days.size - 1]
-      if contract.min_gap <= gap <= contract.max_gap {
-        result is none or result is some(:moved(_, none))
+      if is_gap_in_doubt(plan, id, saved, start) {
+        result is some(:moved(_, :unknown))
+      } else if contract.min_gap <= gap <= contract.max_gap {
+        result is none or result is some(:moved(_, :within_limits))
       } else {
-        result is some(:moved(_, some(told))) and told == gap
+        result is some(:moved(_, :broken(told))) and told == gap
       }
     }
   }
@@ -72,8 +89,8 @@ pub fn change_for(plan: Plan, id: CustomerId) -> Change? {
   }
 
   limits = plan.company.customers[id].contract
-  changeover = service.days[0] + cycle_days - was.days[was.days.size - 1]
-  :moved(was, if limits.min_gap <= changeover <= limits.max_gap { none } else { changeover })
+  gap = service.days[0] + cycle_days - was.days[was.days.size - 1]
+  :moved(was, if limits.min_gap <= gap <= limits.max_gap { :within_limits } else { :broken(gap) })
 }
 
 proof fn rounds_follow_outcome(plan: Plan, id: CustomerId) {

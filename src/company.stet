@@ -1,4 +1,5 @@
 // What a service company enters: its customers, its drivers and any plan to keep to.
+import time
 import ./calendar { Day }
 import ./contract { Contract }
 import ./travel { Place, Speed }
@@ -39,6 +40,7 @@ pub data SavedCustomer {
   driver_name: Text,
   driver: DriverId?,  // This is none if the driver has gone.
   days: SavedDays,
+  dates: List<time.Date>,  // Those that aren't blank.
   minutes: VisitMinutes,
 }
 

@@ -2,7 +2,7 @@
 // the notices.
 import unicode
 import ./calendar { Day, StartDate, cycle_days, date_of, week_of, weekday_of }
-import ./changes { Change, change_for }
+import ./changes { Change, Changeover, change_for }
 import ./company { Company, Customer, DriverId, SavedCustomer, SavedPlan }
 import ./contract { Contract }
 import ./notice { Notice, RegularDays, notice_for }
@@ -30,7 +30,7 @@ pub fn report(plan: Plan, start: StartDate?) -> Text uses nothing {
   }
 
   summary(plan)
-    + (if plan.company.saved is some(saved) { changes_since(saved, plan) } else { "" })
+    + (if plan.company.saved is some(saved) { changes_since(saved, plan, start) } else { "" })
     + section("DECLINED", declined)
     + section("ROUNDS", rounds)
     + section("NOTICES", notices)
@@ -60,10 +60,10 @@ fn summary(plan: Plan) -> Text {
 }
 
 // The summary's third line, and the section that follows it.
-fn changes_since(saved: SavedPlan, plan: Plan) -> Text {
+fn changes_since(saved: SavedPlan, plan: Plan, start: StartDate?) -> Text {
   var entries = List<Text>(), kept = 0, moved = 0, new = 0, stopped = saved.gone.size
   for id, customer in plan.company.customers {
-    change = change_for(plan, id) else {
+    change = change_for(plan, id, start) else {
       if plan.outcomes[id] is :accepted(_) { kept += 1 }
       continue
     }
@@ -88,10 +88,17 @@ fn changes_since(saved: SavedPlan, plan: Plan) -> Text {
 fn change_text(who: Str, change: Change) -> Text {
   match change {
     :new => "{who}\n  New.\n"
-    :moved(was, none) => "{who}\n  Moved. {what_it_was(was)}\n"
-    :moved(was, some(gap)) => "{who}\n  Moved. {what_it_was(was)}\n"
-      + "  The changeover gap is {gap.with_noun("day", "days")}, outside their limits.\n"
+    :moved(was, changeover) => "{who}\n  Moved. {what_it_was(was)}\n{warning(changeover)}"
     :stopped(was) => "{who}\n  Stopped. {what_it_was(was)}\n"
+  }
+}
+
+fn warning(changeover: Changeover) -> Text {
+  match changeover {
+    :within_limits => ""
+    :broken(gap) =>
+      "  The changeover gap is {gap.with_noun("day", "days")}, outside their limits.\n"
+    :unknown => "  The changeover gap is unknown, as the saved plan may not have begun.\n"
   }
 }
 

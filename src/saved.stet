@@ -46,8 +46,8 @@ pub fn read_saved(text: Str, company: Company, start: StartDate?) -> SavedPlan {
 
   var saved = SavedPlan {}, customers = Map<(Text, Text), SavedCustomer>()
   for row in read_rows(text, ["week", "day", "driver", "name", "minutes"], ["date", "address"]) {
-    day = read_day(row, start)
-    visit = read_visit(row, day, driver_ids)
+    (day, date) = read_day(row, start)
+    visit = read_visit(row, day, date, driver_ids)
     key = customer_key(visit.name, visit.address)
     if visit.driver is some(driver) and customer_ids.get(key) is some(id) {
       saved.rounds.get_or_insert((driver, day), []).push(id)
@@ -72,7 +72,7 @@ pub fn read_saved(text: Str, company: Company, start: StartDate?) -> SavedPlan {
 }
 
 // A start that's out of step with the saved dates would move visits that seem to be kept.
-fn read_day(row: Row, start: StartDate?) -> Day {
+fn read_day(row: Row, start: StartDate?) -> (Day, time.Date?) {
   week = row.required("week", "a whole number from 1 to 4", cell => Week.of(try cell.to_int()))
   weekday = row.required("day", "a weekday, such as Fri", parse_weekday)
   day: Day = (week - 1) * 7 + Int(weekday)
@@ -86,11 +86,16 @@ fn read_day(row: Row, start: StartDate?) -> Day {
     }
   }
 
-  day
+  (day, date)
 }
 
 // The customer, as far as this one row tells.
-fn read_visit(row: Row, day: Day, driver_ids: Map<Text, DriverId>) -> SavedCustomer {
+fn read_visit(
+  row: Row,
+  day: Day,
+  date: time.Date?,
+  driver_ids: Map<Text, DriverId>,
+) -> SavedCustomer {
   driver_name = row.text("driver") else fail row.mistake("driver is blank")
   SavedCustomer {
     name: read_name(row),
@@ -98,6 +103,7 @@ fn read_visit(row: Row, day: Day, driver_ids: Map<Text, DriverId>) -> SavedCusto
     driver_name,
     driver: driver_ids.get(unicode.name_key(driver_name)),
     days: [day],
+    dates: if date is some(given) { [given] } else { [] },
     minutes: read_minutes(row),
   }
 }
@@ -122,4 +128,5 @@ fn add_visit(edit earlier: SavedCustomer, visit: SavedCustomer, row: Row) {
 
   // allow(slow-guard): there are at most 28 days.
   earlier.days = (earlier.days + [day]).sorted()
+  earlier.dates += visit.dates
 }
