@@ -11,7 +11,8 @@ None.
 3. I'm visited only on weekdays that I allow, and on the same ones each week or fortnight if my
    number of visits divides that way.
 4. My visits are never too close together or too far apart, even from one cycle into the next. The
-   only exception is the changeover from a saved plan, if I'm moved, and then the company is told.
+   only exception is the changeover from a saved plan, if I'm moved, and then the company is told
+   that it's broken, or that it's unknown.
 5. As a driver, I'm home by the end of my hours, even with my break, and I have no round on a day off.
 6. My notice names the driver and the days that the rounds do.
 7. The same files and options give the same plan.
@@ -46,7 +47,8 @@ None.
 - A saved date may be before or after the new one, and a blank one isn't checked. One that isn't
   written as 2027-01-15 is a mistake, even without `--start`.
 - The changeover gap is counted as though the new plan's cycle came straight after a saved one, and is
-  held to the customer's limits as they are now.
+  held to the customer's limits as they are now. One that's reported as unknown is planned for in the
+  same way.
 - Someone who couldn't stay put, but is given their saved driver and days anyway, counts as kept.
 - Visits repeat each week if their number is a multiple of 4, and each fortnight if it's otherwise
   even, however wide the gaps are. Nobody is visited twice in a day.

@@ -58,6 +58,15 @@ Kept means the same driver and days. New counts only those accepted, and stopped
 gone. The new plan takes over at the start of a cycle, so someone who's moved may have one gap that
 breaks their limits, from their last saved visit to their first new one. Ring them.
 
+If a customer's days move, and any of their saved dates is on or after `--start`, the file can't give
+their last real visit. That happens when you save twice before a cycle begins. Their entry then ends
+with this line instead, so check their last visit yourself:
+
+    The changeover gap is unknown, as the saved plan may not have begun.
+
+With earlier dates, blank ones or no `--start`, the saved plan is taken to be the one in use until the
+new one starts. If it never was, a broken gap can go unreported.
+
 **Who stays put.** A customer is *returning* if their name and address are in the saved file, in either
 case. They're taken in the order of the customers' file, with those whose visits are now longer last.
 Each keeps their driver and days if those still suit their row, and fit beside those already kept with
@@ -162,9 +171,9 @@ program stops if that fails. It's proved that in any plan that passes:
 - Each accepted customer has a notice, whose driver, days and number of visits match the rounds.
 - Someone in the customers' file counts as new, moved or stopped just when their visits in the rounds
   start, move or stop.
-- A changeover gap is given just when it breaks the customer's limits, provided that the saved plan
-  is the one in use until the new one starts. Nothing checks that, so if you save twice before a cycle
-  begins, a broken gap can go unreported.
+- A changeover gap is called unknown just when the customer's days move and one of their saved dates is
+  on or after the start. Otherwise it's given just when it breaks their limits, counting from their
+  saved days.
 - No file is saved until printing has succeeded. That it's never saved over the customers' or drivers'
   file is only tested.
 - A round has a break just when it's long and its driver has one. The break starts at the end of the

@@ -88,6 +88,16 @@ pub fn change_for(plan: Plan, id: CustomerId, start: StartDate?) -> Change? {
     same_days_are_one_list(was.days, service.days)
   }
 
+  if start is some(first) and was.days != service.days and was.dates.any(date => date >= first) {
+    prove any day in 0..28 { was.days.has(day) != service.days.has(day) } by {
+      if every day in 0..28 { was.days.has(day) == service.days.has(day) } {
+        same_days_are_one_list(was.days, service.days)
+      }
+    }
+
+    return :moved(was, :unknown)
+  }
+
   limits = plan.company.customers[id].contract
   gap = service.days[0] + cycle_days - was.days[was.days.size - 1]
   :moved(was, if limits.min_gap <= gap <= limits.max_gap { :within_limits } else { :broken(gap) })

@@ -740,6 +740,21 @@ test "with earlier dates or no start, the saved plan is taken to have run" with 
   expect_changeover(each(" --start 2027-03-08", ""), "")
 }
 
+test "one saved date on the start makes the gap unknown, even if it was broken" with scenarios {
+  (date, warning) = each(
+    ("2027-02-08", gap_is_unknown),
+    ("2027-01-11", "\n  The changeover gap is 15 days, outside their limits."),
+    ("", "\n  The changeover gap is 15 days, outside their limits."),
+  )
+
+  with_customers(cafe, () => {
+    rows = "3,Mon,2027-01-25,Ann,Cafe,1 High St,45\n1,Mon,{date},Ann,Cafe,1 High St,45\n"
+    scenarios.write_file("p.csv", "{saved_heading}{rows}")
+    expect run_command("c.csv d.csv --keep p.csv --start 2027-02-08").stdout
+      .contains("on Monday of weeks 1 and 3.{warning}\n\n== ROUNDS")
+  })
+}
+
 test "saving twice before a cycle starts doesn't hide a broken gap" with scenarios {
   with_customers("Farm Shop,,51.5,-2.6,30,4,Fri,,6,8\n", () => {
     scenarios.write_file("d.csv", "name,latitude,longitude,mon,tue,wed,thu,fri\n{full_time_ann}\n")

@@ -116,8 +116,8 @@ def minute_of(line):
     return int(hour) * 60 + int(minute)
 
 
-def date_of(day):
-    return str(START + datetime.timedelta(day))
+def date_of(start, day):
+    return str(start + datetime.timedelta(day)) if start else ""
 
 
 def visit_lines(lines):
@@ -139,7 +139,7 @@ def audit_break(title, lines, minutes, ends, work):
     assert all(end > 240 - margin for end in ends[at:]), title
 
 
-def audit_rounds(rounds, customers, drivers, has_dates):
+def audit_rounds(rounds, customers, drivers, start):
     """Drives each round, and returns the (day, driver) of each customer's visits."""
     visits, seen = defaultdict(list), set()
     rows = {name: row for row, name in enumerate(customers)}
@@ -147,7 +147,7 @@ def audit_rounds(rounds, customers, drivers, has_dates):
         stops = visit_lines(lines)
         week, weekday, date, name = re.match(r"Week (\d), (\w+) ?(.*?): (\w+),", title).groups()
         day = (int(week) - 1) * 7 + WEEKDAYS.index(weekday)
-        assert date == (date_of(day) if has_dates else ""), title
+        assert date == date_of(start, day), title
         assert (day, name) not in seen, title
         seen.add((day, name))
         assert rows[stops[0].split()[-1]] <= rows[stops[-1].split()[-1]], title
@@ -198,17 +198,17 @@ def audit(seed, customer_count, driver_count, effort, has_blank_gaps=False, has_
         leave_gaps_blank(seed, customers)
     if has_breaks:
         give_breaks(seed, drivers)
-    printed, sections, _ = audit_run(customers, drivers, effort, has_dates=seed % 2 == 1)
+    printed, sections, _ = audit_run(customers, drivers, effort, start=START if seed % 2 else None)
     assert ("Break for" in printed) == has_breaks, seed
     return len(sections["NOTICES"]), len(re.findall("No room .* any one driver", printed))
 
 
-def audit_run(customers, drivers, effort, has_dates, options=()):
+def audit_run(customers, drivers, effort, start, options=()):
     """Returns what was printed, its sections, and the (day, driver) of each customer's visits."""
     write_files(customers, drivers)
     command = [os.environ["PROGRAM"], "customers.csv", "drivers.csv", "--effort", str(effort), *options]
-    if has_dates:
-        command += ["--start", str(START)]
+    if start:
+        command += ["--start", str(start)]
     run = subprocess.run(command, capture_output=True, text=True)
     assert run.stderr == "", run.stderr
 
@@ -226,7 +226,7 @@ def audit_run(customers, drivers, effort, has_dates, options=()):
         assert ("allowed weekdays" in reason) == (not has_pattern(customer, 1, 28)), name
         assert (" only " in reason) == (gap_limits(customer) is None), name
 
-    visits = audit_rounds(sections["ROUNDS"], customers, drivers, has_dates)
+    visits = audit_rounds(sections["ROUNDS"], customers, drivers, start)
     assert set(visits) == set(accepted)
     for name, driver_line, days_line, count_line, *date_lines in sections["NOTICES"]:
         customer = customers[name]
@@ -241,20 +241,19 @@ def audit_run(customers, drivers, effort, has_dates, options=()):
         assert all(low <= b - a <= high for a, b in zip(two_cycles, two_cycles[1:])), name
         assert driver_line == f"  Your driver is {driver}." and days_in_notice(days_line) == days, name
         assert count_line.split()[1] == str(len(days)), name
-        dates = [word for day in days for word in (WEEKDAYS[day % 7][:3], date_of(day))]
-        assert " ".join(date_lines[1:]).split() == (dates if has_dates else []), name
+        dates = [word for day in days for word in (WEEKDAYS[day % 7][:3], date_of(start, day))]
+        assert " ".join(date_lines[1:]).split() == (dates if start else []), name
     return run.stdout, sections, dict(visits)
 
 
-def read_saved(sections, customers, has_dates):
+def read_saved(sections, customers, start):
     """Checks plan.csv against the printed rounds, and returns each (day, driver)'s stops."""
     rounds, rows = {}, ["week day date driver name address minutes".split()]
     for title, _, *stops, _ in sections["ROUNDS"]:
         week, weekday, driver = re.match(r"Week (\d), (\w+).*?: (\w+),", title).groups()
         day = (int(week) - 1) * 7 + WEEKDAYS.index(weekday)
         rounds[day, driver] = [line.split()[-1] for line in visit_lines(stops)]
-        date = date_of(day) if has_dates else ""
-        rows += [[week, weekday[:3], date, driver, name, "", str(customers[name]["minutes"])]
+        rows += [[week, weekday[:3], date_of(start, day), driver, name, "", str(customers[name]["minutes"])]
                  for name in rounds[day, driver]]
     with open("plan.csv", newline="") as file:
         assert list(csv.reader(file)) == rows
@@ -289,8 +288,8 @@ def spare_minutes(customers, driver, day, stops):
     return end - start - work - (driver["break"] if work > 239.5 else 0)
 
 
-def audit_changes(printed, sections, customers, before, after):
-    """`before` is in saved order."""
+def audit_changes(printed, sections, customers, before, after, has_run):
+    """`before` is in saved order. It hasn't run if it has the same start as `after`."""
     gone = [name for name in before if name not in customers]
     changed = [name for name in list(customers) + gone if before.get(name) != after.get(name)]
     assert [entry[0] for entry in sections["CHANGES"]] == changed
@@ -310,6 +309,8 @@ def audit_changes(printed, sections, customers, before, after):
             (low, high), gap = gap_limits(customers[name]), after[name][0][0] + 28 - before[name][-1][0]
             if not low <= gap <= high:
                 warnings = [f"  The changeover gap is {gap} day{'s' * (gap > 1)}, outside their limits."]
+            if not has_run and [day for day, _ in before[name]] != [day for day, _ in after[name]]:
+                warnings = ["  The changeover gap is unknown, as the saved plan may not have begun."]
         assert more == warnings, name
 
     totals = ", ".join(f"{count:,} {kind.lower()}" for kind, count in counts.items())
@@ -319,17 +320,20 @@ def audit_changes(printed, sections, customers, before, after):
 def audit_keeping(seed, customer_count, driver_count, effort, adds_breaks=False):
     """Saves a plan, changes the company and keeps to the plan, and then keeps to that one."""
     earlier, earlier_drivers = make_company(seed, customer_count, driver_count)
-    has_dates = seed % 2 == 1
-    _, sections, before = audit_run(earlier, earlier_drivers, min(effort, 2), has_dates, ["--save", "plan.csv"])
-    saved_rounds = read_saved(sections, earlier, has_dates)
+    start = START if seed % 2 else None
+    _, sections, before = audit_run(earlier, earlier_drivers, min(effort, 2), start, ["--save", "plan.csv"])
+    saved_rounds = read_saved(sections, earlier, start)
 
     customers, drivers = change_company(seed, earlier, earlier_drivers)
     if adds_breaks:
         give_breaks(seed, drivers)
     options = ["--keep", "plan.csv", "--save", "plan.csv"]
-    printed, sections, after = audit_run(customers, drivers, effort, has_dates, options)
-    read_saved(sections, customers, has_dates)
-    audit_changes(printed, sections, customers, before, after)
+    has_run = seed % 4 != 1
+    if start and has_run:
+        start += datetime.timedelta(28)
+    printed, sections, after = audit_run(customers, drivers, effort, start, options)
+    read_saved(sections, customers, start)
+    audit_changes(printed, sections, customers, before, after, has_run)
 
     # Half a minute to spare covers the difference between these distances and the program's.
     still_fit = {
@@ -341,7 +345,7 @@ def audit_keeping(seed, customer_count, driver_count, effort, adds_breaks=False)
                    if customers.get(name) == earlier[name] and still_fit.issuperset(visits)]
     assert undisturbed and all(after.get(name) == before[name] for name in undisturbed)
 
-    _, _, again = audit_run(customers, drivers, 0, has_dates, options)
+    _, _, again = audit_run(customers, drivers, 0, start, options)
     assert all(again.get(name) == visits for name, visits in after.items())
 
 
