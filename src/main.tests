@@ -698,6 +698,94 @@ test "a changeover gap is told if it's too short or too long, and those who have
   })
 }
 
+const to_farm_shop: [Str; 2] = ["08:22  30 min  Farm Shop", "09:14          Back home"]
+
+// Ann has these hours from Monday to Friday.
+fn with_saved_plan(customer_rows: Str, hours: Str, saved_rows: Str, scene: fn()) {
+  with_customers(customer_rows, () => {
+    scenarios.write_file(
+      "d.csv",
+      "name,latitude,longitude,mon,tue,wed,thu,fri\nAnn,51.4,-2.6,{hours}\n",
+    )
+    scenarios.write_file("p.csv", "{saved_heading}{saved_rows}")
+    scene()
+  })
+}
+
+test "a moved customer gets the weeks that keep their changeover gap" with scenarios {
+  saved = "2,Fri,,Ann,Farm Shop,,30\n4,Fri,,Ann,Farm Shop,,30\n"
+  with_saved_plan(
+    "Farm Shop,,51.5,-2.6,30,2,Thu,,12,16\n",
+    "{long_days},08:00-16:00",
+    saved,
+    () => {
+      summary: [Str; 3] = [
+        "Accepted 1 of 1 customer.",
+        "Each cycle has 2 visits in 2 rounds, with 1 h 27 min of driving.",
+        "Since the saved plan: 0 kept, 1 moved, 0 new, 0 stopped.",
+      ]
+
+      expect_kept(each("", " --effort 0"), 0, summary, [
+        changes_section(["Farm Shop\n  Moved. It was Ann, on Friday of weeks 2 and 4."]),
+        "== ROUNDS ==\n\n",
+        round_from_eight("Week 2, Thursday: Ann, until 16:00", to_farm_shop) + "\n",
+        round_from_eight("Week 4, Thursday: Ann, until 16:00", to_farm_shop) + "\n",
+        "== NOTICES ==\n\nFarm Shop\n  Your driver is Ann.\n  We come on Thursday of weeks 2 and 4.\n",
+        "  That's 2 visits in each four-week cycle.\n",
+      ])
+    },
+  )
+}
+
+test "a changeover gap is brought near its limits before a trip is shared" with scenarios {
+  rows = "Farm Shop,,51.5,-2.6,30,1,Mon-Thu,,,\nVillage Inn,,51.5,-2.601,30,1,,,,\n"
+  saved = "1,Mon,,Ann,Village Inn,,30\n4,Fri,,Ann,Farm Shop,,30\n"
+  with_saved_plan(rows, "{long_days},08:00-16:00", saved, () => {
+    summary: [Str; 3] = [
+      "Accepted 2 of 2 customers.",
+      "Each cycle has 2 visits in 2 rounds, with 1 h 27 min of driving.",
+      "Since the saved plan: 1 kept, 1 moved, 0 new, 0 stopped.",
+    ]
+
+    to_inn: [Str; 2] = ["08:22  30 min  Village Inn", "09:14          Back home"]
+    expect_kept(each("", " --effort 0"), 0, summary, [
+      changes_section([
+        "Farm Shop\n  Moved. It was Ann, on Friday of week 4.\n"
+          + "  The changeover gap is 27 days, outside their limits.",
+      ]),
+      "== ROUNDS ==\n\n",
+      round_from_eight("Week 1, Monday: Ann, until 16:00", to_inn) + "\n",
+      round_from_eight("Week 4, Thursday: Ann, until 16:00", to_farm_shop) + "\n",
+      "== NOTICES ==\n\nFarm Shop\n  Your driver is Ann.\n  We come on Thursday of week 4.\n",
+      "  That's 1 visit in each four-week cycle.\n\n",
+      "Village Inn\n  Your driver is Ann.\n  We come on Monday of week 1.\n",
+      "  That's 1 visit in each four-week cycle.\n",
+    ])
+  })
+}
+
+test "a changeover gap is kept before a new customer is accepted" with scenarios {
+  rows = "Farm Shop,,51.5,-2.6,60,4,Mon Thu,,6,8\nVillage Inn,,51.5,-2.601,60,4,Thu,,,\n"
+  saved = [1, 2, 3, 4].map(week => "{week},Fri,,Ann,Farm Shop,,60\n").join("")
+  with_saved_plan(rows, "08:00-10:00,off,off,08:00-10:00,off", saved, () => {
+    summary: [Str; 3] = [
+      "Accepted 1 of 2 customers.",
+      "Each cycle has 4 visits in 4 rounds, with 2 h 54 min of driving.",
+      "Since the saved plan: 0 kept, 1 moved, 0 new, 0 stopped.",
+    ]
+
+    stops: [Str; 2] = ["08:22  60 min  Farm Shop", "09:44          Back home"]
+    expect_kept(each("", " --effort 0"), 1, summary, [
+      changes_section(["Farm Shop\n  Moved. It was Ann, every Friday."]),
+      "== DECLINED ==\n\nVillage Inn\n",
+      "  No room was found for all of the visits in the rounds of any one driver.\n\n",
+      "== ROUNDS ==\n\n",
+      in_each_week([round_from_eight("Thursday: Ann, until 10:00", stops)]),
+      anns_notices([("Farm Shop", "Thursday", 4)]),
+    ])
+  })
+}
+
 // Both are saved for the cycle that starts on 2027-02-08. The shop's day changes, and the inn's
 // driver.
 fn expect_changeover(start: Str, shop_warning: Str) {
