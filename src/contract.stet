@@ -44,6 +44,13 @@ pub spec fn can_be_kept(contract: Contract) -> Bool {
   any days: List<Day> { contract.is_kept_by(days) }
 }
 
+// By how many days the gap from a saved plan's last visit to the new plan's first is outside the
+// limits.
+pub spec fn Contract.days_outside(self, last_saved: Int, first_new: Int) -> Int {
+  gap = first_new + 28 - last_saved
+  if gap < @min_gap { @min_gap - gap } else if gap > @max_gap { gap - @max_gap } else { 0 }
+}
+
 // Whether visits on these days, in this order, keep the contract.
 pub fn Contract.allows(self, days: [Day]) -> Bool {
   claim result == @is_kept_by(days)

@@ -2,7 +2,9 @@
 // a plan that's printed keeps the rules.
 import ./calendar { Day, cycle_days }
 import ./company { Company, CustomerId, Driver, DriverId }
-import ./refusal { Refusal, find_refusal, fits_without_new, would_fit, would_fit_without_new }
+import ./refusal {
+  Refusal, find_refusal, fits_without_new, would_fit, would_fit_in, would_fit_without_new,
+}
 import ./timetable { are_customers, seconds_away, timetable }
 
 pub data Service { driver: DriverId, days: List<Day> }
@@ -40,6 +42,12 @@ pub type Plan {
   // days.
   claim every customer, outcome in @outcomes {
     if is_undisturbed(@company, customer) { outcome.is_as_saved(@company, customer) }
+  }
+
+  // No other days with room in their driver's rounds would bring a returning customer's changeover
+  // gap nearer their limits.
+  claim every customer, outcome in @outcomes {
+    has_nearest_changeover(@company, @rounds, customer, outcome)
   }
 
   // Each stop is at a customer.
@@ -92,6 +100,28 @@ spec fn is_undisturbed(company: Company, id: CustomerId) -> Bool {
   person = company.drivers.get(driver) else return false
   suits_customer(company, id, driver, saved.days) and every day in saved.days {
     is_home_in_time(company, person, day, company.saved_round(driver, day))
+  }
+}
+
+spec fn has_nearest_changeover(
+  company: Company,
+  rounds: [Rounds],
+  id: CustomerId,
+  outcome: Outcome,
+) -> Bool {
+  :accepted(service) = outcome else return true
+  saved = company.saved_customer(id) else return true
+  contract = company.customers.get(id)?.contract else return false
+  person = company.drivers.get(service.driver) else return false
+  of_driver = rounds.get(service.driver) else return false
+  first = service.days.first() else return false
+  last_saved = saved.days[saved.days.size - 1]
+  every days: List<Day> {
+    if contract.is_kept_by(days) and every day in days {
+      service.days.has(day) or would_fit_in(company, person, day, of_driver[day], id)
+    } {
+      contract.days_outside(last_saved, first) <= contract.days_outside(last_saved, days[0])
+    }
   }
 }
 

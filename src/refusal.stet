@@ -41,6 +41,17 @@ pub spec fn would_fit_without_new(company: Company, rounds: [Rounds], id: Custom
   could_serve(company, rounds, id, :time_without_new)
 }
 
+// Whether the customer could be added to this one round, with no other stop moved.
+pub spec fn would_fit_in(
+  company: Company,
+  driver: Driver,
+  day: Day,
+  stops: [CustomerId],
+  id: CustomerId,
+) -> Bool {
+  Need.time_in_round.is_met(company, driver, day, stops, id)
+}
+
 // Whether a driver who may come has what's needed.
 spec fn could_serve(company: Company, rounds: [Rounds], id: CustomerId, need: Need) -> Bool {
   customer = company.customers.get(id) else return false
