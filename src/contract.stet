@@ -51,6 +51,13 @@ pub spec fn Contract.days_outside(self, last_saved: Int, first_new: Int) -> Int 
   if gap < @min_gap { @min_gap - gap } else if gap > @max_gap { gap - @max_gap } else { 0 }
 }
 
+pub fn Contract.changeover_miss(self, last_saved: Day, first_new: Day) -> Int {
+  claim result == @days_outside(last_saved, first_new)
+
+  gap = first_new + cycle_days - last_saved
+  if gap < @min_gap { @min_gap - gap } else { max(gap - @max_gap, 0) }
+}
+
 // Whether visits on these days, in this order, keep the contract.
 pub fn Contract.allows(self, days: [Day]) -> Bool {
   claim result == @is_kept_by(days)

@@ -17,7 +17,9 @@ pub spec fn are_open(costs: DayCosts, days: [Day]) -> Bool {
   every day in days { costs[day] is not none }
 }
 
-pub fn cheapest_pattern(contract: Contract, costs: DayCosts) -> Pattern? {
+// Given the day of a saved plan's last visit, it chooses among just the patterns that bring the
+// changeover gap nearest its limits.
+pub fn cheapest_pattern(contract: Contract, costs: DayCosts, last_saved: Day? = none) -> Pattern? {
   claim if result is some(pattern) {
     contract.is_kept_by(pattern.days) and are_open(costs, pattern.days)
   }
@@ -27,21 +29,43 @@ pub fn cheapest_pattern(contract: Contract, costs: DayCosts) -> Pattern? {
     every days: List<Day> { not (contract.is_kept_by(days) and are_open(costs, days)) }
   }
 
+  claim if result is some(pattern) and last_saved is some(last) {
+    every days: List<Day> {
+      if contract.is_kept_by(days) and are_open(costs, days) {
+        contract.days_outside(last, pattern.days[0]) <= contract.days_outside(last, days[0])
+      }
+    }
+  }
+
   period = contract.period()
   repeated = repeated_costs(contract, costs)
-  var best: Chain? = none
+  var best: Chain? = none, least_miss = 0
   for first in 0..period {
     invariant if best is some(chain) { is_whole(contract, repeated, chain) }
     invariant if best is none {
       every earlier in 0..first { not can_close(contract, repeated, earlier) }
     }
 
+    invariant if best is some(chain) and last_saved is some(last) {
+      least_miss == contract.days_outside(last, chain.listed[0]) and every earlier in 0..first {
+        if can_close(contract, repeated, earlier) {
+          least_miss <= contract.days_outside(last, earlier)
+        }
+      }
+    }
+
+    miss = if last_saved is some(last) { contract.changeover_miss(last, first) } else { 0 }
+    if best is not none and miss > least_miss { continue }
     chain = cheapest_chain(contract, repeated, first) else continue
-    best = cheaper(best, chain)
+    best = if miss < least_miss { chain } else { cheaper(best, chain) }
+    least_miss = miss
   }
 
   prove every days: List<Day> {
-    if contract.is_kept_by(days) and are_open(costs, days) { best is not none }
+    if contract.is_kept_by(days) and are_open(costs, days) {
+      best is not none
+        and if last_saved is some(last) { least_miss <= contract.days_outside(last, days[0]) }
+    }
   } by {
     pattern_begins_with_chain(contract, costs, repeated, days)
   }
@@ -104,7 +128,10 @@ fn cost_every(period: Int, first: Day, costs: DayCosts) -> Int? {
 // The cheapest way to make one period's visits, when the earliest is on the day `first`.
 fn cheapest_chain(contract: Contract, costs: DayCosts, first: Day) -> Chain? {
   proved require first < contract.period()
-  claim if result is some(chain) { is_whole(contract, costs, chain) }
+  claim if result is some(chain) {
+    is_whole(contract, costs, chain) and chain.listed[0] == first
+  }
+
   claim if result is none { not can_close(contract, costs, first) }
 
   period = contract.period()

@@ -13,6 +13,21 @@ test "the cheapest pair of weekdays is chosen, and priced over all four weeks" {
     == Pattern { days: [1, 4, 8, 11, 15, 18, 22, 25], cost: 71 }
 }
 
+test "after a saved visit, the changeover gap comes first and the cost next" {
+  contract = Contract { visits: 2, weekdays: copy Weekday.all, min_gap: 12, max_gap: 16 }
+  var costs: DayCosts = [none; cycle_days]
+  for day in 0..cycle_days { costs[day] = day % 14 }
+
+  // From day 25, the limits allow a first visit on days 9 to 13.
+  expect cheapest_pattern(contract, costs, 25)?.days == [9, 23]
+  for day in 9..=13 { costs[day] = none }
+  expect cheapest_pattern(contract, costs, 25)?.days == [8, 22]
+
+  // From day 3, every gap is too long.
+  costs[0] = 1000
+  expect cheapest_pattern(contract, costs, 3)?.days == [0, 14]
+}
+
 test "the default gaps suit a five-day week, for as many visits as it has room for" {
   visits = each(1..=20)
   (min_gap, max_gap) = default_gaps(visits)
