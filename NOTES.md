@@ -18,7 +18,7 @@ None.
 7. The same files and options give the same plan.
 8. If my only customers are two or three neighbors, and one shared round suits them all and drives
    least, they get it, unless I turn the search off with `--effort 0`. Rules 1 to 5 come first, and
-   so does keeping a returning customer's driver and days.
+   so does keeping a returning customer's driver, days and changeover gap.
 9. A gap that I state is always kept, including from one cycle into the next, with the same
    exception as in rule 4.
 10. If I state no gap and allow enough weekdays for my visits, I'm never declined for my gaps.
@@ -33,6 +33,8 @@ None.
 16. As a driver with a break, I get all of it, just once, in every long round, and never partway
     through a visit or a drive. I get none in any other round.
 17. The times on my sheet allow for my break.
+18. If I'm moved, no other days with room in my driver's finished rounds would bring my changeover gap
+    nearer my limits.
 
 ## Other rules
 - When there isn't room for everyone, the planner accepts as many customers as it can, so it tends

@@ -74,9 +74,10 @@ the stops in saved order. They're then never moved, even to share a trip or let 
 round's stops may be reordered.
 
 **Everyone else** is planned around them. The aims, in order, are to accept the most returning
-customers, leave the most with their driver, leave the most with their days, accept the most new
-customers, and drive least. So driving can creep up over many changes. To see by how much, run without
-either option.
+customers, leave the most with their driver, leave the most with their days, break changeover gaps by
+the fewest days in all, accept the most new customers, and drive least. So keeping a gap can cost a
+separate trip or a new customer, and driving can creep up over many changes. To see by how much, run
+without either option.
 
 **The saved file** has a row for each visit, in the order of the printed rounds. The date is blank
 without `--start`.
@@ -160,12 +161,15 @@ program stops if that fails. It's proved that in any plan that passes:
   saved rounds still fits, with today's visit lengths and without those who have gone.
 - No returning customer is declined who could be added to the finished rounds with the new customers
   taken out, and the other stops left in their order.
+- If a returning customer is moved, no other days with room in their driver's finished rounds would
+  bring their changeover gap nearer their limits. Room means with the other stops left in their order.
 
 **Proved, with no check at run time:**
 - A stated gap is never changed. Blank gaps are their defaults, widened by the fewest days that leave
   a pattern, or to 1 and 28 if there's none.
 - The days that are picked for a customer keep their contract, and such days are found whenever
-  there are any among those on offer.
+  there are any among those on offer. When they're picked for a changeover gap, no others on offer
+  bring it nearer its limits.
 - Whatever the search tries or undoes, each of its rounds fits the driver's hours, and each booking
   keeps the contract and has a driver whom the customer accepts.
 - Each accepted customer has a notice, whose driver, days and number of visits match the rounds.

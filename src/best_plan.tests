@@ -108,10 +108,17 @@ type Trial {
 }
 
 // The aims in their order, where more is better.
-fn aims(score: Score) -> [Int; 5] {
+fn aims(score: Score) -> [Int; 6] {
   returning = score.continuity
   new = score.accepted - returning.accepted
-  [returning.accepted, returning.same_driver, returning.same_days, new, -score.driving_seconds]
+  [
+    returning.accepted,
+    returning.same_driver,
+    returning.same_days,
+    returning.changeover,
+    new,
+    -score.driving_seconds,
+  ]
 }
 
 // The score with one more customer accepted, before any driving for them.
@@ -127,6 +134,10 @@ pub fn with_booking(
   score.continuity.accepted += 1
   if saved.driver == driver { score.continuity.same_driver += 1 }
   if saved.days.map(day => Int(day)) == days { score.continuity.same_days += 1 }
+
+  limits = company.customers[id].contract
+  gap = 28 - saved.days[saved.days.size - 1] + days[0]
+  score.continuity.changeover -= max(limits.min_gap - gap, 0) + max(gap - limits.max_gap, 0)
   score
 }
 
@@ -147,13 +158,13 @@ pub fn best_possible_score(company: Company) -> Score {
 
 // Tries each way to serve or decline the customers from `next` on.
 fn Trial.try_all(edit self, next: CustomerId, so_far: Score) {
-  // Serving more customers never takes less driving.
+  // Serving more customers never takes less driving, or mends a changeover gap.
   var at_most = aims(so_far)
   for id in next..@company.customers.size {
     if @company.is_returning(id) {
       for aim in 0..3 { at_most[aim] += 1 }
     } else {
-      at_most[3] += 1
+      at_most[4] += 1
     }
   }
 

@@ -99,7 +99,7 @@ pub fn change_for(plan: Plan, id: CustomerId, start: StartDate?) -> Change? {
   }
 
   limits = plan.company.customers[id].contract
-  gap = service.days[0] + cycle_days - was.days[was.days.size - 1]
+  gap = service.days[0] + cycle_days - was.last_day()
   :moved(was, if limits.min_gap <= gap <= limits.max_gap { :within_limits } else { :broken(gap) })
 }
 

@@ -44,6 +44,8 @@ pub data SavedCustomer {
   minutes: VisitMinutes,
 }
 
+pub fn SavedCustomer.last_day(self) -> Day { @days[@days.size - 1] }
+
 // An earlier plan, matched with today's customers and drivers.
 pub data SavedPlan {
   returning: Map<CustomerId, SavedCustomer> = Map(),

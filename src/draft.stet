@@ -12,9 +12,14 @@ import ./route { Route, Stop, customers_of, driving, visiting }
 import ./timetable { round_seconds }
 import ./travel { Place, Speed, drive_seconds }
 
-// How many returning customers are accepted, have their saved driver and have their saved days.
-// Those are the first aims, in that order.
-pub data Continuity { accepted: Int = 0, same_driver: Int = 0, same_days: Int = 0 }
+// The first aims, in order, where more is better. They count the returning customers who are
+// accepted, have their saved driver and have their saved days.
+pub data Continuity {
+  accepted: Int = 0,
+  same_driver: Int = 0,
+  same_days: Int = 0,
+  changeover: Int = 0,  // This loses one for each day that a changeover gap is outside its limits.
+}
 
 pub Continuity is Ordered
 
@@ -35,6 +40,7 @@ fn continuity_of(company: Company, id: CustomerId, driver: DriverId, days: [Day]
     accepted: 1,
     same_driver: Int(saved.driver == driver),
     same_days: Int(saved.days == days),
+    changeover: -company.customers[id].contract.changeover_miss(saved.last_day(), days[0]),
   }
 }
 
@@ -42,6 +48,7 @@ fn Continuity.add(edit self, other: Continuity, times: Int) {
   @accepted += times * other.accepted
   @same_driver += times * other.same_driver
   @same_days += times * other.same_days
+  @changeover += times * other.changeover
 }
 
 pub type Draft {
@@ -119,6 +126,11 @@ pub fn Draft.has_opening(self, id: CustomerId, driver: DriverId, day: Day) -> Bo
   @route(driver, day).best_opening(Stop(id, @company.customers[id])) is not none
 }
 
+pub fn Draft.has_broken_changeover(self, id: CustomerId) -> Bool {
+  service = @services[id] else return false
+  continuity_of(@company, id, service.driver, service.days).changeover < 0
+}
+
 pub fn Draft.is_idle(self, driver: DriverId) -> Bool {
   every day in 0..cycle_days { @route(driver, day).stops.is_empty() }
 }
@@ -179,8 +191,8 @@ pub fn Draft.movable_stops(self, driver: DriverId, day: Day) -> List<CustomerId>
 }
 
 // Books the customer with whichever of these drivers, and on whichever days, add the least driving.
-// That's what brings neighbors together. A saved driver and saved days come before that. Returns
-// false if there's no room.
+// That's what brings neighbors together. A saved driver, saved days and the changeover gap come
+// before that. Returns false if there's no room.
 pub fn Draft.book(edit self, id: CustomerId, drivers: [DriverId]) -> Bool {
   require @services[id] is none
 
@@ -235,11 +247,13 @@ pub fn Draft.book_ahead_of(
     common.max_gap = min(common.max_gap, contract.max_gap)
   }
 
-  // The saved days aren't always taken, since they may be what keeps a follower out.
+  // The saved days and the changeover gap aren't always kept, since they may be what keeps a
+  // follower out.
   prefers_saved = @company.is_returning(id) and rng.chance(0.5)
+  last_saved = if prefers_saved { @company.saved_customer(id)?.last_day() } else { none }
   pattern = (if prefers_saved { saved_pattern(@company, id, costs) } else { none })
-    else cheapest_pattern(common, costs)
-    else cheapest_pattern(customer.contract, costs)
+    else cheapest_pattern(common, costs, last_saved)
+    else cheapest_pattern(customer.contract, costs, last_saved)
     else return false
   @book_on(id, driver, pattern.days)
   true
@@ -297,7 +311,8 @@ fn Draft.best_pattern(edit self, id: CustomerId, driver: DriverId) -> Pattern? {
     @work += route.stops.size
   }
 
-  saved_pattern(@company, id, detours) else cheapest_pattern(customer.contract, detours)
+  saved_pattern(@company, id, detours)
+    else cheapest_pattern(customer.contract, detours, @company.saved_customer(id)?.last_day())
 }
 
 // The customer's saved days, if those still keep their contract and are all on offer.

@@ -2,8 +2,9 @@
 // a plan that's printed keeps the rules.
 import ./calendar { Day, cycle_days }
 import ./company { Company, CustomerId, Driver, DriverId }
+import ./patterns { DayCosts, cheapest_pattern }
 import ./refusal {
-  Refusal, find_refusal, fits_without_new, would_fit, would_fit_in, would_fit_without_new,
+  Refusal, find_refusal, fits_in, fits_without_new, would_fit, would_fit_in, would_fit_without_new,
 }
 import ./timetable { are_customers, seconds_away, timetable }
 
@@ -146,6 +147,7 @@ pub fn Plan.checked(company: Company, outcomes: [Outcome], rounds: [Rounds]) -> 
   if not refusals_are_true(company, outcomes, rounds) { return none }
   if not returning_come_first(company, outcomes, rounds) { return none }
   if not undisturbed_stay_put(company, outcomes) { return none }
+  if not changeovers_are_nearest(company, outcomes, rounds) { return none }
 
   // A promised visit is made once, and every stop was promised, so any other count is 0.
   prove every driver in 0..rounds.size {
@@ -242,6 +244,46 @@ fn could_stay(company: Company, id: CustomerId) -> Bool {
   }
 
   true
+}
+
+fn changeovers_are_nearest(company: Company, outcomes: [Outcome], rounds: [Rounds]) -> Bool {
+  claim if result {
+    every customer, outcome in outcomes {
+      has_nearest_changeover(company, rounds, customer, outcome)
+    }
+  }
+
+  for id, outcome in outcomes {
+    if outcome is :accepted(service) and has_nearer_days(company, rounds, id, service) {
+      return false
+    }
+  }
+
+  true
+}
+
+fn has_nearer_days(company: Company, rounds: [Rounds], id: CustomerId, service: Service) -> Bool {
+  claim result or has_nearest_changeover(company, rounds, id, :accepted(service))
+
+  last_saved = company.saved_customer(id)?.last_day() else return false
+  contract = company.customers[id].contract
+  (person, of_driver) = (company.drivers[service.driver], rounds[service.driver])
+  miss = contract.changeover_miss(last_saved, service.days[0])
+  if miss == 0 { return false }
+
+  var costs: DayCosts = [none; cycle_days]
+  for day in 0..cycle_days {
+    invariant every other in 0..day {
+      if service.days.has(other) or would_fit_in(company, person, other, of_driver[other], id) {
+        costs[other] is not none
+      }
+    }
+
+    if service.days.has(day) or fits_in(company, person, day, of_driver[day], id) { costs[day] = 0 }
+  }
+
+  nearest = cheapest_pattern(contract, costs, last_saved) else return false
+  contract.changeover_miss(last_saved, nearest.days[0]) < miss
 }
 
 fn promised_visits_are_made(outcomes: [Outcome], rounds: [Rounds]) -> Bool {

@@ -84,14 +84,32 @@ test "a late return, or a round on a day off, is caught" {
 
 test "moving a customer whose saved rounds still suit and fit is caught" {
   saved_with = each(0..3)
-  business = samples.with_saved(
+  var business = samples.with_saved(
     one_customer(),
     "week,day,driver,name,minutes\n2,Mon,D{saved_with},C0,30\n4,Mon,D{saved_with},C0,30\n",
   )
 
+  business.customers[0].contract.min_gap = 7  // Either pair of weeks keeps the changeover gap.
+
   // The last driver has too little time, so their customer is free to move.
   expect passes(promise(1, [7, 21]), [(1, 7), (1, 21)], business) == (saved_with != 0)
   expect passes(promise(1, [0, 14]), [(1, 0), (1, 14)], business) == (saved_with == 2)
+}
+
+test "a changeover gap is caught if other days with room would bring it nearer" {
+  // From the last Friday, a Monday is 3, 10, 17 or 24 days on. The second customer fills day 21.
+  customers = [customer(place(0, 0), 1, 10), customer(place(0, 0), 1, each(10, 11))]
+  business = samples.with_saved(
+    samples.company(customers, [driver(place(0, 0), [:monday], 20)]),
+    "week,day,driver,name,minutes\n4,Fri,D0,C0,10\n",
+  )
+
+  day: Day = each(0, 7, 14, 21)
+  var rounds = [List<CustomerId>(); cycle_days]
+  rounds[day].push(0)
+  rounds[21].push(1)
+  expect (Plan.checked(business, [promise(0, [day]), promise(0, [21])], [rounds]) is not none)
+    == (day == if customers[1].minutes == 10 { 21 } else { 14 })
 }
 
 test "declining a returning customer is caught if it's a new one who has the room" {

@@ -27,7 +27,9 @@ pub fn make_plan(company: Company, effort: Effort) -> Plan uses nothing {
   if 0 < returning.size < candidates.size { draft = planned(draft, pinned, returning, effort) }
   draft = planned(draft, pinned, candidates, effort)
   fill(edit draft, candidates)
-  while make_way(edit draft, candidates) { fill(edit draft, candidates) }
+  while make_way(edit draft, candidates) or mend_changeovers(edit draft, candidates) {
+    fill(edit draft, candidates)
+  }
 
   var outcomes = List<Outcome>()
   for id, service in draft.services {
@@ -69,7 +71,28 @@ fn planned(take start: Draft, pinned: Draft, candidates: [CustomerId], effort: E
     }
   }
 
+  while mend_changeovers(edit draft, candidates) {}
   draft
+}
+
+// Books again each customer whose changeover gap is broken, in case better days have room by now.
+// Returns false if nobody gained by it, and then nothing has changed.
+fn mend_changeovers(edit draft: Draft, candidates: [CustomerId]) -> Bool {
+  drivers = all_drivers(draft.company)
+  at_first = draft.score.continuity
+  for id in candidates {
+    if not draft.has_broken_changeover(id) { continue }
+    draft.keep()
+    before = draft.score.continuity
+    draft.cancel(id)
+    if draft.book(id, drivers) and draft.score.continuity > before {
+      draft.keep()
+    } else {
+      draft.undo()
+    }
+  }
+
+  draft.score.continuity > at_first
 }
 
 // The search finds new orders for a round by canceling its stops, which it can't do to pinned ones.

@@ -149,6 +149,22 @@ test "way is made for a returning customer whom only new ones keep out" {
   expect not make_way(edit draft, [0, 1, 2])
 }
 
+test "a changeover gap is mended once better days have room" {
+  // Both are saved on the last Friday, and the second has the last Monday until they leave it.
+  business = samples.with_saved(
+    samples.company(List.filled(2, customer(place(0, 0), 1, 10)), [
+      driver(place(0, 0), [:monday], 10),
+    ]),
+    "week,day,driver,name,minutes\n4,Fri,D0,C0,10\n4,Fri,D0,C1,10\n",
+  )
+
+  var draft = Draft(business)
+  expect draft.book(1, [0]) and draft.book(0, [0]) and draft.services[0]?.days == [14]
+  expect not mend_changeovers(edit draft, [0, 1])
+  draft.cancel(1)
+  expect mend_changeovers(edit draft, [0, 1]) and draft.services[0]?.days == [21]
+}
+
 type SomeDrivers = Int where 1 <= it <= 3
 
 test "just those whom the rule names are pinned, and they keep their driver and days" (

@@ -133,6 +133,18 @@ pub fn fits_without_new(company: Company, rounds: [Rounds], id: CustomerId) -> B
   any_driver_has(company, rounds, id, :time_without_new)
 }
 
+pub fn fits_in(
+  company: Company,
+  driver: Driver,
+  day: Day,
+  stops: [CustomerId],
+  id: CustomerId,
+) -> Bool {
+  claim result == would_fit_in(company, driver, day, stops, id)
+
+  day_has(company, driver, day, stops, id, :time_in_round)
+}
+
 fn any_driver_has(company: Company, rounds: [Rounds], id: CustomerId, need: Need) -> Bool {
   require rounds.size == company.drivers.size, id < company.customers.size
   claim result == could_serve(company, rounds, id, need)
