@@ -625,6 +625,61 @@ test "when a driver leaves, their customers keep their days" with scenarios {
   })
 }
 
+test "when full drivers are all replaced, everyone keeps their days" with scenarios {
+  rows = "Old Mill,,51.5,-2.602,70,4,,,,\nFarm Shop,,51.5,-2.6,40,4,,,,\n"
+    + "School,,51.5,-2.603,110,4,,,,\nVillage Inn,,51.5,-2.601,80,4,,,,\n"
+  with_customers(rows, () => {
+    hours = "name,latitude,longitude,mon\nCara,51.4,-2.6,08:00-10:45\nDev,51.4,-2.6,08:00-11:45\n"
+    scenarios.write_file("d.csv", hours)
+    visits = ["Ann,Farm Shop,,40", "Ann,Village Inn,,80", "Bilal,Old Mill,,70", "Bilal,School,,110"]
+    saved = [1, 2, 3, 4].flat_map(week => visits.map(visit => "{week},Mon,,{visit}\n"))
+    scenarios.write_file("p.csv", "{saved_heading}{saved.join("")}")
+
+    summary: [Str; 3] = [
+      "Accepted 4 of 4 customers.",
+      "Each cycle has 16 visits in 8 rounds, with 5 h 49 min of driving.",
+      "Since the saved plan: 0 kept, 4 moved, 0 new, 0 stopped.",
+    ]
+
+    caras = """
+      Monday: Cara, until 10:45
+        08:00          Leave home
+        08:22  40 min  Farm Shop
+        09:02  80 min  Village Inn
+        10:44          Back home
+
+      """
+
+    devs = """
+      Monday: Dev, until 11:45
+        08:00           Leave home
+        08:22   70 min  Old Mill
+        09:32  110 min  School
+        11:44           Back home
+
+      """
+
+    moves = [
+      ("Old Mill", "Bilal", "Dev"),
+      ("Farm Shop", "Ann", "Cara"),
+      ("School", "Bilal", "Dev"),
+      ("Village Inn", "Ann", "Cara"),
+    ]
+
+    changes = moves.map(((name, was, _)) => "{name}\n  Moved. It was {was}, every Monday.\n\n")
+    notices = moves.map(((name, _, now)) => {
+      "\n{name}\n  Your driver is {now}.\n  We come every Monday.\n"
+        + "  That's 4 visits in each four-week cycle.\n"
+    })
+
+    expect_kept(each(" --effort 0", ""), 0, summary, [
+      "== CHANGES ==\n\n{changes.join("")}",
+      "== ROUNDS ==\n\n{in_each_week([caras, devs])}",
+      "== NOTICES ==\n{notices.join("")}",
+    ])
+  })
+}
+
 test "one returning customer comes before two new ones" with scenarios {
   with_customers("", () => {
     write_company(
