@@ -187,6 +187,22 @@ test "just those whom the rule names are pinned, and they keep their driver and 
   }
 }
 
+test "when drivers are replaced by others just like them, returning customers keep their days" {
+  set_time_limit(120s)
+  (seed, effort): (Int, Effort) = (each(0..40), each(0, 1))
+  var earlier = samples.random_company(seed, 40, 2 + seed % 3)
+
+  // Drivers who work the same days can fill up with each other's customers.
+  for edit person in earlier.drivers { person = driver(person.home, [:monday, :thursday], 240) }
+  if seed % 2 == 1 { earlier = samples.with_breaks(seed, earlier) }
+
+  business = samples.after_replacing_drivers(seed, earlier)
+  for id, outcome in make_plan(business, effort).outcomes {
+    saved = business.saved_customer(id) else continue
+    expect outcome is :accepted(service) and service.days == saved.days
+  }
+}
+
 test "a stop that makes a round long needs time for the break too" {
   (second, hours, is_accepted) =
     each((40, 240, true), (40, 269, true), (41, 270, false), (41, 271, true))

@@ -5,6 +5,7 @@ import ./company { BreakMinutes, Company, Customer, Driver, MinuteOfDay, Shift, 
 import ./contract { Contract, Visits, default_gaps }
 import ./planner { make_plan }
 import ./saved { read_saved, saved_text }
+import ./timetable { timetable }
 import ./travel { Place, Speed }
 
 // At this speed, a kilometer in a straight line takes a minute.
@@ -88,6 +89,45 @@ fn numbered(take business: Company) -> Company {
   for id, edit person in business.customers { person.name = "C{id}" }
   for id, edit person in business.drivers { person.name = "D{id}" }
   business
+}
+
+// The company after a plan was saved, and then some or all of its drivers were replaced by others
+// just like them. Customers have joined and left too, and both lists are in another order. The
+// drivers have only just enough hours for the saved rounds.
+pub fn after_replacing_drivers(seed: Int, business: Company) -> Company {
+  var rng = random.new(seed), earlier = numbered(business), later = numbered(business)
+  (stayed, replaced) = (if rng.chance(0.5) { 1.0 } else { 0.8 }, if rng.chance(0.5) { 1.0 } else { 0.6 })
+  earlier.customers.retain(_ => rng.chance(stayed))
+  later.customers.retain(_ => rng.chance(stayed))
+  plan = make_plan(earlier, 0)
+  text = saved_text(plan, none)
+  for id, edit person in later.drivers {
+    for day in 0..7 {
+      shift = person.shifts[day] else continue
+      var minutes = 1
+      for week in 0..4 {
+        seconds = timetable(earlier, person, plan.rounds[id][week * 7 + day]).back_home
+        minutes = max(minutes, seconds.ceil_div(60))
+      }
+
+      person.shifts[day] = Shift { start: shift.start, end: shift.start + minutes }
+    }
+  }
+
+  var order = List.filled_by(later.drivers.size, id => id)
+  rng.shuffle(edit order)
+  later.drivers = order.map(id => later.drivers[id])
+  for edit person in later.drivers {
+    if rng.chance(replaced) { person.name = "Not {person.name}" }
+  }
+
+  for edit person in later.customers {
+    if person.required_driver is some(id) { person.required_driver = order.find(id) }
+  }
+
+  rng.shuffle(edit later.customers)
+  later.saved = read_saved(text, later, none)
+  later
 }
 
 // The company some time after a plan was saved, with every kind of change to its two lists.

@@ -349,6 +349,21 @@ def audit_keeping(seed, customer_count, driver_count, effort, adds_breaks=False)
     assert all(again.get(name) == visits for name, visits in after.items())
 
 
+def audit_replacing(seed, customer_count, driver_count, effort):
+    """Saves a plan, and keeps to it with every driver renamed and in another order."""
+    customers, drivers = make_company(seed, customer_count, driver_count)
+    give_breaks(seed, drivers)
+    _, _, before = audit_run(customers, drivers, 2, None, ["--save", "plan.csv"])
+
+    names = random.Random(seed).sample(list(drivers), driver_count)
+    drivers = {f"New{name}": drivers[name] for name in names}
+    customers = {name: {**c, "driver": c["driver"] and f"New{c['driver']}"} for name, c in customers.items()}
+    printed, sections, after = audit_run(customers, drivers, effort, None, ["--keep", "plan.csv"])
+    audit_changes(printed, sections, customers, before, after, has_run=True)
+    for name, visits in before.items():
+        assert [day for day, _ in after.get(name, [])] == [day for day, _ in visits], name
+
+
 def expect_room_for_everyone(seed, customer_count, driver_count, effort, has_breaks=False):
     """For a company whose drivers have about twice the hours that its visits need."""
     accepted, without_room = audit(seed, customer_count, driver_count, effort, has_breaks=has_breaks)
@@ -360,6 +375,7 @@ if sys.argv[1:] == ["--largest"]:
     audit_keeping(24, 10_000, 330, effort=100)
     expect_room_for_everyone(26, 10_000, 330, effort=100, has_breaks=True)
     audit_keeping(27, 10_000, 330, effort=100, adds_breaks=True)
+    audit_replacing(29, 10_000, 330, effort=100)
 else:
     # Most of these companies have more work than they can take.
     for seed in range(20):
@@ -382,3 +398,6 @@ else:
         audit_keeping(seed, 100, 4, effort=5, adds_breaks=True)
 
     expect_room_for_everyone(28, 2000, 66, effort=2, has_breaks=True)
+
+    audit_replacing(30, 210, 3, effort=20)
+    audit_replacing(31, 1000, 20, effort=0)
