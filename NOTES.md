@@ -1,7 +1,10 @@
 # Notes
 
 ## Open questions
-None.
+- What if a renamed driver takes a name that's in the saved plan, as when two swap names? The saved
+  plan has no homes or hours, so that looks just like a driver whose home or hours have changed. For
+  now it's treated as that. Rule 12 and the aim of keeping drivers then come before rule 19, and if the
+  two drivers differ, customers can change days or be stopped.
 
 ## Rules that must always hold
 1. If I'm accepted, I get exactly the visits in my contract. If I'm not, nobody comes, and the
@@ -35,6 +38,7 @@ None.
 17. The times on my sheet allow for my break.
 18. If I'm moved, no other days with room in my driver's finished rounds would bring my changeover gap
     nearer my limits.
+19. If my driver is only replaced by one just like them, and nothing else changes, I keep my days.
 
 ## Other rules
 - When there isn't room for everyone, the planner accepts as many customers as it can, so it tends
@@ -51,6 +55,8 @@ None.
 - The changeover gap is counted as though the new plan's cycle came straight after a saved one, and is
   held to the customer's limits as they are now. One that's reported as unknown is planned for in the
   same way.
+- The rounds of a driver who has gone may pass to any driver with time for them, and not always to the
+  one who was meant to replace them. Their customers may be split up, if that drives less.
 - Someone who couldn't stay put, but is given their saved driver and days anyway, counts as kept.
 - Visits repeat each week if their number is a multiple of 4, and each fortnight if it's otherwise
   even, however wide the gaps are. Nobody is visited twice in a day.

@@ -79,6 +79,12 @@ the fewest days in all, accept the most new customers, and drive least. So keepi
 separate trip or a new customer, and driving can creep up over many changes. To see by how much, run
 without either option.
 
+**Replacing drivers.** If drivers are renamed, or replaced by others with the same home, hours and
+break, and nothing else changes but customers joining or leaving, then no returning customer is stopped
+or changes days. That holds at any effort, with the drivers in any order. Those who get another driver
+count as moved. A name that's in both the saved file and the drivers' file is taken to be the same
+driver, so don't pass one driver's name to another.
+
 **The saved file** has a row for each visit, in the order of the printed rounds. The date is blank
 without `--start`.
 
@@ -199,6 +205,7 @@ the same input gives the same plan.
   drivers, which includes finding those who have gone.
 - Who stays put when a saved round no longer fits. The tests compare that with a plain version of
   the rule.
+- That everyone keeps their days when drivers are replaced by others just like them.
 - That a customer who states no gap has a pattern just when their weekdays are at least a quarter of
   their visits. The test tries every number of visits on every set of weekdays.
 - The printed text, including its dates, the break's line and the wording of notices and reasons.

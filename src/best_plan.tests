@@ -60,8 +60,13 @@ pub fn who_stays_put(company: Company) -> List<CustomerId> {
       if customer.required_driver is some(required) and required != driver { continue }
       if not patterns_from(customer.contract, []).has(saved.days.map(day => Int(day))) { continue }
       fits = saved.days.all(day => {
-        round = plan.rounds.get((driver, day)) else panic("it has this customer")
-        fits_in_order(company, driver, day, round.filter(stop => stop == id or staying.has(stop)))
+        rounds = plan.rounds.get(saved.driver_key) else panic("they have this customer")
+        fits_in_order(
+          company,
+          driver,
+          day,
+          rounds[day].filter(stop => stop == id or staying.has(stop)),
+        )
       })
 
       if fits { staying.push(id) }

@@ -1,6 +1,6 @@
 // What a service company enters: its customers, its drivers and any plan to keep to.
 import time
-import ./calendar { Day }
+import ./calendar { Day, cycle_days }
 import ./contract { Contract }
 import ./travel { Place, Speed }
 
@@ -38,6 +38,7 @@ pub data SavedCustomer {
   name: Text,
   address: Text,
   driver_name: Text,
+  driver_key: Text,   // This is the same however the name is capitalized.
   driver: DriverId?,  // This is none if the driver has gone.
   days: SavedDays,
   dates: List<time.Date>,  // Those that aren't blank.
@@ -51,8 +52,9 @@ pub data SavedPlan {
   returning: Map<CustomerId, SavedCustomer> = Map(),
   gone: List<SavedCustomer> = [],  // In saved order.
 
-  // The returning customers in each round, in saved order.
-  rounds: Map<(DriverId, Day), List<CustomerId>> = Map(),
+  // The returning customers in each round, in saved order. It's by `driver_key`, as it includes the
+  // drivers who have gone.
+  rounds: Map<Text, [List<CustomerId>; cycle_days]> = Map(),
 }
 
 pub data Company {
@@ -82,7 +84,8 @@ pub fn Customer.accepts(self, driver: DriverId) -> Bool {
   @required_driver is none or @required_driver == driver
 }
 
-pub fn Company.saved_round(self, driver: DriverId, day: Day) -> [CustomerId] {
+pub fn Company.saved_round(self, driver_key: Str, day: Day) -> [CustomerId] {
   saved = @saved else return []
-  saved.rounds.get((driver, day)) else []
+  rounds = saved.rounds.get(driver_key) else return []
+  rounds[day]
 }

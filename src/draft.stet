@@ -155,18 +155,27 @@ pub fn Draft.rounds(self, driver: DriverId) -> Rounds {
 // Gives a returning customer their saved driver and days for good, if those suit them and fit
 // beside the others who are pinned, with the stops in saved order. Nobody else may be booked yet.
 pub fn Draft.try_pinning(edit self, id: CustomerId) {
-  require @services[id] is none
+  driver = @company.saved_customer(id)?.driver else return
+  if not @book_as_saved(id, driver) { return }
+
+  @keep()
+  @is_pinned[id] = true
+}
+
+// Books a returning customer with this driver on their saved days, and at their saved place in each
+// round. The driver must have just those who were booked in this way from the same saved rounds.
+// Returns false if that doesn't suit the customer, or doesn't fit.
+pub fn Draft.book_as_saved(edit self, id: CustomerId, driver: DriverId) -> Bool {
+  require @services[id] is none, driver < @company.drivers.size
 
   customer = @company.customers[id]
-  saved = @company.saved_customer(id) else return
-  driver = saved.driver else return
-  if driver >= @company.drivers.size { panic("a saved driver is one of the company's") }
-  if not customer.accepts(driver) or not customer.contract.allows(saved.days) { return }
+  saved = @company.saved_customer(id) else return false
+  if not customer.accepts(driver) or not customer.contract.allows(saved.days) { return false }
 
   stop = Stop(id, customer)
-  positions = saved.days.map(day => @saved_position(id, driver, day))
+  positions = saved.days.map(day => @saved_position(id, saved.driver_key, day))
   for at, day in saved.days {
-    if not @route(driver, day).fits_at(positions[at], stop) { return }
+    if not @route(driver, day).fits_at(positions[at], stop) { return false }
   }
 
   for at, day in saved.days {
@@ -174,15 +183,14 @@ pub fn Draft.try_pinning(edit self, id: CustomerId) {
   }
 
   @set_service(id, Service { driver, days: saved.days })
-  @keep()
-  @is_pinned[id] = true
+  true
 }
 
-// How many of those who are pinned came before the customer in this saved round.
-fn Draft.saved_position(self, id: CustomerId, driver: DriverId, day: Day) -> Size {
-  round = @company.saved_round(driver, day)
+// How many of those who are booked came before the customer in this saved round.
+fn Draft.saved_position(self, id: CustomerId, driver_key: Str, day: Day) -> Size {
+  round = @company.saved_round(driver_key, day)
   at = round.find(id) else panic("a saved visit is in its round")
-  round[..at].count(other => @is_pinned[other])
+  round[..at].count(other => @services[other] is not none)
 }
 
 // The stops that could be canceled.

@@ -100,7 +100,7 @@ spec fn is_undisturbed(company: Company, id: CustomerId) -> Bool {
   driver = saved.driver else return false
   person = company.drivers.get(driver) else return false
   suits_customer(company, id, driver, saved.days) and every day in saved.days {
-    is_home_in_time(company, person, day, company.saved_round(driver, day))
+    is_home_in_time(company, person, day, company.saved_round(saved.driver_key, day))
   }
 }
 
@@ -240,7 +240,9 @@ fn could_stay(company: Company, id: CustomerId) -> Bool {
   if not customer.accepts(driver) or not customer.contract.allows(saved.days) { return false }
 
   for day in saved.days {
-    if not fits_shift(company, person, day, company.saved_round(driver, day)) { return false }
+    if not fits_shift(company, person, day, company.saved_round(saved.driver_key, day)) {
+      return false
+    }
   }
 
   true

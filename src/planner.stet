@@ -2,6 +2,7 @@
 import ./calendar { Day, cycle_days }
 import ./company { Company, Customer, CustomerId, DriverId }
 import ./draft { Draft }
+import ./handover { handed_over }
 import ./patterns { DayCosts, cheapest_pattern }
 import ./plan { Outcome, Plan, Rounds }
 import ./refusal { find_refusal }
@@ -23,9 +24,10 @@ pub fn make_plan(company: Company, effort: Effort) -> Plan uses nothing {
   // Those who are returning are planned by themselves first, with no new customers in their way.
   candidates.sort_by(id => not company.is_returning(id))
   returning = candidates.filter(id => company.is_returning(id))
-  var draft = copy pinned
-  if 0 < returning.size < candidates.size { draft = planned(draft, pinned, returning, effort) }
-  draft = planned(draft, pinned, candidates, effort)
+  var starts: List<Draft> = [pinned]
+  if handed_over(pinned) is some(start) { starts.push(start) }
+  if 0 < returning.size < candidates.size { starts = [planned(starts, pinned, returning, effort)] }
+  var draft = planned(starts, pinned, candidates, effort)
   fill(edit draft, candidates)
   while make_way(edit draft, candidates) or mend_changeovers(edit draft, candidates) {
     fill(edit draft, candidates)
@@ -61,10 +63,18 @@ fn pinned_draft(company: Company) -> Draft {
   draft
 }
 
-// The draft with these candidates planned around those who are pinned.
-fn planned(take start: Draft, pinned: Draft, candidates: [CustomerId], effort: Effort) -> Draft {
-  hopefuls = candidates.filter(id => start.services[id] is not none or has_room(pinned, id))
-  var draft = improve(first_draft(start, hopefuls), pinned, hopefuls, effort)
+// The draft with these candidates planned around those who are pinned, from whichever of the
+// starts is the most promising.
+fn planned(
+  take starts: List<Draft>,
+  pinned: Draft,
+  candidates: [CustomerId],
+  effort: Effort,
+) -> Draft {
+  hopefuls = candidates.filter(
+    id => starts.any(start => start.services[id] is not none) or has_room(pinned, id)
+  )
+  var draft = improve(first_draft(starts, hopefuls), pinned, hopefuls, effort)
   if draft.is_pinned.has(true) {
     for id in candidates {
       if draft.services[id] is none or draft.company.is_returning(id) { squeeze_in(edit draft, id) }
@@ -112,19 +122,24 @@ fn squeeze_in(edit draft: Draft, id: CustomerId) {
 
 // Frequent customers are the hardest to fit, so they should go first if there's room for everyone.
 // If there isn't, more get in when those who take the least time go first. This tries both.
-fn first_draft(take start: Draft, candidates: [CustomerId]) -> Draft {
-  customers = start.company.customers
-  var hardest_first = copy start, lightest_first = start
-  fill(edit hardest_first, candidates.sorted_by(id => -customers[id].contract.visits))
-  fill(
-    edit lightest_first,
+fn first_draft(take starts: List<Draft>, candidates: [CustomerId]) -> Draft {
+  customers = starts[0].company.customers
+  orders = [
+    candidates.sorted_by(id => -customers[id].contract.visits),
     candidates.sorted_by(id => customers[id].minutes * customers[id].contract.visits),
-  )
-  if hardest_first.score.is_as_good_as(lightest_first.score) {
-    hardest_first
-  } else {
-    lightest_first
+  ]
+
+  var best: Draft? = none
+  for start in starts {
+    for order in orders {
+      var draft = copy start
+      fill(edit draft, order)
+      if best is some(earlier) and earlier.score.is_as_good_as(draft.score) { continue }
+      best = draft
+    }
   }
+
+  best else panic("there's a start")
 }
 
 // Tightens the routes and books whoever fits, until nobody else does.

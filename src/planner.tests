@@ -203,6 +203,18 @@ test "when drivers are replaced by others just like them, returning customers ke
   }
 }
 
+test "a distant idle driver doesn't take over rounds that a nearby one has room for" {
+  business = samples.with_saved(
+    samples.company(List.filled(2, customer(place(0, 0), 1)), [
+      driver(place(50, 0), [:monday]),
+      driver(place(1, 0), [:monday]),
+    ]),
+    "week,day,driver,name,minutes\n1,Mon,D1,C0,30\n1,Mon,Gone,C1,30\n",
+  )
+
+  expect make_plan(business, 0).rounds[1][0] == [0, 1]
+}
+
 test "a stop that makes a round long needs time for the break too" {
   (second, hours, is_accepted) =
     each((40, 240, true), (40, 269, true), (41, 270, false), (41, 271, true))

@@ -96,7 +96,8 @@ fn numbered(take business: Company) -> Company {
 // drivers have only just enough hours for the saved rounds.
 pub fn after_replacing_drivers(seed: Int, business: Company) -> Company {
   var rng = random.new(seed), earlier = numbered(business), later = numbered(business)
-  (stayed, replaced) = (if rng.chance(0.5) { 1.0 } else { 0.8 }, if rng.chance(0.5) { 1.0 } else { 0.6 })
+  (stayed, replaced) =
+    (if rng.chance(0.5) { 1.0 } else { 0.8 }, if rng.chance(0.5) { 1.0 } else { 0.6 })
   earlier.customers.retain(_ => rng.chance(stayed))
   later.customers.retain(_ => rng.chance(stayed))
   plan = make_plan(earlier, 0)

@@ -49,8 +49,8 @@ pub fn read_saved(text: Str, company: Company, start: StartDate?) -> SavedPlan {
     (day, date) = read_day(row, start)
     visit = read_visit(row, day, date, driver_ids)
     key = customer_key(visit.name, visit.address)
-    if visit.driver is some(driver) and customer_ids.get(key) is some(id) {
-      saved.rounds.get_or_insert((driver, day), []).push(id)
+    if customer_ids.get(key) is some(id) {
+      saved.rounds.get_or_insert(visit.driver_key, [List<CustomerId>(); cycle_days])[day].push(id)
     }
 
     if edit customers.get(key) is some(earlier) {
@@ -97,11 +97,13 @@ fn read_visit(
   driver_ids: Map<Text, DriverId>,
 ) -> SavedCustomer {
   driver_name = row.text("driver") else fail row.mistake("driver is blank")
+  driver_key = unicode.name_key(driver_name)
   SavedCustomer {
     name: read_name(row),
     address: row.text("address") else "",
     driver_name,
-    driver: driver_ids.get(unicode.name_key(driver_name)),
+    driver_key,
+    driver: driver_ids.get(driver_key),
     days: [day],
     dates: if date is some(given) { [given] } else { [] },
     minutes: read_minutes(row),
@@ -116,7 +118,7 @@ fn add_visit(edit earlier: SavedCustomer, visit: SavedCustomer, row: Row) {
     )
   }
 
-  if unicode.name_key(visit.driver_name) != unicode.name_key(earlier.driver_name) {
+  if visit.driver_key != earlier.driver_key {
     fail row.mistake(
       "{visit.name}'s driver is {visit.driver_name} here, but {earlier.driver_name} above"
     )

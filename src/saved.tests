@@ -26,13 +26,13 @@ test "customers are matched by name and address, in either case, and rows may be
     and cafe.driver == 1
     and cafe.days == [4, 18]
     and cafe.minutes == 20
-  expect saved.rounds.get((1, 4)) == [2, 1] and saved.rounds.get((1, 18)) == [1]
+  expect saved.rounds.get("bilal") is some(rounds) and rounds[4] == [2, 1] and rounds[18] == [1]
 }
 
 test "a customer or a driver who has gone is no mistake" {
   saved =
     read_visits("1,Mon,,Ann,Inn,,5\n1,Mon,,Ann,Café,,5\n1,Mon,,Cy,School,,5\n3,Mon,,Ann,Inn,,5\n")
-  expect saved.gone.map(gone => gone.name) == ["Inn", "Café"] and saved.rounds.is_empty()
+  expect saved.gone.map(gone => gone.name) == ["Inn", "Café"] and saved.rounds.keys() == ["cy"]
   expect saved.returning.get(2) is some(school) and school.driver is none
 }
 
@@ -85,7 +85,8 @@ test "a saved plan reads back as the same rounds" (seed: u32) {
   }
 
   for id, rounds in plan.rounds {
-    for day in 0..cycle_days { expect (saved.rounds.get((id, day)) else []) == rounds[day] }
+    driver_key = unicode.name_key(business.drivers[id].name)
+    expect (saved.rounds.get(driver_key) else [List<CustomerId>(); cycle_days]) == rounds
   }
 }
 
