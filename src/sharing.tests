@@ -14,7 +14,7 @@ fn driving_in(business: Company, id: DriverId, rounds: Rounds) -> Int {
   })
 }
 
-// The first of the drivers could serve all of the customers with this much driving.
+// The drivers could serve all of the customers with this much driving.
 data Town { customers: List<Customer>, drivers: List<Driver>, driving_seconds: Int }
 
 // Draws the rounds first, and then weekdays and hours that allow them. Each of the town's streets
@@ -97,6 +97,51 @@ test "each of several towns shares trips" {
   }
 
   expect_shared_trips(edit rng, towns)
+}
+
+// Villages in different directions from one depot, with just enough drivers to give each its own
+// rounds. Those take from 70% of a day to nearly all of it, so a round has little time to wander.
+fn random_county(edit rng: random.Rng) -> Town {
+  directions = [(17, 0), (12, 12), (0, 17), (-12, 12), (-17, 0), (-12, -12), (0, -17), (12, -12)]
+  (visits, driver_count, village_count): (Visits, Int, Int) = match rng.below(3) {
+    0 => (4, 1, 4)
+    1 => (8, 2, 4)
+    else => (16, 3, 3)
+  }
+
+  houses = rng.between(25, 40)
+  minutes = rng.between(2, 8)
+  var customers = List<Customer>(), driving_seconds = 0, longest_seconds = 0
+  for (east, north) in rng.sample(directions, village_count) {
+    // Its houses are on two streets that are a kilometer apart.
+    village = List.filled_by(
+      houses,
+      house => customer(place(east, north + 2 * house / houses), visits, minutes),
+    )
+    seconds = work_seconds(
+      samples.company(village, []),
+      place(0, 0),
+      List.filled_by(houses, house => house),
+    )
+    driving_seconds += visits * (seconds - houses * minutes * 60)
+    longest_seconds = max(longest_seconds, seconds)
+    customers.append(village)
+  }
+
+  hours = longest_seconds.ceil_div(60) * 100 / rng.between(70, 98)
+  person = driver(place(0, 0), [:monday, :tuesday, :thursday, :friday], hours)
+  Town { customers, drivers: List.filled(driver_count, person), driving_seconds }
+}
+
+test "in any order of rows, villages are all served with little more driving than a round each" {
+  set_time_limit(120s)
+  var rng = random.new(each(0..24)), county = random_county(edit rng)
+  rng.shuffle(edit county.customers)
+  business = samples.company(county.customers, county.drivers)
+  plan = make_plan(business, 1)
+  expect plan.outcomes.all(outcome => outcome is :accepted(_))
+  expect List.filled_by(plan.rounds.size, id => driving_in(business, id, plan.rounds[id])).sum()
+    <= county.driving_seconds * 11 / 10
 }
 
 test "a party has everyone in the nearest rounds, and whoever shares their other rounds" {
