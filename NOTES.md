@@ -47,6 +47,7 @@
   evenly, so with time to spare some days or drivers are left empty.
 - Neighbors may get a day or a driver that neither would get alone, if sharing a trip saves driving.
   That goes for a whole village too.
+- The list needn't be sorted by place, but its order can still change the plan.
 - Without `--keep`, each run plans afresh, so one new customer can change other people's days.
 - A customer who was declined isn't in the saved plan, so they're new the next time.
 - If the plan couldn't be printed, it isn't saved, so that no change goes unseen.

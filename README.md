@@ -23,7 +23,7 @@ A round and a notice look like this:
 |-|-|
 | `--start DATE` | The Monday of week 1. Rounds and notices then have dates. |
 | `--speed KMH` | The average speed, 40 by default. A road is taken to be 1.3 times the straight line. |
-| `--effort N` | How long to search, 100 by default. That takes a few seconds for 300 customers and a few minutes for 10,000, or up to ten times as long if most have a large odd number of visits. More tends to fit more customers, with less driving. With 0 there's no search, so neighbors may get separate trips. |
+| `--effort N` | How long to search, 100 by default. That takes a few seconds for 300 customers and a few minutes for 10,000, or up to ten times as long if most have a large odd number of visits. More tends to fit more customers, with less driving. With 0 there's no search, so neighbors may get separate trips, and rounds may sprawl unless the list is sorted by place. |
 | `--save FILE` | Also writes the plan as CSV, for a later `--keep`. |
 | `--keep FILE` | Plans from a saved file, so that customers keep their days and drivers. |
 
@@ -214,6 +214,9 @@ the same input gives the same plan.
 - That the days picked are the cheapest, and that neighbors share trips. The tests draw shared rounds
   for 2 to 100 neighbors, make up contracts and hours that allow them, and expect the plan to drive no
   more than those would.
+- That rounds are compact in any order of rows. The tests mix the rows of companies with three or four
+  large villages, and expect everyone to be accepted, with at most a tenth more driving than if each
+  round went to one village. slow/villages.sh does so at the default effort.
 
 **Not promised:** the best possible plan. The tests find it by trying every plan of 142 tiny
 companies, 102 of them drawn with monthly to twice-weekly visits, allowed weekdays, stated gaps, required

@@ -200,13 +200,14 @@ pub fn Draft.movable_stops(self, driver: DriverId, day: Day) -> List<CustomerId>
 
 // Books the customer with whichever of these drivers, and on whichever days, add the least driving.
 // That's what brings neighbors together. A saved driver, saved days and the changeover gap come
-// before that. Returns false if there's no room.
-pub fn Draft.book(edit self, id: CustomerId, drivers: [DriverId]) -> Bool {
+// before that. A detour in a round that has stops counts `detour_weight` times as much as the trip
+// for a new round. Returns false if there's no room.
+pub fn Draft.book(edit self, id: CustomerId, drivers: [DriverId], detour_weight: Int = 1) -> Bool {
   require @services[id] is none
 
   var best: (DriverId, Pattern)? = none, to_beat = Continuity {}
   for driver in drivers {
-    pattern = @best_pattern(id, driver) else continue
+    pattern = @best_pattern(id, driver, detour_weight) else continue
     continuity = continuity_of(@company, id, driver, pattern.days)
     if best is some((_, chosen)) and (continuity, -pattern.cost) <= (to_beat, -chosen.cost) {
       continue
@@ -302,7 +303,7 @@ fn Draft.book_on(edit self, id: CustomerId, driver: DriverId, days: [Day]) {
   @set_service(id, Service { driver, days: copy days })
 }
 
-fn Draft.best_pattern(edit self, id: CustomerId, driver: DriverId) -> Pattern? {
+fn Draft.best_pattern(edit self, id: CustomerId, driver: DriverId, detour_weight: Int) -> Pattern? {
   require driver < @company.drivers.size
   claim if result is some(pattern) { suits_customer(@company, id, driver, pattern.days) }
 
@@ -315,8 +316,9 @@ fn Draft.best_pattern(edit self, id: CustomerId, driver: DriverId) -> Pattern? {
   for day in 0..cycle_days {
     if not customer.contract.weekdays.has(weekday_of(day)) { continue }
     route = @routes[route_index(driver, day)]
-    detours[day] = route.best_opening(stop)?.detour
     @work += route.stops.size
+    opening = route.best_opening(stop) else continue
+    detours[day] = opening.detour * if route.stops.is_empty() { 1 } else { detour_weight }
   }
 
   saved_pattern(@company, id, detours)

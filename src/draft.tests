@@ -14,6 +14,16 @@ test "a customer is booked on a neighbor's day, with the neighbor's driver" {
   expect draft.services[1] == Service { driver: 1, days: [3, 17] }
 }
 
+test "with a weight on detours, a customer in another village starts a new round" {
+  (weight, day): (Int, Day) = each((1, 0), (10, 1))
+  customers = [place(20, 0), place(20, 10), place(20, 1)].map(house => customer(house, 1))
+  business = samples.company(customers, [driver(place(0, 0), [:monday, :tuesday])])
+
+  var draft = Draft(business)
+  for id in 0..3 { expect draft.book(id, [0], weight) }
+  expect draft.services[1]?.days == [day] and draft.services[2]?.days == [0]
+}
+
 test "one full day rules out a weekly customer, until it's freed" {
   business = samples.company(
     [customer(place(1, 0), 1, 40), customer(place(1, 0), 4, 40)],

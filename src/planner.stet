@@ -3,10 +3,14 @@ import ./calendar { Day, cycle_days }
 import ./company { Company, Customer, CustomerId, DriverId }
 import ./draft { Draft }
 import ./handover { handed_over }
+import ./neighbors { by_area }
 import ./patterns { DayCosts, cheapest_pattern }
 import ./plan { Outcome, Plan, Rounds }
 import ./refusal { find_refusal }
 import ./search { Effort, improve }
+
+// With this weight, a customer starts a new round sooner than make a detour of a tenth of its trip.
+const large_village_weight = 10
 
 // It can't ask the clock or the machine for anything, so the same input gives the same plan.
 pub fn make_plan(company: Company, effort: Effort) -> Plan uses nothing {
@@ -74,7 +78,7 @@ fn planned(
   hopefuls = candidates.filter(
     id => starts.any(start => start.services[id] is not none) or has_room(pinned, id)
   )
-  var draft = improve(first_draft(starts, hopefuls), pinned, hopefuls, effort)
+  var draft = improve(first_draft(starts, hopefuls, effort), pinned, hopefuls, effort)
   if draft.is_pinned.has(true) {
     for id in candidates {
       if draft.services[id] is none or draft.company.is_returning(id) { squeeze_in(edit draft, id) }
@@ -120,36 +124,60 @@ fn squeeze_in(edit draft: Draft, id: CustomerId) {
   }
 }
 
-// Frequent customers are the hardest to fit, so they should go first if there's room for everyone.
-// If there isn't, more get in when those who take the least time go first. This tries both.
-fn first_draft(take starts: List<Draft>, candidates: [CustomerId]) -> Draft {
-  customers = starts[0].company.customers
-  orders = [
-    candidates.sorted_by(id => -customers[id].contract.visits),
-    candidates.sorted_by(id => customers[id].minutes * customers[id].contract.visits),
-  ]
+// One way to make a first draft.
+data Approach { order: List<CustomerId>, detour_weight: Int = 1 }
 
-  var best: Draft? = none
-  for start in starts {
-    for order in orders {
-      var draft = copy start
-      fill(edit draft, order)
-      if best is some(earlier) and earlier.score.is_as_good_as(draft.score) { continue }
-      best = draft
-    }
+// No one approach suits every company, so this tries each from each start. Ties go to the earlier.
+fn first_draft(take starts: List<Draft>, candidates: [CustomerId], effort: Effort) -> Draft {
+  approaches = approaches_for(starts[0].company, candidates, effort)
+  var drafts = starts.flat_map(start => List.filled(approaches.size, start))
+  drafts.parallel_each((at, edit draft) => {
+    approach = approaches[at % approaches.size]
+    fill(edit draft, approach.order, approach.detour_weight)
+  })
+
+  var best = 0
+  for at, draft in drafts {
+    if not drafts[best].score.is_as_good_as(draft.score) { best = at }
   }
 
-  best else panic("there's a start")
+  drafts.remove(best)
+}
+
+fn approaches_for(company: Company, candidates: [CustomerId], effort: Effort) -> List<Approach> {
+  // Frequent customers are the hardest to fit, so they should go first if there's room for
+  // everyone. If there isn't, more get in when those who take the least time go first.
+  customers = company.customers
+  var approaches: List<Approach> = [
+    Approach { order: candidates.sorted_by(id => -customers[id].contract.visits) },
+    Approach {
+      order: candidates.sorted_by(id => customers[id].minutes * customers[id].contract.visits),
+    },
+  ]
+
+  if effort == 0 or candidates.is_empty() { return approaches }
+
+  // In the file's order, a round may take in a few customers from every village, and the search
+  // can't part large ones. So these book a village at a time.
+  places = candidates.map(id => customers[id].place)
+  var order = by_area(places, company.drivers[0].home).map(at => candidates[at])
+  order.sort_by(id => -customers[id].contract.visits)
+  approaches.push(Approach { order })
+
+  // That lets a village's first few fill up the last one's rounds, which suits small villages. A
+  // large one needs rounds of its own anyway, and the detour to it would be wasted.
+  approaches.push(Approach { order, detour_weight: large_village_weight })
+  approaches
 }
 
 // Tightens the routes and books whoever fits, until nobody else does.
-fn fill(edit draft: Draft, candidates: [CustomerId]) {
+fn fill(edit draft: Draft, candidates: [CustomerId], detour_weight: Int = 1) {
   drivers = all_drivers(draft.company)
   loop {
     draft.tighten_routes()
     before = draft.score.accepted
     for id in candidates {
-      if draft.services[id] is none { _ = draft.book(id, drivers) }
+      if draft.services[id] is none { _ = draft.book(id, drivers, detour_weight) }
     }
 
     draft.keep()

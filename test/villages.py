@@ -1,9 +1,14 @@
 #!/usr/bin/env python3
-"""Plans three full companies of four villages at the default effort, with their rows mixed."""
+"""Plans three full companies of four villages, with their rows mixed.
+
+It uses a tenth of the default effort, to be quick. slow/villages.sh uses all of it.
+"""
 import os
 import re
 import subprocess
+import sys
 
+OPTIONS = [] if sys.argv[1:] == ["--default-effort"] else ["--effort", "10"]
 PLACES = [(51.15, -2), (51, -1.76), (50.85, -2), (51, -2.24)]
 
 
@@ -20,7 +25,8 @@ def expect_compact_rounds(houses, minutes, visits, hours):
         for driver in range(4):
             print(f"D{driver},51,-2" + ",08:00-16:00" * 5, file=file)
 
-    run = subprocess.run([os.environ["PROGRAM"], "customers.csv", "drivers.csv"], capture_output=True, text=True)
+    command = [os.environ["PROGRAM"], "customers.csv", "drivers.csv", *OPTIONS]
+    run = subprocess.run(command, capture_output=True, text=True)
     accepted, totals = run.stdout.splitlines()[:2]
     assert run.returncode == 0 and accepted == f"Accepted {4 * houses} of {4 * houses} customers.", accepted
     driven_hours, driven_minutes = map(int, re.search(r"(\d+) h (\d+) min", totals).groups())
