@@ -221,6 +221,6 @@ the same input gives the same plan.
 **Not promised:** the best possible plan. The tests find it by trying every plan of 142 tiny
 companies, 102 of them drawn with monthly to twice-weekly visits, allowed weekdays, stated gaps, required
 drivers and uneven hours. The search matches it in all but one, which is kept as a known miss and
-drives 2% more. They do the same for 142 more that have a saved plan, where the one known miss drives
-16 seconds more, and for 40 with breaks, where there's no miss. In other companies, even tiny ones, it
-may drive more than that, or decline or move someone whom another arrangement would have fitted in.
+drives 2% more. They do the same for 142 more that have a saved plan, and for 40 with breaks, with no
+miss. In other companies, even tiny ones, it may drive more than that, or decline or move someone, or
+break a changeover gap, where another arrangement wouldn't have.

@@ -355,12 +355,7 @@ test "after any changes to a tiny company, the search finds the plan that best m
   seed = each(0..100)
   earlier = if seed % 2 == 0 { varied_company(seed) } else { crowded_company(seed) }
   business = samples.after_changes(seed + 7777, earlier)
-  best = best_possible_score(business)
-
-  // In the one known miss, the plan is as good but for 16 seconds of driving.
-  allowance = if seed == 35 { 16 } else { 0 }
-  score = score_of_plan(business, 10)
-  expect best.is_as_good_as(score) and score.is_as_good_as(best, allowance)
+  expect score_of_plan(business, 10) == best_possible_score(business)
 }
 
 // Its saved plan was drawn with no regard for room, and most of the drivers in it have gone.
