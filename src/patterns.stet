@@ -184,11 +184,12 @@ fn add_visit(
 
   period = contract.period()
   for day in reverse first..period {
-    // The earlier days still have the shorter chains, and the later ones have the longer.
+    // The earlier days still have the shorter chains.
     invariant every last in first..day {
       is_entry(contract, costs, first, count, last, ending_on[last])
     }
 
+    // The later ones have the longer.
     invariant every last in day..period {
       is_entry(contract, costs, first, count + 1, last, ending_on[last])
     }

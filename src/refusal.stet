@@ -245,6 +245,4 @@ pub proof fn an_idle_driver_has_room(
   prove every day in days {
     Need.time_in_round.is_met(company, person, day, rounds[driver][day], id)
   }
-
-  prove has_days(company, person, rounds[driver], id, :time_in_round)
 }

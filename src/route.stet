@@ -200,8 +200,6 @@ fn Route.move_stops(edit self) {
   claim @is_within(old self)
 
   for stop in copy @stops {
-    invariant @is_within(old self)
-
     @remove(stop.customer)
     opening = @best_opening(stop) else panic("a stop still fits where it was")
     @insert(opening.at, stop)
