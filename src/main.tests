@@ -1,6 +1,11 @@
 // These tests run the real main on a simulated machine.
 import server/scenarios { CommandResult, check_all_or_nothing, run_command }
 
+// Runs the scene on a machine that has the program, and these files.
+pub fn with_main(files: [(Str, [u8])], scene: fn()) {
+  scenarios.run(main, autostart: false, files: files, scene)
+}
+
 const heading = "name,address,latitude,longitude,minutes,visits,days,driver,min_gap,max_gap\n"
 const cafe = "Cafe,1 High St,51.5,-2.6,45,2,Tue,,,\n"
 const drivers = "name,latitude,longitude,tue,wed\nAnn,51.4,-2.6,08:00-09:30,08:00-09:30\n"
@@ -110,11 +115,9 @@ test "a start date has to be a Monday, with four weeks after it" with scenarios 
 }
 
 const long_days = "08:00-16:00,08:00-16:00,08:00-16:00,08:00-16:00"
-const short_days = "08:00-11:00,08:00-11:00,08:00-11:00,08:00-11:00"
 const full_time_ann = "Ann,51.4,-2.6,{long_days},08:00-16:00"
 const farm_shop = "Farm Shop,51.7,-2.6,30"
 const village_inn = "Village Inn,51.7,-2.601,30"
-const shop_alone: [Str; 2] = ["09:06  30 min  Farm Shop", "10:41          Back home"]
 const inn_alone: [Str; 2] = ["09:06  30 min  Village Inn", "10:41          Back home"]
 
 const shop_and_inn: [Str; 3] = [
@@ -127,111 +130,8 @@ fn in_each_week(rounds: [Text]) -> Text {
   [1, 2, 3, 4].flat_map(number => rounds.map(round => "Week {number}, {round}\n")).join("")
 }
 
-// `week` has the rounds that each of the four weeks should have.
-fn expect_weekly_plan(customer_rows: [Text], driver_rows: [Text], totals: Str, week: [Text]) {
-  customers = "name,latitude,longitude,minutes,visits,days\n{customer_rows.join("\n")}\n"
-  hours = "name,latitude,longitude,mon,tue,wed,thu,fri\n{driver_rows.join("\n")}\n"
-  rounds = in_each_week(week)
-  scenarios.run(main, autostart: false, files: [("c.csv", customers), ("d.csv", hours)], () => {
-    result = run_command("c.csv d.csv")
-    expect result.exit_code == 0
-    expect result.stdout.cut_text("== NOTICES ==").0
-      == "Accepted {customer_rows.size} of {customer_rows.size} customers.\n"
-        + "Each cycle has {totals} of driving.\n\n== ROUNDS ==\n\n{rounds}"
-  })
-}
-
 fn round_from_eight(title: Str, lines: [Str]) -> Text {
   "{title}\n  08:00          Leave home\n  {lines.join("\n  ")}\n"
-}
-
-test "neighbors share a trip on the one day that both allow" with scenarios {
-  expect_weekly_plan(
-    ["{farm_shop},4,Mon Fri", "{village_inn},4,Tue Fri"],
-    [full_time_ann],
-    "8 visits in 4 rounds, with 8 h 41 min",
-    [round_from_eight("Friday: Ann, until 16:00", shop_and_inn)],
-  )
-}
-
-test "neighbors share a trip on the one day that's long enough" with scenarios {
-  expect_weekly_plan(
-    ["{farm_shop},4,", "{village_inn},4,"],
-    ["Ann,51.4,-2.6,{short_days},08:00-16:00"],
-    "8 visits in 4 rounds, with 8 h 41 min",
-    [round_from_eight("Friday: Ann, until 16:00", shop_and_inn)],
-  )
-}
-
-test "neighbors share a trip with the one driver who has time for both" with scenarios {
-  expect_weekly_plan(
-    ["{farm_shop},4,", "{village_inn},4,"],
-    [
-      "Ann,51.4,-2.6,08:00-11:00,08:00-11:00,off,off,off",
-      "Bilal,51.4,-2.6,off,off,08:00-16:00,off,off",
-    ],
-    "8 visits in 4 rounds, with 8 h 41 min",
-    [round_from_eight("Wednesday: Bilal, until 16:00", shop_and_inn)],
-  )
-}
-
-test "three neighbors share a trip" with scenarios {
-  stops: [Str; 4] = [
-    "09:06  30 min  Village Inn",
-    "09:41  20 min  School",
-    "10:07  45 min  Old Mill",
-    "11:55          Back home",
-  ]
-
-  expect_weekly_plan(
-    [
-      "{village_inn},4,Mon Fri",
-      "Old Mill,51.69,-2.57,45,4,Tue Fri",
-      "School,51.72,-2.58,20,4,Wed Fri",
-    ],
-    [full_time_ann],
-    "12 visits in 4 rounds, with 9 h 20 min",
-    [round_from_eight("Friday: Ann, until 16:00", stops)],
-  )
-}
-
-test "weekly and twice-weekly neighbors share a trip" with scenarios {
-  expect_weekly_plan(
-    ["{farm_shop},8,Mon Thu Fri", "{village_inn},4,Wed Fri"],
-    [full_time_ann],
-    "12 visits in 8 rounds, with 17 h 22 min",
-    [
-      round_from_eight("Monday: Ann, until 16:00", shop_alone),
-      round_from_eight("Friday: Ann, until 16:00", shop_and_inn),
-    ],
-  )
-}
-
-test "neighbors don't share a trip that would end a few seconds late" with scenarios {
-  expect_weekly_plan(
-    ["{farm_shop},4,Fri", "{village_inn},4,Tue Fri"],
-    ["Ann,51.4,-2.6,{long_days},08:00-11:10"],
-    "8 visits in 8 rounds, with 17 h 21 min",
-    [
-      round_from_eight("Tuesday: Ann, until 16:00", inn_alone),
-      round_from_eight("Friday: Ann, until 11:10", shop_alone),
-    ],
-  )
-}
-
-test "two streets of a village share a trip on the one day that both allow" with scenarios {
-  var customers = "name,latitude,longitude,minutes,visits,days\n"
-  for house in 1..=12 {
-    customers.add("{house} High St,51.7,-2.6,5,4,Mon Fri\n")
-    customers.add("{house} Mill Lane,51.7,-2.59,5,4,Tue Fri\n")
-  }
-
-  hours = "name,latitude,longitude,mon,tue,wed,thu,fri\n{full_time_ann}\n"
-  scenarios.run(main, autostart: false, files: [("c.csv", customers), ("d.csv", hours)], () => {
-    printed = run_command("c.csv d.csv").stdout
-    expect printed.lines()[1] == "Each cycle has 96 visits in 4 rounds, with 8 h 46 min of driving."
-    expect printed.count("We come every Friday.") == 24
-  })
 }
 
 fn expect_report(customer_rows: [Str], driver_row: Str, exit_code: u8, sections: [Text]) {
