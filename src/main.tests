@@ -15,105 +15,6 @@ fn with_customers(rows: Str, scene: fn()) {
   scenarios.run(main, autostart: false, files: [("c.csv", customers), ("d.csv", drivers)], scene)
 }
 
-test "the whole report" with scenarios {
-  // The cafe is 21 minutes and 41 seconds from Ann's home.
-  expected = """
-    Accepted 1 of 1 customer.
-    Each cycle has 2 visits in 2 rounds, with 1 h 27 min of driving.
-
-    == ROUNDS ==
-
-    Week 1, Tuesday: Ann, until 09:30
-      08:00          Leave home
-      08:22  45 min  Cafe, 1 High St
-      09:29          Back home
-
-    Week 3, Tuesday: Ann, until 09:30
-      08:00          Leave home
-      08:22  45 min  Cafe, 1 High St
-      09:29          Back home
-
-    == NOTICES ==
-
-    Cafe, 1 High St
-      Your driver is Ann.
-      We come on Tuesday of weeks 1 and 3.
-      That's 2 visits in each four-week cycle.
-
-    """
-
-  with_customers(
-    cafe,
-    () => expect run_command("c.csv d.csv") == CommandResult { stdout: expected },
-  )
-}
-
-test "at a lower speed there's no time for the trip home" with scenarios {
-  with_customers(cafe, () => {
-    result = run_command("c.csv d.csv --speed 38")
-    expect result.exit_code == 1 and not result.stdout.contains("ROUNDS")
-    expect result.stdout.contains(
-      "the trip there and back don't fit in the hours of any one driver"
-    )
-  })
-}
-
-test "declined customers are listed with the reason, and the rest are still planned"
-    with scenarios {
-  rows = "{cafe}Gym,,51.4,-2.6,5,8,Tue Wed,,3,4\n"
-    + "Inn,,51.4,-2.6,5,4,Sun,Ann,,\nSpa,,51.4,-2.6,80,4,Tue,,,\n"
-  expected = """
-    == DECLINED ==
-
-    Gym
-      8 visits can't be 3 to 4 days apart on only Tuesday and Wednesday.
-
-    Inn
-      The visits don't fall within the working days of Ann.
-
-    Spa
-      No room was found for all of the visits in the rounds of any one driver.
-
-    == ROUNDS ==
-    """
-
-  with_customers("{rows}Vet,,51.5,-2.6,45,2,Tue,,,\n", () => {
-    result = run_command("c.csv d.csv")
-    expect result.exit_code == 1 and result.stdout.starts_with("Accepted 2 of 5 customers.")
-    expect result.stdout.contains(expected)
-  })
-}
-
-test "a mistake in the input prints no plan" with scenarios {
-  with_customers("{cafe}Gym,,51.4,-2.6,5,8,,Bo,,\n", () => {
-    expect run_command("c.csv d.csv") == CommandResult {
-      exit_code: 2,
-      stderr: "rounds: c.csv: line 3: driver must be a name from the drivers' file, not \"Bo\"\n",
-    }
-
-    expect run_command("c.csv x.csv")
-      == CommandResult { exit_code: 2, stderr: "rounds: x.csv: no such file or folder\n" }
-    expect run_command("c.csv d.csv --speed 0").exit_code == 2
-  })
-}
-
-test "a start date puts dates on the rounds and the notices" with scenarios {
-  with_customers(cafe, () => {
-    printed = run_command("c.csv d.csv --start 2027-12-20").stdout
-    expect printed.contains("\nWeek 3, Tuesday 2028-01-04: Ann, until 09:30\n")
-    expect printed.ends_with(
-      "Week 1 begins on 2027-12-20. In that cycle, we come on:\n    Tue 2027-12-21  Tue 2028-01-04\n"
-    )
-  })
-}
-
-test "a start date has to be a Monday, with four weeks after it" with scenarios {
-  with_customers(cafe, () => {
-    result = run_command("c.csv d.csv --start {each("2027-01-06", "9999-12-27")}")
-    expect result.exit_code == 2 and result.stderr.contains("must be a Monday")
-  })
-}
-
 const long_days = "08:00-16:00,08:00-16:00,08:00-16:00,08:00-16:00"
 const full_time_ann = "Ann,51.4,-2.6,{long_days},08:00-16:00"
 const farm_shop = "Farm Shop,51.7,-2.6,30"
@@ -134,15 +35,6 @@ fn round_from_eight(title: Str, lines: [Str]) -> Text {
   "{title}\n  08:00          Leave home\n  {lines.join("\n  ")}\n"
 }
 
-fn expect_report(customer_rows: [Str], driver_row: Str, exit_code: u8, sections: [Text]) {
-  customers = "name,latitude,longitude,minutes,visits,days,min_gap,max_gap,driver\n"
-    + customer_rows.join("\n")
-  hours = "name,latitude,longitude,mon,tue,wed,thu,fri\n{driver_row}\n"
-  scenarios.run(main, autostart: false, files: [("c.csv", customers), ("d.csv", hours)], () => {
-    expect run_command("c.csv d.csv") == CommandResult { exit_code, stdout: sections.join("") }
-  })
-}
-
 fn summary_of(accepted: Str, totals: Str) -> Text {
   "Accepted {accepted}.\nEach cycle has {totals} of driving.\n\n"
 }
@@ -161,103 +53,6 @@ fn anns_notices(customers: [(Str, Str, Int)]) -> Text {
   })
 
   "== NOTICES ==\n\n{notices.join("\n")}"
-}
-
-const to_cafe = "08:11  30 min  Cafe\n08:52          Back home"
-const to_shop = "08:11  20 min  Shop\n08:42          Back home"
-const tuesday_shop = "Shop,51.45,-2.601,20,4,Tue,,,"
-
-test "blank gaps widen for weekdays that leave just one pattern" with scenarios {
-  to_both = "08:11  30 min  Cafe\n08:51  45 min  Hotel\n09:44          Back home"
-  to_hotel = "08:09  45 min  Hotel\n09:02          Back home"
-  rows: [Str; 2] = ["Cafe,51.45,-2.6,30,8,Mon Wed,,,", "Hotel,51.42,-2.55,45,16,Mon Tue Wed Thu,,,"]
-  expect_report(rows, full_time_ann, 0, [
-    summary_of("2 of 2 customers", "24 visits in 16 rounds, with 5 h 56 min"),
-    anns_rounds([
-      ("Monday", to_both),
-      ("Tuesday", to_hotel),
-      ("Wednesday", to_both),
-      ("Thursday", to_hotel),
-    ]),
-    anns_notices([
-      ("Cafe", "Monday and Wednesday", 8),
-      ("Hotel", "Monday, Tuesday, Wednesday and Thursday", 16),
-    ]),
-  ])
-}
-
-// The cafe is visited on Monday and `second_day`, though Tuesday would share the shop's trip.
-fn expect_cafe_apart_from_shop(cafe_row: Str, second_day: Str) {
-  expect_report([cafe_row, tuesday_shop], full_time_ann, 0, [
-    summary_of("2 of 2 customers", "12 visits in 12 rounds, with 4 h 21 min"),
-    anns_rounds([("Monday", to_cafe), ("Tuesday", to_shop), (second_day, to_cafe)]),
-    anns_notices([("Cafe", "Monday and {second_day}", 8), ("Shop", "Tuesday", 4)]),
-  ])
-}
-
-test "blank gaps widen no further to save driving" with scenarios {
-  expect_cafe_apart_from_shop("Cafe,51.45,-2.6,30,8,Mon Tue Wed,,,", "Wednesday")
-}
-
-test "stating the greatest gap keeps the default for the least" with scenarios {
-  expect_cafe_apart_from_shop("Cafe,51.45,-2.6,30,8,Mon Tue Thu,,6,", "Thursday")
-}
-
-test "stating the least gap keeps the default for the greatest" with scenarios {
-  expect_cafe_apart_from_shop("Cafe,51.45,-2.6,30,8,Mon Tue Thu,1,,", "Thursday")
-}
-
-test "blank gaps don't widen to suit a driver's working days" with scenarios {
-  rows: [Str; 2] = ["Cafe,51.45,-2.6,30,8,,,,", "Shop,51.45,-2.601,20,4,Wed,,,"]
-  expect_report(rows, "Ann,51.4,-2.6,08:00-16:00,off,08:00-16:00,off,off", 1, [
-    summary_of("1 of 2 customers", "4 visits in 4 rounds, with 1 h 27 min"),
-    "== DECLINED ==\n\nCafe\n  The visits don't fall within the working days of any one driver.\n\n",
-    anns_rounds([("Wednesday", to_shop)]),
-    anns_notices([("Shop", "Wednesday", 4)]),
-  ])
-}
-
-test "a customer with no pattern is told whether the gaps or the weekdays are at fault"
-    with scenarios {
-  rows: [Str; 5] = [
-    "Cafe,51.45,-2.6,30,8,Mon Wed,2,,",
-    "Bakery,51.43,-2.6,15,8,Mon Wed,3,,",
-    "Dairy,51.44,-2.6,15,8,Mon Wed,,4,",
-    "Garage,51.46,-2.6,15,8,Mon,,,",
-    "School,51.47,-2.6,15,9,Tue Fri,2,6,",
-  ]
-
-  declined = """
-    == DECLINED ==
-
-    Bakery
-      8 visits can't be 3 to 28 days apart on only Monday and Wednesday.
-
-    Dairy
-      8 visits can't be 1 to 4 days apart on only Monday and Wednesday.
-
-    Garage
-      8 visits need at least 2 allowed weekdays, not only Monday.
-
-    School
-      9 visits need at least 3 allowed weekdays, not only Tuesday and Friday.
-    """
-
-  expect_report(rows, full_time_ann, 1, [
-    summary_of("1 of 5 customers", "8 visits in 8 rounds, with 2 h 54 min"),
-    "{declined}\n\n",
-    anns_rounds([("Monday", to_cafe), ("Wednesday", to_cafe)]),
-    anns_notices([("Cafe", "Monday and Wednesday", 8)]),
-  ])
-}
-
-test "direction marks in pasted text are neither printed nor taken for mistakes" with scenarios {
-  shop = "\u{202a}Shop\u{202c},\u{200e}51.45,-2.601,20,4,Tue,,,Ann\u{200f}"
-  expect_report([shop], "\u{2066}Ann\u{2069},51.4,-2.6,{long_days},08:00-16:00", 0, [
-    summary_of("1 of 1 customer", "4 visits in 4 rounds, with 1 h 27 min"),
-    anns_rounds([("Tuesday", to_shop)]),
-    anns_notices([("Shop", "Tuesday", 4)]),
-  ])
 }
 
 const saved_heading = "week,day,date,driver,name,address,minutes\n"

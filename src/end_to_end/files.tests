@@ -7,6 +7,9 @@ const customer_columns =
 
 const driver_columns = "name,latitude,longitude,mon,tue,wed,thu,fri,sat,sun,break"
 
+pub const cafe = "Cafe,51.5,-2.6,45,2,Tue,,,,1 High St"
+pub const part_time_ann = "Ann,51.4,-2.6,,08:00-09:30,08:00-09:30"
+
 pub const full_time_ann =
   "Ann,51.4,-2.6,08:00-16:00,08:00-16:00,08:00-16:00,08:00-16:00,08:00-16:00"
 
