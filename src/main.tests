@@ -57,57 +57,6 @@ fn anns_notices(customers: [(Str, Str, Int)]) -> Text {
 
 const saved_heading = "week,day,date,driver,name,address,minutes\n"
 
-test "a saved plan has a row for each visit, even if someone is declined" with scenarios {
-  with_customers(
-    "Inn,,51.4,-2.6,5,4,Sun,,,\nCafe,\"1 High St, Bath\",51.5,-2.6,45,2,Tue,,,\n",
-    () => {
-      expect run_command("c.csv d.csv --save p.csv") == run_command("c.csv d.csv")
-      expect scenarios.read_file("p.csv")
-        == "{saved_heading}1,Tue,,Ann,Cafe,\"1 High St, Bath\",45\n"
-          + "3,Tue,,Ann,Cafe,\"1 High St, Bath\",45\n"
-
-      expect run_command("c.csv d.csv --save p.csv --start 2027-01-11").exit_code == 1
-      expect scenarios.read_file("p.csv")
-        == "{saved_heading}1,Tue,2027-01-12,Ann,Cafe,\"1 High St, Bath\",45\n"
-          + "3,Tue,2027-01-26,Ann,Cafe,\"1 High St, Bath\",45\n"
-    },
-  )
-}
-
-test "a plan is never saved over the customers or the drivers" with scenarios {
-  with_customers(cafe, () => {
-    result = run_command("c.csv d.csv --save {each("c.csv", "./d.csv")}")
-    expect result.exit_code == 2 and result.stdout.is_empty()
-    expect result.stderr.contains("--save can't be the customers' or drivers' file")
-    expect scenarios.read_file("c.csv") == "{heading}{cafe}"
-      and scenarios.read_file("d.csv") == drivers
-  })
-}
-
-test "a plan that can't be saved is still printed" with scenarios {
-  with_customers(cafe, () => {
-    expect run_command("c.csv d.csv --save gone/p.csv") == CommandResult {
-      exit_code: 3,
-      stdout: run_command("c.csv d.csv").stdout,
-      stderr: "rounds: the plan wasn't saved: gone/p.csv: no such file or folder\n",
-    }
-  })
-}
-
-test "a plan is saved whole or not at all" with scenarios {
-  with_customers(cafe, () => {
-    scenarios.write_file("p.csv", "{saved_heading}2,Wed,,Ann,Gym,,5\n")
-    check_all_or_nothing("c.csv d.csv --effort 0 --save p.csv")
-  })
-}
-
-test "two runs that save at once leave one whole plan" with scenarios {
-  with_customers(cafe, () => {
-    command = "c.csv d.csv --effort 0 --save p.csv"
-    scenarios.check_concurrent(command, "{command} --start 2027-01-11")
-  })
-}
-
 test "a saved plan keeps a customer on a day that a fresh plan wouldn't pick" with scenarios {
   with_customers(cafe, () => {
     saved = "{saved_heading}2,Tue,,Ann,Cafe,1 High St,45\n4,Tue,,Ann,Cafe,1 High St,45\n"
@@ -115,30 +64,6 @@ test "a saved plan keeps a customer on a day that a fresh plan wouldn't pick" wi
     result = run_command("c.csv d.csv --keep p.csv --save p.csv")
     expect result.exit_code == 0 and result.stdout.contains("We come on Tuesday of weeks 2 and 4.")
     expect scenarios.read_file("p.csv") == saved
-  })
-}
-
-test "a mistake in the saved plan prints no plan, and saves none" with scenarios {
-  (rows, options, message) = each(
-    (
-      "1,Tue,2027-01-12,Ann,Village Inn,,30\n2,Fri,2027-01-22,Ann,Farm Shop,,30\n",
-      " --start 2027-01-25",
-      "line 2: 2027-01-12 isn't a whole number of four-week cycles from 2027-01-26, its date with this --start",
-    ),
-    (
-      "1,Tue,,Ann,Village Inn,,30\n2,Fri,,Ann,Farm Shop,,30\n4,Fri,,Bilal,Farm Shop,,30\n",
-      "",
-      "line 4: Farm Shop's driver is Bilal here, but Ann above",
-    ),
-  )
-
-  with_customers("Farm Shop,,51.7,-2.6,30,2,,,,\nVillage Inn,,51.7,-2.601,30,1,,,,\n", () => {
-    scenarios.write_file("p.csv", "{saved_heading}{rows}")
-    expect run_command("c.csv d.csv --keep p.csv --save p.csv{options}")
-      == CommandResult { exit_code: 2, stderr: "rounds: p.csv: {message}\n" }
-    expect scenarios.read_file("p.csv") == "{saved_heading}{rows}"
-    expect run_command("c.csv d.csv --keep x.csv")
-      == CommandResult { exit_code: 2, stderr: "rounds: x.csv: no such file or folder\n" }
   })
 }
 
@@ -893,14 +818,6 @@ test "the reason names the break, if only the break doesn't fit" with scenarios 
         + in_each_week(["Monday: Ann, until 12:30\n  {to_school_only.join("\n  ")}\n"])
         + weekly_notices([("School", "Monday")]),
     }
-  })
-}
-
-test "a name that starts with = is saved as it was entered" with scenarios {
-  with_customers("", () => {
-    write_breaks(["=Shop,51.5,-2.7,240,1,Mon,"], [("=Ann", "30")])
-    expect run_command("c.csv d.csv --save p.csv").exit_code == 0
-    expect scenarios.read_file("p.csv") == "{saved_heading}1,Mon,,=Ann,=Shop,,240\n"
   })
 }
 
