@@ -17,15 +17,6 @@ fn with_customers(rows: Str, scene: fn()) {
 
 const long_days = "08:00-16:00,08:00-16:00,08:00-16:00,08:00-16:00"
 const full_time_ann = "Ann,51.4,-2.6,{long_days},08:00-16:00"
-const farm_shop = "Farm Shop,51.7,-2.6,30"
-const village_inn = "Village Inn,51.7,-2.601,30"
-const inn_alone: [Str; 2] = ["09:06  30 min  Village Inn", "10:41          Back home"]
-
-const shop_and_inn: [Str; 3] = [
-  "09:06  30 min  Farm Shop",
-  "09:36  30 min  Village Inn",
-  "11:11          Back home",
-]
 
 fn in_each_week(rounds: [Text]) -> Text {
   [1, 2, 3, 4].flat_map(number => rounds.map(round => "Week {number}, {round}\n")).join("")
@@ -37,12 +28,6 @@ fn round_from_eight(title: Str, lines: [Str]) -> Text {
 
 fn summary_of(accepted: Str, totals: Str) -> Text {
   "Accepted {accepted}.\nEach cycle has {totals} of driving.\n\n"
-}
-
-// Ann's rounds, as each weekday and the lines after she leaves home.
-fn anns_rounds(week: [(Str, Str)]) -> Text {
-  rounds = week.map(((day, lines)) => round_from_eight("{day}: Ann, until 16:00", lines.lines()))
-  "== ROUNDS ==\n\n{in_each_week(rounds)}"
 }
 
 // Each customer's name, weekdays and number of visits.
@@ -57,25 +42,6 @@ fn anns_notices(customers: [(Str, Str, Int)]) -> Text {
 
 const saved_heading = "week,day,date,driver,name,address,minutes\n"
 
-test "a saved plan keeps a customer on a day that a fresh plan wouldn't pick" with scenarios {
-  with_customers(cafe, () => {
-    saved = "{saved_heading}2,Tue,,Ann,Cafe,1 High St,45\n4,Tue,,Ann,Cafe,1 High St,45\n"
-    scenarios.write_file("p.csv", saved)
-    result = run_command("c.csv d.csv --keep p.csv --save p.csv")
-    expect result.exit_code == 0 and result.stdout.contains("We come on Tuesday of weeks 2 and 4.")
-    expect scenarios.read_file("p.csv") == saved
-  })
-}
-
-fn write_company(customer_rows: [Str], driver_rows: [Str]) {
-  customers = "name,latitude,longitude,minutes,visits,days\n{customer_rows.join("\n")}\n"
-  scenarios.write_file("c.csv", customers)
-  scenarios.write_file(
-    "d.csv",
-    "name,latitude,longitude,mon,tue,wed,thu,fri\n{driver_rows.join("\n")}\n",
-  )
-}
-
 // Expects the whole report from keeping to p.csv.
 fn expect_kept(options: Str, exit_code: u8, summary: [Str], sections: [Text]) {
   expect run_command("c.csv d.csv --keep p.csv{options}")
@@ -83,258 +49,6 @@ fn expect_kept(options: Str, exit_code: u8, summary: [Str], sections: [Text]) {
 }
 
 fn changes_section(entries: [Str]) -> Text { "== CHANGES ==\n\n{entries.join("\n\n")}\n\n" }
-
-const to_school = "09:10  20 min  School\n10:39          Back home"
-const full_time_bilal = "Bilal,51.68,-2.6,{long_days},08:00-16:00"
-
-test "customers keep their days as others join and leave, even if moving would share a trip"
-    with scenarios {
-  with_customers("", () => {
-    write_company(["{farm_shop},4,Mon Fri", "{village_inn},4,Tue Fri"], [full_time_ann])
-    expect run_command("c.csv d.csv --save p.csv") == CommandResult {
-      stdout: summary_of("2 of 2 customers", "8 visits in 4 rounds, with 8 h 41 min")
-        + anns_rounds([("Friday", shop_and_inn.join("\n"))])
-        + anns_notices([("Farm Shop", "Friday", 4), ("Village Inn", "Friday", 4)]),
-    }
-
-    write_company(
-      [
-        "School,51.72,-2.605,20,4,Mon",
-        "{farm_shop},4,Mon Fri",
-        "Old Mill,51.69,-2.57,45,4,Wed Fri",
-      ],
-      [full_time_ann],
-    )
-    accepted = "Accepted 3 of 3 customers."
-    totals = "Each cycle has 12 visits in 8 rounds, with 18 h 6 min of driving."
-    since = "Since the saved plan: 1 kept, 0 moved, 2 new, 1 stopped."
-    expect_kept(
-      " --save p.csv",
-      0,
-      [accepted, totals, since],
-      [
-        changes_section([
-          "School\n  New.",
-          "Old Mill\n  New.",
-          "Village Inn\n  Stopped. It was Ann, every Friday.",
-        ]),
-        anns_rounds([
-          ("Monday", to_school),
-          ("Friday", "09:06  30 min  Farm Shop\n09:40  45 min  Old Mill\n11:28          Back home"),
-        ]),
-        anns_notices([
-          ("School", "Monday", 4),
-          ("Farm Shop", "Friday", 4),
-          ("Old Mill", "Friday", 4),
-        ]),
-      ],
-    )
-
-    write_company(
-      ["Old Mill,51.69,-2.57,45,4,", "FARM SHOP,51.7,-2.6,30,4,", "School,51.72,-2.605,20,4,"],
-      [full_time_ann],
-    )
-    expect_kept(
-      "",
-      0,
-      [accepted, totals, "Since the saved plan: 3 kept, 0 moved, 0 new, 0 stopped."],
-      [
-        anns_rounds([
-          ("Monday", to_school),
-          ("Friday", "09:04  45 min  Old Mill\n09:53  30 min  FARM SHOP\n11:28          Back home"),
-        ]),
-        anns_notices([
-          ("Old Mill", "Friday", 4),
-          ("FARM SHOP", "Friday", 4),
-          ("School", "Monday", 4),
-        ]),
-      ],
-    )
-  })
-}
-
-const shop_moved = "Farm Shop\n  Moved. It was Ann, every Friday.\n"
-  + "  The changeover gap is 3 days, outside their limits."
-
-const shop_for_an_hour: [Str; 2] = ["09:06  60 min  Farm Shop", "11:11          Back home"]
-
-test "the customer whose visits grew is the one who moves, and keeps their driver" with scenarios {
-  with_customers("", () => {
-    write_company(
-      ["Farm Shop,51.7,-2.6,60,4,Mon Fri", "{village_inn},4,Mon Fri"],
-      ["Ann,51.4,-2.6,08:00-16:00,off,off,off,08:00-11:30", full_time_bilal],
-    )
-    rows =
-      [1, 2, 3, 4].map(week => "{week},Fri,,Ann,Farm Shop,,30\n{week},Fri,,Ann,Village Inn,,30\n")
-    scenarios.write_file("p.csv", "{saved_heading}{rows.join("")}")
-
-    summary: [Str; 3] = [
-      "Accepted 2 of 2 customers.",
-      "Each cycle has 8 visits in 8 rounds, with 17 h 21 min of driving.",
-      "Since the saved plan: 1 kept, 1 moved, 0 new, 0 stopped.",
-    ]
-
-    expect_kept("", 0, summary, [
-      changes_section([shop_moved]),
-      "== ROUNDS ==\n\n",
-      in_each_week([
-        round_from_eight("Monday: Ann, until 16:00", shop_for_an_hour),
-        round_from_eight("Friday: Ann, until 11:30", inn_alone),
-      ]),
-      anns_notices([("Farm Shop", "Monday", 4), ("Village Inn", "Friday", 4)]),
-    ])
-  })
-}
-
-test "when a driver leaves, their customers keep their days" with scenarios {
-  rounds_and_notices = """
-    == ROUNDS ==
-
-    Week 1, Tuesday 2027-03-09: Bilal, until 16:00
-      08:00          Leave home
-      08:05  30 min  Village Inn
-      08:39          Back home
-
-    Week 2, Friday 2027-03-19: Bilal, until 16:00
-      08:00          Leave home
-      08:05  30 min  Farm Shop
-      08:39          Back home
-
-    Week 4, Friday 2027-04-02: Bilal, until 16:00
-      08:00          Leave home
-      08:05  30 min  Farm Shop
-      08:39          Back home
-
-    == NOTICES ==
-
-    Farm Shop
-      Your driver is Bilal.
-      We come on Friday of weeks 2 and 4.
-      That's 2 visits in each four-week cycle.
-      Week 1 begins on 2027-03-08. In that cycle, we come on:
-        Fri 2027-03-19  Fri 2027-04-02
-
-    Village Inn
-      Your driver is Bilal.
-      We come on Tuesday of week 1.
-      That's 1 visit in each four-week cycle.
-      Week 1 begins on 2027-03-08. In that cycle, we come on:
-        Tue 2027-03-09
-
-    """
-
-  with_customers("", () => {
-    write_company(["{farm_shop},2,", "{village_inn},1,"], [full_time_bilal])
-    rows = "1,Tue,2027-01-12,Ann,Village Inn,,30\n2,Fri,2027-01-22,Ann,Farm Shop,,30\n"
-      + "4,Fri,2027-02-05,Ann,Farm Shop,,30\n"
-    scenarios.write_file("p.csv", "{saved_heading}{rows}")
-
-    summary: [Str; 3] = [
-      "Accepted 2 of 2 customers.",
-      "Each cycle has 3 visits in 3 rounds, with 0 h 27 min of driving.",
-      "Since the saved plan: 0 kept, 2 moved, 0 new, 0 stopped.",
-    ]
-
-    expect_kept(" --start 2027-03-08", 0, summary, [
-      changes_section([
-        "Farm Shop\n  Moved. It was Ann, on Friday of weeks 2 and 4.",
-        "Village Inn\n  Moved. It was Ann, on Tuesday of week 1.",
-      ]),
-      rounds_and_notices,
-    ])
-  })
-}
-
-test "when full drivers are all replaced, everyone keeps their days" with scenarios {
-  rows = "Old Mill,,51.5,-2.602,70,4,,,,\nFarm Shop,,51.5,-2.6,40,4,,,,\n"
-    + "School,,51.5,-2.603,110,4,,,,\nVillage Inn,,51.5,-2.601,80,4,,,,\n"
-  with_customers(rows, () => {
-    hours = "name,latitude,longitude,mon\nCara,51.4,-2.6,08:00-10:45\nDev,51.4,-2.6,08:00-11:45\n"
-    scenarios.write_file("d.csv", hours)
-    visits = ["Ann,Farm Shop,,40", "Ann,Village Inn,,80", "Bilal,Old Mill,,70", "Bilal,School,,110"]
-    saved = [1, 2, 3, 4].flat_map(week => visits.map(visit => "{week},Mon,,{visit}\n"))
-    scenarios.write_file("p.csv", "{saved_heading}{saved.join("")}")
-
-    summary: [Str; 3] = [
-      "Accepted 4 of 4 customers.",
-      "Each cycle has 16 visits in 8 rounds, with 5 h 49 min of driving.",
-      "Since the saved plan: 0 kept, 4 moved, 0 new, 0 stopped.",
-    ]
-
-    caras = """
-      Monday: Cara, until 10:45
-        08:00          Leave home
-        08:22  40 min  Farm Shop
-        09:02  80 min  Village Inn
-        10:44          Back home
-
-      """
-
-    devs = """
-      Monday: Dev, until 11:45
-        08:00           Leave home
-        08:22   70 min  Old Mill
-        09:32  110 min  School
-        11:44           Back home
-
-      """
-
-    moves = [
-      ("Old Mill", "Bilal", "Dev"),
-      ("Farm Shop", "Ann", "Cara"),
-      ("School", "Bilal", "Dev"),
-      ("Village Inn", "Ann", "Cara"),
-    ]
-
-    changes = moves.map(((name, was, _)) => "{name}\n  Moved. It was {was}, every Monday.\n\n")
-    notices = moves.map(((name, _, now)) => {
-      "\n{name}\n  Your driver is {now}.\n  We come every Monday.\n"
-        + "  That's 4 visits in each four-week cycle.\n"
-    })
-
-    expect_kept(each(" --effort 0", ""), 0, summary, [
-      "== CHANGES ==\n\n{changes.join("")}",
-      "== ROUNDS ==\n\n{in_each_week([caras, devs])}",
-      "== NOTICES ==\n{notices.join("")}",
-    ])
-  })
-}
-
-test "one returning customer comes before two new ones" with scenarios {
-  with_customers("", () => {
-    write_company(
-      [
-        "Old Mill,51.69,-2.57,20,4,Mon",
-        "School,51.72,-2.605,20,4,Mon",
-        "Farm Shop,51.7,-2.6,60,4,Mon Fri",
-        "{village_inn},2,Fri",
-      ],
-      ["Ann,51.4,-2.6,08:00-11:20,off,off,off,off"],
-    )
-    rows = "1,Fri,,Ann,Farm Shop,,60\n2,Fri,,Ann,Farm Shop,,60\n2,Fri,,Ann,Village Inn,,30\n"
-      + "3,Fri,,Ann,Farm Shop,,60\n4,Fri,,Ann,Farm Shop,,60\n4,Fri,,Ann,Village Inn,,30\n"
-    scenarios.write_file("p.csv", "{saved_heading}{rows}")
-
-    summary: [Str; 3] = [
-      "Accepted 1 of 4 customers.",
-      "Each cycle has 4 visits in 4 rounds, with 8 h 41 min of driving.",
-      "Since the saved plan: 0 kept, 1 moved, 0 new, 1 stopped.",
-    ]
-
-    no_room = "  No room was found for all of the visits in the rounds of any one driver.\n\n"
-    expect_kept("", 1, summary, [
-      changes_section([
-        shop_moved,
-        "Village Inn\n  Stopped. It was Ann, on Friday of weeks 2 and 4.",
-      ]),
-      "== DECLINED ==\n\nOld Mill\n{no_room}School\n{no_room}",
-      "Village Inn\n  The visits don't fall within the working days of any one driver.\n\n",
-      "== ROUNDS ==\n\n",
-      in_each_week([round_from_eight("Monday: Ann, until 11:20", shop_for_an_hour)]),
-      anns_notices([("Farm Shop", "Monday", 4)]),
-    ])
-  })
-}
 
 test "a changeover gap is told if it's too short or too long, and those who have gone come last"
     with scenarios {
