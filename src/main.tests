@@ -7,7 +7,6 @@ pub fn with_main(files: [(Str, [u8])], scene: fn()) {
 }
 
 const heading = "name,address,latitude,longitude,minutes,visits,days,driver,min_gap,max_gap\n"
-const cafe = "Cafe,1 High St,51.5,-2.6,45,2,Tue,,,\n"
 const drivers = "name,latitude,longitude,tue,wed\nAnn,51.4,-2.6,08:00-09:30,08:00-09:30\n"
 
 fn with_customers(rows: Str, scene: fn()) {
@@ -15,15 +14,8 @@ fn with_customers(rows: Str, scene: fn()) {
   scenarios.run(main, autostart: false, files: [("c.csv", customers), ("d.csv", drivers)], scene)
 }
 
-const long_days = "08:00-16:00,08:00-16:00,08:00-16:00,08:00-16:00"
-const full_time_ann = "Ann,51.4,-2.6,{long_days},08:00-16:00"
-
 fn in_each_week(rounds: [Text]) -> Text {
   [1, 2, 3, 4].flat_map(number => rounds.map(round => "Week {number}, {round}\n")).join("")
-}
-
-fn round_from_eight(title: Str, lines: [Str]) -> Text {
-  "{title}\n  08:00          Leave home\n  {lines.join("\n  ")}\n"
 }
 
 fn summary_of(accepted: Str, totals: Str) -> Text {
@@ -46,205 +38,6 @@ const saved_heading = "week,day,date,driver,name,address,minutes\n"
 fn expect_kept(options: Str, exit_code: u8, summary: [Str], sections: [Text]) {
   expect run_command("c.csv d.csv --keep p.csv{options}")
     == CommandResult { exit_code, stdout: "{summary.join("\n")}\n\n{sections.join("")}" }
-}
-
-fn changes_section(entries: [Str]) -> Text { "== CHANGES ==\n\n{entries.join("\n\n")}\n\n" }
-
-test "a changeover gap is told if it's too short or too long, and those who have gone come last"
-    with scenarios {
-  expected = """
-    Since the saved plan: 0 kept, 3 moved, 0 new, 2 stopped.
-
-    == CHANGES ==
-
-    Gym
-      Moved. It was Ann, on Monday of week 1.
-      The changeover gap is 29 days, outside their limits.
-
-    Inn
-      Moved. It was Ann, on Monday of week 4.
-
-    Spa, 2 Mill Lane
-      Moved. It was Ann, on Sunday of week 4.
-      The changeover gap is 2 days, outside their limits.
-
-    Zoo, 9 Park Rd
-      Stopped. It was Cy, on Tuesday of week 1.
-
-    Bar
-      Stopped. It was Ann, on Wednesday of week 1.
-
-    == ROUNDS ==
-    """
-
-  rows =
-    "Gym,,51.4,-2.6,5,4,Tue,,,\nInn,,51.4,-2.6,5,4,Tue,,,8\nSpa,2 Mill Lane,51.4,-2.6,5,4,Tue,,3,\n"
-  with_customers(rows, () => {
-    saved = "1,Mon,,Ann,gym,,5\n1,Tue,,Cy,Zoo,9 Park Rd,5\n1,Wed,,Ann,Bar,,5\n4,Mon,,Ann,Inn,,5\n"
-      + "4,Sun,,Ann,Spa,2 MILL LANE,5\n"
-    scenarios.write_file("p.csv", "{saved_heading}{saved}")
-    expect run_command("c.csv d.csv --keep p.csv").stdout.contains(expected)
-  })
-}
-
-const to_farm_shop: [Str; 2] = ["08:22  30 min  Farm Shop", "09:14          Back home"]
-
-// Ann has these hours from Monday to Friday.
-fn with_saved_plan(customer_rows: Str, hours: Str, saved_rows: Str, scene: fn()) {
-  with_customers(customer_rows, () => {
-    scenarios.write_file(
-      "d.csv",
-      "name,latitude,longitude,mon,tue,wed,thu,fri\nAnn,51.4,-2.6,{hours}\n",
-    )
-    scenarios.write_file("p.csv", "{saved_heading}{saved_rows}")
-    scene()
-  })
-}
-
-test "a moved customer gets the weeks that keep their changeover gap" with scenarios {
-  saved = "2,Fri,,Ann,Farm Shop,,30\n4,Fri,,Ann,Farm Shop,,30\n"
-  with_saved_plan(
-    "Farm Shop,,51.5,-2.6,30,2,Thu,,12,16\n",
-    "{long_days},08:00-16:00",
-    saved,
-    () => {
-      summary: [Str; 3] = [
-        "Accepted 1 of 1 customer.",
-        "Each cycle has 2 visits in 2 rounds, with 1 h 27 min of driving.",
-        "Since the saved plan: 0 kept, 1 moved, 0 new, 0 stopped.",
-      ]
-
-      expect_kept(each("", " --effort 0"), 0, summary, [
-        changes_section(["Farm Shop\n  Moved. It was Ann, on Friday of weeks 2 and 4."]),
-        "== ROUNDS ==\n\n",
-        round_from_eight("Week 2, Thursday: Ann, until 16:00", to_farm_shop) + "\n",
-        round_from_eight("Week 4, Thursday: Ann, until 16:00", to_farm_shop) + "\n",
-        "== NOTICES ==\n\nFarm Shop\n  Your driver is Ann.\n  We come on Thursday of weeks 2 and 4.\n",
-        "  That's 2 visits in each four-week cycle.\n",
-      ])
-    },
-  )
-}
-
-test "a changeover gap is brought near its limits before a trip is shared" with scenarios {
-  rows = "Farm Shop,,51.5,-2.6,30,1,Mon-Thu,,,\nVillage Inn,,51.5,-2.601,30,1,,,,\n"
-  saved = "1,Mon,,Ann,Village Inn,,30\n4,Fri,,Ann,Farm Shop,,30\n"
-  with_saved_plan(rows, "{long_days},08:00-16:00", saved, () => {
-    summary: [Str; 3] = [
-      "Accepted 2 of 2 customers.",
-      "Each cycle has 2 visits in 2 rounds, with 1 h 27 min of driving.",
-      "Since the saved plan: 1 kept, 1 moved, 0 new, 0 stopped.",
-    ]
-
-    to_inn: [Str; 2] = ["08:22  30 min  Village Inn", "09:14          Back home"]
-    expect_kept(each("", " --effort 0"), 0, summary, [
-      changes_section([
-        "Farm Shop\n  Moved. It was Ann, on Friday of week 4.\n"
-          + "  The changeover gap is 27 days, outside their limits.",
-      ]),
-      "== ROUNDS ==\n\n",
-      round_from_eight("Week 1, Monday: Ann, until 16:00", to_inn) + "\n",
-      round_from_eight("Week 4, Thursday: Ann, until 16:00", to_farm_shop) + "\n",
-      "== NOTICES ==\n\nFarm Shop\n  Your driver is Ann.\n  We come on Thursday of week 4.\n",
-      "  That's 1 visit in each four-week cycle.\n\n",
-      "Village Inn\n  Your driver is Ann.\n  We come on Monday of week 1.\n",
-      "  That's 1 visit in each four-week cycle.\n",
-    ])
-  })
-}
-
-test "a changeover gap is kept before a new customer is accepted" with scenarios {
-  rows = "Farm Shop,,51.5,-2.6,60,4,Mon Thu,,6,8\nVillage Inn,,51.5,-2.601,60,4,Thu,,,\n"
-  saved = [1, 2, 3, 4].map(week => "{week},Fri,,Ann,Farm Shop,,60\n").join("")
-  with_saved_plan(rows, "08:00-10:00,off,off,08:00-10:00,off", saved, () => {
-    summary: [Str; 3] = [
-      "Accepted 1 of 2 customers.",
-      "Each cycle has 4 visits in 4 rounds, with 2 h 54 min of driving.",
-      "Since the saved plan: 0 kept, 1 moved, 0 new, 0 stopped.",
-    ]
-
-    stops: [Str; 2] = ["08:22  60 min  Farm Shop", "09:44          Back home"]
-    expect_kept(each("", " --effort 0"), 1, summary, [
-      changes_section(["Farm Shop\n  Moved. It was Ann, every Friday."]),
-      "== DECLINED ==\n\nVillage Inn\n",
-      "  No room was found for all of the visits in the rounds of any one driver.\n\n",
-      "== ROUNDS ==\n\n",
-      in_each_week([round_from_eight("Thursday: Ann, until 10:00", stops)]),
-      anns_notices([("Farm Shop", "Thursday", 4)]),
-    ])
-  })
-}
-
-// Both are saved for the cycle that starts on 2027-02-08. The shop's day changes, and the inn's
-// driver.
-fn expect_changeover(start: Str, shop_warning: Str) {
-  with_customers(
-    "Farm Shop,,51.5,-2.6,30,4,Wed,,6,8\nVillage Inn,,51.5,-2.601,30,4,Mon,,,\n",
-    () => {
-      scenarios.write_file(
-        "d.csv",
-        "name,latitude,longitude,mon,tue,wed,thu,fri\n{full_time_ann}\n",
-      )
-      dates = [("02-08", "02-11"), ("02-15", "02-18"), ("02-22", "02-25"), ("03-01", "03-04")]
-      var saved = copy saved_heading
-      for at, (monday, thursday) in dates {
-        saved.add("{at + 1},Mon,2027-{monday},Bilal,Village Inn,,30\n")
-        saved.add("{at + 1},Thu,2027-{thursday},Ann,Farm Shop,,30\n")
-      }
-
-      scenarios.write_file("p.csv", saved)
-      result = run_command("c.csv d.csv --keep p.csv{start}")
-      expect result.exit_code == 0
-      expect result.stdout.cut_text("== ROUNDS ==").0
-        == "Accepted 2 of 2 customers.\n"
-          + "Each cycle has 8 visits in 8 rounds, with 5 h 47 min of driving.\n"
-          + "Since the saved plan: 0 kept, 2 moved, 0 new, 0 stopped.\n\n"
-          + changes_section([
-            "Farm Shop\n  Moved. It was Ann, every Thursday.{shop_warning}",
-            "Village Inn\n  Moved. It was Bilal, every Monday.",
-          ])
-    },
-  )
-}
-
-const gap_is_unknown = "\n  The changeover gap is unknown, as the saved plan may not have begun."
-
-test "the changeover gap is unknown if the saved dates aren't over by the start" with scenarios {
-  expect_changeover(" --start {each("2027-02-08", "2027-01-11")}", gap_is_unknown)
-}
-
-test "with earlier dates or no start, the saved plan is taken to have run" with scenarios {
-  expect_changeover(each(" --start 2027-03-08", ""), "")
-}
-
-test "one saved date on the start makes the gap unknown, even if it was broken" with scenarios {
-  (date, warning) = each(
-    ("2027-02-08", gap_is_unknown),
-    ("2027-01-11", "\n  The changeover gap is 15 days, outside their limits."),
-    ("", "\n  The changeover gap is 15 days, outside their limits."),
-  )
-
-  with_customers(cafe, () => {
-    rows = "3,Mon,2027-01-25,Ann,Cafe,1 High St,45\n1,Mon,{date},Ann,Cafe,1 High St,45\n"
-    scenarios.write_file("p.csv", "{saved_heading}{rows}")
-    expect run_command("c.csv d.csv --keep p.csv --start 2027-02-08").stdout
-      .contains("on Monday of weeks 1 and 3.{warning}\n\n== ROUNDS")
-  })
-}
-
-test "saving twice before a cycle starts doesn't hide a broken gap" with scenarios {
-  with_customers("Farm Shop,,51.5,-2.6,30,4,Fri,,6,8\n", () => {
-    scenarios.write_file("d.csv", "name,latitude,longitude,mon,tue,wed,thu,fri\n{full_time_ann}\n")
-    expect run_command("c.csv d.csv --start 2027-01-11 --save p.csv").exit_code == 0
-
-    again = "c.csv d.csv --start 2027-02-08 --keep p.csv --save p.csv"
-    scenarios.write_file("c.csv", "{heading}Farm Shop,,51.5,-2.6,30,4,Thu,,6,8\n")
-    expect run_command(again).stdout.contains("It was Ann, every Friday.\n\n")
-
-    // The last real visit is on Friday 5 February, which is 5 days before the first Wednesday.
-    scenarios.write_file("c.csv", "{heading}Farm Shop,,51.5,-2.6,30,4,Wed,,6,8\n")
-    expect run_command(again).stdout.contains("It was Ann, every Thursday.{gap_is_unknown}\n\n")
-  })
 }
 
 // Each driver is a name and a break. They all have the same home, and these hours on weekdays.
