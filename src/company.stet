@@ -64,6 +64,8 @@ pub data Company {
   saved: SavedPlan? = none,
 }
 
+pub fn Company.driver_ids(self) -> List<DriverId> { List.filled_by(@drivers.size, id => id) }
+
 // Returns none for a new customer. With no saved plan, everyone is new.
 pub fn Company.saved_customer(self, id: CustomerId) -> read SavedCustomer? {
   (try @saved).returning.get(id)

@@ -20,7 +20,7 @@ data Fit { customers: Int, seconds: Int }
 pub fn handed_over(pinned: Draft) -> Draft? {
   company = pinned.company
   vacancies = vacancies_in(company)
-  idle = List.filled_by(company.drivers.size, id => id).filter(id => pinned.is_idle(id))
+  idle = company.driver_ids().filter(id => pinned.is_idle(id))
   if vacancies.is_empty() or idle.is_empty() { return none }
 
   fits = parallel.filled_by(vacancies.size * idle.size, at => {

@@ -1,8 +1,7 @@
-import ./best_plan { who_stays_put }
 import ./calendar { Weekday }
-import ./plan { Service }
+import ./company { Customer, DriverId }
 import ./refusal { Refusal }
-import ./samples { customer, driver, place }
+import ./samples { CustomerCount, LittleEffort, customer, driver, place }
 import ./timetable { timetable }
 
 fn on_weekdays(weekdays: [Weekday], take person: Customer) -> Customer {
@@ -67,8 +66,6 @@ fn could_join(plan: Plan, id: CustomerId, driver_id: DriverId, day: Day) -> Bool
   false
 }
 
-type CustomerCount = Int where 0 <= it <= 30
-type LittleEffort = Int where 0 <= it <= 1
 type DriverCount = Int where 0 <= it <= 3
 
 // That a plan comes back at all shows that it passed the check of the rules.
@@ -83,39 +80,9 @@ test "nobody is declined who would fit in the finished rounds" (
     if plan.outcomes[id] is :accepted(_) { continue }
     for driver_id in 0..driver_count {
       expect not person.accepts(driver_id)
-        or not has_pattern(person, day => could_join(plan, id, driver_id, day))
+        or not has_pattern_on(person.contract, day => could_join(plan, id, driver_id, day))
     }
   }
-}
-
-// The saved plan has these monthly customers in the first driver's first round, for 10 minutes
-// each.
-fn with_saved_round(customers: [Customer], minutes: Int, order: [Int]) -> Company {
-  rows = order.map(id => "1,Mon,D0,C{id},10\n")
-  business = samples.company(customers, [driver(place(0, 0), [:monday], minutes)])
-  samples.with_saved(business, "week,day,driver,name,minutes\n{rows.join("")}")
-}
-
-test "when a round no longer fits, the file's order decides who stays, but longer visits go last" {
-  var customers = List.filled(3, customer(place(0, 0), 1, 10))
-  expect pinned_draft(with_saved_round(customers, 25, [2, 1, 0])).is_pinned == [true, true, false]
-  customers[0].minutes = 11
-  expect pinned_draft(with_saved_round(customers, 25, [2, 1, 0])).is_pinned == [false, true, true]
-}
-
-test "who stays put goes by the saved order of the stops, which may then be improved" {
-  // The corners take 14 minutes of driving in the best order, and 16 in the saved one.
-  customers = [place(3, 0), place(0, 4), place(3, 4)].map(corner => customer(corner, 1, 10))
-  expect pinned_draft(with_saved_round(customers, 45, [0, 1, 2])).is_pinned == [true, true, false]
-  expect pinned_draft(with_saved_round(customers, 44, [0, 2, 1])).is_pinned == [true, true, true]
-  expect make_plan(with_saved_round(customers, 60, [0, 1, 2]), 0).rounds[0][0] == [0, 2, 1]
-}
-
-test "someone who stays put isn't moved to let others in" {
-  customers = [customer(place(0, 0), 1, 10)] + List.filled(2, customer(place(0, 0), 4, 5))
-  plan = make_plan(with_saved_round(customers, 10, [0]), each(0, 10))
-  expect plan.outcomes
-    == [:accepted(Service { driver: 0, days: [0] }), :declined(:no_room), :declined(:no_room)]
 }
 
 test "those who stay put are reordered, if that lets someone else in" {
@@ -129,62 +96,6 @@ test "those who stay put are reordered, if that lets someone else in" {
   // The fourth is new, or has lost their driver, and the other Mondays are full.
   business = samples.with_saved(business, rows + each("", "1,Tue,Gone,C3,10\n"))
   expect make_plan(business, each(0, 10)).rounds[0][0] == [1, 3, 0, 2]
-}
-
-test "way is made for a returning customer whom only new ones keep out" {
-  // The first was monthly and is now weekly. The last is in another driver's round.
-  customers = [4, 1, 1].map(visits => customer(place(0, 0), visits, 10))
-  business = samples.with_saved(
-    samples.company(customers, [
-      driver(place(0, 0), [:monday], 10),
-      driver(place(9, 0), [:friday]),
-    ]),
-    "week,day,driver,name,minutes\n1,Mon,D0,C0,10\n",
-  )
-
-  var draft = Draft(business)
-  expect draft.book(1, [0]) and draft.book(2, [1])
-  expect make_way(edit draft, [0, 1, 2])
-  expect draft.services.map(service => service?.driver) == [some(0), none, some(1)]
-  expect not make_way(edit draft, [0, 1, 2])
-}
-
-test "a changeover gap is mended once better days have room" {
-  // Both are saved on the last Friday, and the second has the last Monday until they leave it.
-  business = samples.with_saved(
-    samples.company(List.filled(2, customer(place(0, 0), 1, 10)), [
-      driver(place(0, 0), [:monday], 10),
-    ]),
-    "week,day,driver,name,minutes\n4,Fri,D0,C0,10\n4,Fri,D0,C1,10\n",
-  )
-
-  var draft = Draft(business)
-  expect draft.book(1, [0]) and draft.book(0, [0]) and draft.services[0]?.days == [14]
-  expect not mend_changeovers(edit draft, [0, 1])
-  draft.cancel(1)
-  expect mend_changeovers(edit draft, [0, 1]) and draft.services[0]?.days == [21]
-}
-
-type SomeDrivers = Int where 1 <= it <= 3
-
-test "just those whom the rule names are pinned, and they keep their driver and days" (
-  seed: u32,
-  customer_count: CustomerCount,
-  driver_count: SomeDrivers,
-  effort: LittleEffort,
-) {
-  set_time_limit(120s)
-  business = samples.after_changes(seed, samples.random_company(seed, customer_count, driver_count))
-  staying = who_stays_put(business)
-  expect pinned_draft(business).is_pinned == List.filled_by(customer_count, id => staying.has(id))
-
-  plan = make_plan(business, effort)
-  for id in staying {
-    saved = business.saved_customer(id) else panic("they're returning")
-    expect plan.outcomes[id] is :accepted(service)
-      and saved.driver == service.driver
-      and saved.days == service.days
-  }
 }
 
 test "when drivers are replaced by others just like them, returning customers keep their days" {
@@ -227,25 +138,4 @@ test "a stop that makes a round long needs time for the break too" {
 test "a break that's longer than the day doesn't stop a short round" {
   person = driver(place(0, 0), [:monday], 30, 120)
   expect make_plan(samples.company([customer(place(0, 0), 4, 30)], [person]), 0).rounds[0][0] == [0]
-}
-
-test "when drivers are given breaks, only those whose saved rounds still fit are pinned" (
-  seed: u32,
-  customer_count: CustomerCount,
-  driver_count: SomeDrivers,
-  effort: LittleEffort,
-) {
-  set_time_limit(120s)
-  later = samples.with_breaks(seed, samples.random_company(seed, customer_count, driver_count))
-  var earlier = copy later
-  for edit person in earlier.drivers { person.break_minutes = 0 }
-
-  var business = samples.after_changes(seed, earlier)
-  for id, edit person in business.drivers { person.break_minutes = later.drivers[id].break_minutes }
-  staying = who_stays_put(business)
-  expect pinned_draft(business).is_pinned == List.filled_by(customer_count, id => staying.has(id))
-
-  // That a plan comes back at all shows that it passed the check of the rules.
-  plan = make_plan(business, effort)
-  expect staying.all(id => plan.outcomes[id].is_as_saved(business, id))
 }

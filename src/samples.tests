@@ -8,6 +8,10 @@ import ./saved { read_saved, saved_text }
 import ./timetable { timetable }
 import ./travel { Place, Speed }
 
+// These keep a test's generated inputs quick.
+pub type CustomerCount = Int where 0 <= it <= 30
+pub type LittleEffort = Int where 0 <= it <= 1
+
 // At this speed, a kilometer in a straight line takes a minute.
 const speed: Speed = 78
 
@@ -115,7 +119,7 @@ pub fn after_replacing_drivers(seed: Int, business: Company) -> Company {
     }
   }
 
-  var order = List.filled_by(later.drivers.size, id => id)
+  var order = later.driver_ids()
   rng.shuffle(edit order)
   later.drivers = order.map(id => later.drivers[id])
   for edit person in later.drivers {

@@ -1,0 +1,67 @@
+// Mends what the search can leave wrong when there's a saved plan.
+import ./company { CustomerId }
+import ./draft { Draft }
+
+// Books again each customer whose changeover gap is broken, in case better days have room by now.
+// Returns false if nobody gained by it, and then nothing has changed.
+pub fn mend_changeovers(edit draft: Draft, candidates: [CustomerId]) -> Bool {
+  drivers = draft.company.driver_ids()
+  at_first = draft.score.continuity
+  for id in candidates {
+    if not draft.has_broken_changeover(id) { continue }
+    draft.keep()
+    before = draft.score.continuity
+    draft.cancel(id)
+    if draft.book(id, drivers) and draft.score.continuity > before {
+      draft.keep()
+    } else {
+      draft.undo()
+    }
+  }
+
+  draft.score.continuity > at_first
+}
+
+// The search finds new orders for a round by canceling its stops, which it can't do to pinned ones.
+// So this reorders rounds to suit the customer, and books them again. That's undone unless it's
+// better.
+pub fn squeeze_in(edit draft: Draft, id: CustomerId) {
+  draft.keep()
+  before = draft.score
+  draft.cancel(id)
+  draft.make_room_for(id)
+  if draft.book(id, draft.company.driver_ids()) and not before.is_as_good_as(draft.score) {
+    draft.keep()
+  } else {
+    draft.undo()
+  }
+}
+
+// Books one returning customer whom only new ones are keeping out, and cancels the new customers in
+// those rounds. Returns false if there's nobody like that.
+pub fn make_way(edit draft: Draft, candidates: [CustomerId]) -> Bool {
+  company = draft.company
+  declined = candidates.filter(id => company.is_returning(id) and draft.services[id] is none)
+  if declined.is_empty() { return false }
+
+  var without_new = copy draft
+  for id in candidates {
+    if not company.is_returning(id) { without_new.cancel(id) }
+  }
+
+  drivers = company.driver_ids()
+  for id in declined {
+    if not without_new.book(id, drivers) { continue }
+    service = without_new.services[id] else panic("they were just booked")
+    for day in service.days {
+      for other in draft.movable_stops(service.driver, day) {
+        if not company.is_returning(other) { draft.cancel(other) }
+      }
+    }
+
+    if not draft.book(id, [service.driver]) { panic("those rounds have the same room") }
+    return true
+  }
+
+  false
+}
