@@ -1,22 +1,16 @@
 // Mends what the search can leave wrong when there's a saved plan.
 import ./company { CustomerId }
-import ./draft { Draft }
+import ./draft { Draft, Score }
 
 // Books again each customer whose changeover gap is broken, in case better days have room by now.
 // Returns false if nobody gained by it, and then nothing has changed.
 pub fn mend_changeovers(edit draft: Draft, candidates: [CustomerId]) -> Bool {
-  drivers = draft.company.driver_ids()
   at_first = draft.score.continuity
   for id in candidates {
     if not draft.has_broken_changeover(id) { continue }
-    draft.keep()
-    before = draft.score.continuity
-    draft.cancel(id)
-    if draft.book(id, drivers) and draft.score.continuity > before {
-      draft.keep()
-    } else {
-      draft.undo()
-    }
+    try_rebooking(edit draft, id, may_reorder: false, (before, after) => {
+      after.continuity > before.continuity
+    })
   }
 
   draft.score.continuity > at_first
@@ -26,11 +20,27 @@ pub fn mend_changeovers(edit draft: Draft, candidates: [CustomerId]) -> Bool {
 // So this reorders rounds to suit the customer, and books them again. That's undone unless it's
 // better.
 pub fn squeeze_in(edit draft: Draft, id: CustomerId) {
+  try_rebooking(
+    edit draft,
+    id,
+    may_reorder: true,
+    (before, after) => not before.is_as_good_as(after),
+  )
+}
+
+// Cancels the customer and books them with any driver. That's undone unless they're booked, and the
+// scores before and after show a gain.
+fn try_rebooking(
+  edit draft: Draft,
+  id: CustomerId,
+  may_reorder: Bool,
+  is_gain: fn(Score, Score) -> Bool,
+) {
   draft.keep()
   before = draft.score
   draft.cancel(id)
-  draft.make_room_for(id)
-  if draft.book(id, draft.company.driver_ids()) and not before.is_as_good_as(draft.score) {
+  if may_reorder { draft.make_room_for(id) }
+  if draft.book(id, draft.company.driver_ids()) and is_gain(before, draft.score) {
     draft.keep()
   } else {
     draft.undo()
