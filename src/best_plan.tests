@@ -3,7 +3,7 @@
 import ./calendar { Day }
 import ./company { Company, CustomerId, Driver, DriverId }
 import ./contract { Contract }
-import ./draft { Continuity, Score }
+import ./score { Continuity, Score }
 import ./travel { Place, drive_seconds }
 
 // Every pattern that keeps the contract and begins with these days.
@@ -114,13 +114,13 @@ type Trial {
 
 // The aims in their order, where more is better.
 fn aims(score: Score) -> [Int; 6] {
-  returning = score.continuity
-  new = score.accepted - returning.accepted
+  continuity = score.continuity
+  new = score.accepted - continuity.returning_accepted
   [
-    returning.accepted,
-    returning.same_driver,
-    returning.same_days,
-    returning.changeover,
+    continuity.returning_accepted,
+    continuity.same_driver,
+    continuity.same_days,
+    -continuity.changeover_miss,
     new,
     -score.driving_seconds,
   ]
@@ -136,13 +136,13 @@ pub fn with_booking(
 ) -> Score {
   score.accepted += 1
   saved = company.saved_customer(id) else return score
-  score.continuity.accepted += 1
+  score.continuity.returning_accepted += 1
   if saved.driver == driver { score.continuity.same_driver += 1 }
   if saved.days.map(day => Int(day)) == days { score.continuity.same_days += 1 }
 
   limits = company.customers[id].contract
   gap = 28 - saved.days[saved.days.size - 1] + days[0]
-  score.continuity.changeover -= max(limits.min_gap - gap, 0) + max(gap - limits.max_gap, 0)
+  score.continuity.changeover_miss += max(limits.min_gap - gap, 0) + max(gap - limits.max_gap, 0)
   score
 }
 

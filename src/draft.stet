@@ -9,47 +9,9 @@ import ./company { Company, CustomerId, Driver, DriverId }
 import ./patterns { DayCosts, Pattern, cheapest_pattern }
 import ./plan { Rounds, Service, is_home_in_time, suits_customer }
 import ./route { Route, Stop, customers_of, driving, visiting }
+import ./score { Continuity, Score, continuity_of }
 import ./timetable { round_seconds }
 import ./travel { Place, Speed, drive_seconds }
-
-// The first aims, in order, where more is better. They count the returning customers who are
-// accepted, have their saved driver and have their saved days.
-pub data Continuity {
-  accepted: Int = 0,
-  same_driver: Int = 0,
-  same_days: Int = 0,
-  changeover: Int = 0,  // This loses one for each day that a changeover gap is outside its limits.
-}
-
-pub Continuity is Ordered
-
-pub data Score { continuity: Continuity = Continuity {}, accepted: Int, driving_seconds: Int }
-
-// After continuity, accepting another customer is worth any amount of driving. With as many
-// accepted, this score may have up to `allowance` seconds more.
-pub fn Score.is_as_good_as(self, other: Score, allowance: Int = 0) -> Bool {
-  if @continuity != other.continuity { return @continuity > other.continuity }
-  if @accepted != other.accepted { return @accepted > other.accepted }
-  @driving_seconds <= other.driving_seconds + allowance
-}
-
-// What one customer's booking counts for.
-fn continuity_of(company: Company, id: CustomerId, driver: DriverId, days: [Day]) -> Continuity {
-  saved = company.saved_customer(id) else return Continuity {}
-  Continuity {
-    accepted: 1,
-    same_driver: Int(saved.driver == driver),
-    same_days: Int(saved.days == days),
-    changeover: -company.customers[id].contract.changeover_miss(saved.last_day(), days[0]),
-  }
-}
-
-fn Continuity.add(edit self, other: Continuity, times: Int) {
-  @accepted += times * other.accepted
-  @same_driver += times * other.same_driver
-  @same_days += times * other.same_days
-  @changeover += times * other.changeover
-}
 
 pub type Draft {
   pub readonly company: read Company,
@@ -128,7 +90,7 @@ pub fn Draft.has_opening(self, id: CustomerId, driver: DriverId, day: Day) -> Bo
 
 pub fn Draft.has_broken_changeover(self, id: CustomerId) -> Bool {
   service = @services[id] else return false
-  continuity_of(@company, id, service.driver, service.days).changeover < 0
+  continuity_of(@company, id, service.driver, service.days).changeover_miss > 0
 }
 
 pub fn Draft.is_idle(self, driver: DriverId) -> Bool {
@@ -209,8 +171,14 @@ pub fn Draft.book(edit self, id: CustomerId, drivers: [DriverId], detour_weight:
   for driver in drivers {
     pattern = @best_pattern(id, driver, detour_weight) else continue
     continuity = continuity_of(@company, id, driver, pattern.days)
-    if best is some((_, chosen)) and (continuity, -pattern.cost) <= (to_beat, -chosen.cost) {
-      continue
+    if best is some((_, chosen)) {
+      is_better = if continuity == to_beat {
+        pattern.cost < chosen.cost
+      } else {
+        continuity.is_better_than(to_beat)
+      }
+
+      if not is_better { continue }
     }
 
     (best, to_beat) = ((driver, pattern), continuity)

@@ -85,27 +85,6 @@ test "any steps leave a valid plan and a true score, and undo goes back to what 
   expect Plan.checked(business, outcomes, rounds) is not none
 }
 
-test "each aim outranks all of those after it" {
-  // Each score is a little better in one aim than the next score is, and far worse in the later
-  // ones.
-  scores = [
-    (1, 0, 0, -99, 1),
-    (0, 9, 0, -99, 0),
-    (0, 8, 9, -99, 0),
-    (0, 8, 8, -1, 0),
-    (0, 8, 8, -2, 99),
-    (0, 8, 8, -2, 98),
-  ]
-  at = each(1..6)
-  [better, worse] = [at - 1, at].map(rank => {
-    (returning, same_driver, same_days, changeover, accepted) = scores[rank]
-    continuity = Continuity { accepted: returning, same_driver, same_days, changeover }
-    Score { continuity, accepted, driving_seconds: 9000 - 1000 * rank }
-  }) else panic("there are two")
-
-  expect better.is_as_good_as(worse) and not worse.is_as_good_as(better, 1_000_000)
-}
-
 test "a returning customer gets their saved driver, or else their saved days, before a short drive" {
   drivers = [
     driver(place(0, 0), [:monday]),
@@ -120,8 +99,9 @@ test "a returning customer gets their saved driver, or else their saved days, be
 
   var draft = Draft(business)
   expect draft.book(0, [0, 1, 2]) and draft.services[0] == Service { driver: 2, days: [8] }
-  expect draft.score.continuity == Continuity { accepted: 1, same_driver: 1, changeover: -3 }
+  expect draft.score.continuity
+    == Continuity { returning_accepted: 1, same_driver: 1, changeover_miss: 3 }
   draft.cancel(0)
   expect draft.book(0, [0, 1]) and draft.services[0] == Service { driver: 1, days: [11] }
-  expect draft.score.continuity == Continuity { accepted: 1, same_days: 1 }
+  expect draft.score.continuity == Continuity { returning_accepted: 1, same_days: 1 }
 }

@@ -1,6 +1,7 @@
 // Mends what the search can leave wrong when there's a saved plan.
 import ./company { CustomerId }
-import ./draft { Draft, Score }
+import ./draft { Draft }
+import ./score { Score }
 
 // Books again each customer whose changeover gap is broken, in case better days have room by now.
 // Returns false if nobody gained by it, and then nothing has changed.
@@ -9,11 +10,11 @@ pub fn mend_changeovers(edit draft: Draft, candidates: [CustomerId]) -> Bool {
   for id in candidates {
     if not draft.has_broken_changeover(id) { continue }
     try_rebooking(edit draft, id, may_reorder: false, (before, after) => {
-      after.continuity > before.continuity
+      after.continuity.is_better_than(before.continuity)
     })
   }
 
-  draft.score.continuity > at_first
+  draft.score.continuity.is_better_than(at_first)
 }
 
 // The search finds new orders for a round by canceling its stops, which it can't do to pinned ones.

@@ -2,10 +2,10 @@ import ./best_plan { best_possible_score, fits_in_day, with_booking }
 import ./calendar { Day, Weekday, weekday_of }
 import ./company { Company, Customer, Driver, Shift }
 import ./contract { Visits }
-import ./draft { Score }
 import ./plan { Rounds }
 import ./planner { make_plan }
 import ./samples { customer, driver, place }
+import ./score { Score }
 import ./timetable { work_seconds }
 
 test "each village gets a day of its own" {
