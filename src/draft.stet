@@ -114,47 +114,6 @@ pub fn Draft.rounds(self, driver: DriverId) -> Rounds {
   rounds
 }
 
-// Gives a returning customer their saved driver and days for good, if those suit them and fit
-// beside the others who are pinned, with the stops in saved order. Nobody else may be booked yet.
-pub fn Draft.try_pinning(edit self, id: CustomerId) {
-  driver = @company.saved_customer(id)?.driver else return
-  if not @book_as_saved(id, driver) { return }
-
-  @keep()
-  @is_pinned[id] = true
-}
-
-// Books a returning customer with this driver on their saved days, and at their saved place in each
-// round. The driver must have just those who were booked in this way from the same saved rounds.
-// Returns false if that doesn't suit the customer, or doesn't fit.
-pub fn Draft.book_as_saved(edit self, id: CustomerId, driver: DriverId) -> Bool {
-  require @services[id] is none, driver < @company.drivers.size
-
-  customer = @company.customers[id]
-  saved = @company.saved_customer(id) else return false
-  if not customer.accepts(driver) or not customer.contract.allows(saved.days) { return false }
-
-  stop = Stop(id, customer)
-  positions = saved.days.map(day => @saved_position(id, saved.driver_key, day))
-  for at, day in saved.days {
-    if not @route(driver, day).fits_at(positions[at], stop) { return false }
-  }
-
-  for at, day in saved.days {
-    @change_route(route_index(driver, day), :add_at(positions[at], id))
-  }
-
-  @set_service(id, Service { driver, days: saved.days })
-  true
-}
-
-// How many of those who are booked came before the customer in this saved round.
-fn Draft.saved_position(self, id: CustomerId, driver_key: Str, day: Day) -> Size {
-  round = @company.saved_round(driver_key, day)
-  at = round.find(id) else panic("a saved visit is in its round")
-  round[..at].count(other => @services[other] is not none)
-}
-
 // The stops that could be canceled.
 pub fn Draft.movable_stops(self, driver: DriverId, day: Day) -> List<CustomerId> {
   @route(driver, day).stops.filter(stop => not @is_pinned[stop.customer]).map(stop => stop.customer)
@@ -264,11 +223,30 @@ fn Draft.shared_detour(
   seconds
 }
 
+// Puts each visit where it adds the least driving. Each of these days has to have room.
 fn Draft.book_on(edit self, id: CustomerId, driver: DriverId, days: [Day]) {
   proved require suits_customer(@company, id, driver, days)
 
   for day in days { @change_route(route_index(driver, day), :add(id)) }
   @set_service(id, Service { driver, days: copy days })
+}
+
+// The same, but each visit goes at the given position in its round, where it has to fit.
+pub fn Draft.book_at(edit self, id: CustomerId, driver: DriverId, days: [Day], positions: [Size]) {
+  require @services[id] is none
+  proved require suits_customer(@company, id, driver, days)
+
+  for at, day in days {
+    @change_route(route_index(driver, day), :add_at(positions[at], id))
+  }
+
+  @set_service(id, Service { driver, days: copy days })
+}
+
+// Keeps the customer's booking for good.
+pub fn Draft.pin(edit self, id: CustomerId) {
+  @keep()
+  @is_pinned[id] = true
 }
 
 fn Draft.best_pattern(edit self, id: CustomerId, driver: DriverId, detour_weight: Int) -> Pattern? {
@@ -366,7 +344,7 @@ fn RouteChange.apply(self, edit route: Route, company: Company) {
     }
     :add_at(at, id) => {
       stop = Stop(id, company.customers[id])
-      if not route.fits_at(at, stop) { panic("the saved days have room") }
+      if not route.fits_at(at, stop) { panic("the position has room") }
       route.insert(at, stop)
     }
     :remove(id) => route.remove(id)

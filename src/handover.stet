@@ -5,6 +5,7 @@ import parallel
 import ./calendar { cycle_days }
 import ./company { Company, CustomerId, DriverId }
 import ./draft { Draft }
+import ./pinning { book_as_saved }
 import ./timetable { work_seconds }
 
 // The returning customers of a driver who has gone.
@@ -31,7 +32,7 @@ pub fn handed_over(pinned: Draft) -> Draft? {
   costs = costs_of(fits, vacancies.size)
   for row, column in graph.min_cost_assignment(vacancies.size, idle.size, costs) {
     driver = idle[column else continue]
-    for id in vacancies[row].customers { _ = draft.book_as_saved(id, driver) }
+    for id in vacancies[row].customers { _ = book_as_saved(edit draft, id, driver) }
   }
 
   draft
