@@ -3,7 +3,6 @@
 // pinned, and can't be canceled.
 part proofs/draft
 
-import random
 import ./calendar { Day, cycle_days, weekday_of }
 import ./company { Company, CustomerId, Driver, DriverId }
 import ./patterns { DayCosts, Pattern, cheapest_pattern }
@@ -55,11 +54,6 @@ fn route_index(driver: DriverId, day: Day) -> Size { driver * cycle_days + day }
 fn empty_route(driver: Driver, day: Day, speed: Speed) -> Route {
   seconds = if driver.shift_on(day) is some(shift) { driver.max_work_seconds(shift) } else { 0 }
   Route(driver.home, speed, seconds)
-}
-
-// The driving in a round that has no other stop.
-pub fn trip_seconds(company: Company, id: CustomerId, driver: DriverId) -> Int {
-  2 * drive_seconds(company.drivers[driver].home, company.customers[id].place, company.speed)
 }
 
 pub fn Draft.new(company: Company) -> Draft {
@@ -148,83 +142,9 @@ pub fn Draft.book(edit self, id: CustomerId, drivers: [DriverId], detour_weight:
   true
 }
 
-// Books the customer on the days that will add the least driving once the followers are booked too.
-// `book` never starts a round that's only worth it when it's shared. Returns false if there's no
-// room.
-pub fn Draft.book_ahead_of(
-  edit self,
-  id: CustomerId,
-  followers: [CustomerId],
-  driver: DriverId,
-  edit rng: random.Rng,
-) -> Bool {
-  require @services[id] is none, driver < @company.drivers.size
-
-  customer = @company.customers[id]
-  @work += cycle_days
-  if not customer.accepts(driver) { return false }
-
-  // These are in milliseconds. Ties fall at random, as a follower's gaps may suit only some days.
-  var costs: DayCosts = [none; cycle_days]
-  for day in 0..cycle_days {
-    seconds = @shared_detour(id, followers, driver, day) else continue
-    costs[day] = seconds * 1000 + rng.below(1000 / cycle_days)
-  }
-
-  // Those who have as many visits can share them all, if the days keep their gaps as well.
-  var common = copy customer.contract
-  for follower in followers {
-    invariant common.min_gap >= customer.contract.min_gap
-      and common.max_gap <= customer.contract.max_gap
-
-    contract = @company.customers[follower].contract
-    if contract.visits != common.visits { continue }
-    common.min_gap = max(common.min_gap, contract.min_gap)
-    common.max_gap = min(common.max_gap, contract.max_gap)
-  }
-
-  // The saved days and the changeover gap aren't always kept, since they may be what keeps a
-  // follower out.
-  prefers_saved = @company.is_returning(id) and rng.chance(0.5)
-  last_saved = if prefers_saved { @company.saved_customer(id)?.last_day() } else { none }
-  pattern = (if prefers_saved { saved_pattern(@company, id, costs) } else { none })
-    else cheapest_pattern(common, costs, last_saved)
-    else cheapest_pattern(customer.contract, costs, last_saved)
-    else return false
-  @book_on(id, driver, pattern.days)
-  true
-}
-
-// The driving that the customer and the followers would add to this round, or none if the customer
-// can't be in it. A follower who can't is counted as a trip of their own.
-fn Draft.shared_detour(
-  edit self,
-  id: CustomerId,
-  followers: [CustomerId],
-  driver: DriverId,
-  day: Day,
-) -> Int? {
-  var route = copy @route(driver, day), seconds = 0
-  for member in [id] + followers {
-    customer = @company.customers[member]
-    stop = Stop(member, customer)
-    @work += route.stops.size
-    if customer.contract.weekdays.has(weekday_of(day))
-        and route.best_opening(stop) is some(opening) {
-      route.insert(opening.at, stop)
-      seconds += opening.detour
-    } else if member == id {
-      return none
-    } else {
-      seconds += trip_seconds(@company, member, driver)
-    }
-  }
-
-  seconds
-}
-
 // Puts each visit where it adds the least driving. Each of these days has to have room.
-fn Draft.book_on(edit self, id: CustomerId, driver: DriverId, days: [Day]) {
+pub fn Draft.book_on(edit self, id: CustomerId, driver: DriverId, days: [Day]) {
+  require @services[id] is none
   proved require suits_customer(@company, id, driver, days)
 
   for day in days { @change_route(route_index(driver, day), :add(id)) }
@@ -271,16 +191,6 @@ fn Draft.best_pattern(edit self, id: CustomerId, driver: DriverId, detour_weight
     else cheapest_pattern(customer.contract, detours, @company.saved_customer(id)?.last_day())
 }
 
-// The customer's saved days, if those still keep their contract and are all on offer.
-fn saved_pattern(company: Company, id: CustomerId, costs: DayCosts) -> Pattern? {
-  saved = try company.saved_customer(id)
-  if not company.customers[id].contract.allows(saved.days) { return none }
-
-  var cost = 0
-  for day in saved.days { cost += try costs[day] }
-  Pattern { days: saved.days, cost }
-}
-
 // Takes all of the customer's visits out, if they have any.
 pub fn Draft.cancel(edit self, id: CustomerId) {
   require not @is_pinned[id]
@@ -306,6 +216,8 @@ pub fn Draft.make_room_for(edit self, id: CustomerId) {
     }
   }
 }
+
+pub fn Draft.add_work(edit self, amount: Size) { @work += amount }
 
 pub fn Draft.tighten_routes(edit self) {
   for index in 0..@routes.size { @change_route(index, :tighten) }
@@ -367,4 +279,14 @@ fn Draft.set_service(edit self, id: CustomerId, take service: Service?) {
 
   before = replace(edit @services[id], service)
   if not @kept_services.has(id) { @kept_services[id] = before }
+}
+
+// The customer's saved days, if those still keep their contract and are all on offer.
+pub fn saved_pattern(company: Company, id: CustomerId, costs: DayCosts) -> Pattern? {
+  saved = try company.saved_customer(id)
+  if not company.customers[id].contract.allows(saved.days) { return none }
+
+  var cost = 0
+  for day in saved.days { cost += try costs[day] }
+  Pattern { days: saved.days, cost }
 }

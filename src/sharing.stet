@@ -1,9 +1,12 @@
 // Moves a party of neighbors into shared rounds.
 import random
-import ./calendar { cycle_days, weekday_of }
-import ./company { CustomerId, DriverId }
-import ./draft { Draft, trip_seconds }
-import ./travel { squared_distance }
+import ./calendar { Day, cycle_days, weekday_of }
+import ./company { Company, CustomerId, DriverId }
+import ./contract { Contract }
+import ./draft { Draft, saved_pattern }
+import ./patterns { DayCosts, Pattern, cheapest_pattern }
+import ./route { Stop }
+import ./travel { drive_seconds, squared_distance }
 
 // Books the first of the party with this driver, on days that suit the rest, who then choose among
 // `drivers`. That's undone unless it's better.
@@ -19,11 +22,119 @@ pub fn try_sharing(
   draft.keep()
   before = draft.score
   for id in party { draft.cancel(id) }
-  if draft.book_ahead_of(party[0], party[1..], driver, edit rng) {
+  if book_ahead_of(edit draft, party[0], party[1..], driver, edit rng) {
     for id in party[1..] { _ = draft.book(id, drivers) }
   }
 
   if before.is_as_good_as(draft.score) { draft.undo() } else { draft.keep() }
+}
+
+// Books the customer on the days that will add the least driving once the followers are booked too.
+// `book` never starts a round that's only worth it when it's shared. Returns false if there's no
+// room.
+fn book_ahead_of(
+  edit draft: Draft,
+  id: CustomerId,
+  followers: [CustomerId],
+  driver: DriverId,
+  edit rng: random.Rng,
+) -> Bool {
+  require draft.services[id] is none, driver < draft.company.drivers.size
+
+  draft.add_work(cycle_days)
+  if not draft.company.customers[id].accepts(driver) { return false }
+
+  costs = shared_costs(edit draft, id, followers, driver, edit rng)
+
+  // The saved days and the changeover gap aren't always kept, since they may be what keeps a
+  // follower out.
+  prefers_saved = draft.company.is_returning(id) and rng.chance(0.5)
+  pattern = leading_pattern(draft.company, id, followers, costs, prefers_saved) else return false
+  draft.book_on(id, driver, pattern.days)
+  true
+}
+
+// Each day's shared detour, in milliseconds. Ties fall at random, as a follower's gaps may suit
+// only some days.
+fn shared_costs(
+  edit draft: Draft,
+  id: CustomerId,
+  followers: [CustomerId],
+  driver: DriverId,
+  edit rng: random.Rng,
+) -> DayCosts {
+  var costs: DayCosts = [none; cycle_days]
+  for day in 0..cycle_days {
+    seconds = shared_detour(edit draft, id, followers, driver, day) else continue
+    costs[day] = seconds * 1000 + rng.below(1000 / cycle_days)
+  }
+
+  costs
+}
+
+// The driving that the customer and the followers would add to this round, or none if the customer
+// can't be in it. A follower who can't is counted as a trip of their own.
+fn shared_detour(
+  edit draft: Draft,
+  id: CustomerId,
+  followers: [CustomerId],
+  driver: DriverId,
+  day: Day,
+) -> Int? {
+  var route = copy draft.route(driver, day), seconds = 0
+  for member in [id] + followers {
+    customer = draft.company.customers[member]
+    stop = Stop(member, customer)
+    draft.add_work(route.stops.size)
+    if customer.contract.weekdays.has(weekday_of(day))
+        and route.best_opening(stop) is some(opening) {
+      route.insert(opening.at, stop)
+      seconds += opening.detour
+    } else if member == id {
+      return none
+    } else {
+      seconds += trip_seconds(draft.company, member, driver)
+    }
+  }
+
+  seconds
+}
+
+// The cheapest days that keep the followers' gaps too, or else just the customer's own. If the
+// saved plan is preferred, its days and the changeover gap come before the cost.
+fn leading_pattern(
+  company: Company,
+  id: CustomerId,
+  followers: [CustomerId],
+  costs: DayCosts,
+  prefers_saved: Bool,
+) -> Pattern? {
+  if prefers_saved and saved_pattern(company, id, costs) is some(pattern) { return pattern }
+
+  contract = company.customers[id].contract
+  last_saved = if prefers_saved { company.saved_customer(id)?.last_day() } else { none }
+  cheapest_pattern(with_shared_gaps(company, contract, followers), costs, last_saved)
+    else cheapest_pattern(contract, costs, last_saved)
+}
+
+// Those who have as many visits can share them all, if the days keep their gaps as well.
+fn with_shared_gaps(company: Company, contract: Contract, followers: [CustomerId]) -> Contract {
+  var common = copy contract
+  for follower in followers {
+    invariant common.min_gap >= contract.min_gap and common.max_gap <= contract.max_gap
+
+    theirs = company.customers[follower].contract
+    if theirs.visits != common.visits { continue }
+    common.min_gap = max(common.min_gap, theirs.min_gap)
+    common.max_gap = min(common.max_gap, theirs.max_gap)
+  }
+
+  common
+}
+
+// The driving in a round that has no other stop.
+fn trip_seconds(company: Company, id: CustomerId, driver: DriverId) -> Int {
+  2 * drive_seconds(company.drivers[driver].home, company.customers[id].place, company.speed)
 }
 
 // The party's own drivers, and any who live so near that new rounds might save driving. If one of
