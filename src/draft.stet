@@ -1,15 +1,14 @@
 // A plan that's being worked on. Customers are booked and canceled whole, with all of their visits,
-// and the changes since the last `keep` can be undone. Those who stay put from a saved plan are
-// pinned, and can't be canceled.
+// and the changes since the last `keep` can be undone. Those who are pinned can't be canceled. A
+// draft chooses no drivers or days, but keeps its rounds and its score true to those it's given.
 part proofs/draft
 
 import ./calendar { Day, cycle_days, weekday_of }
 import ./company { Company, CustomerId, Driver, DriverId }
-import ./patterns { DayCosts, Pattern, cheapest_pattern }
 import ./plan { Rounds, Service, is_home_in_time, suits_customer }
 import ./route { Route, Stop, customers_of, driving, visiting }
-import ./score { Continuity, Score, continuity_of }
-import ./timetable { round_seconds }
+import ./score { Score, continuity_of }
+import ./timetable
 import ./travel { Place, Speed, drive_seconds }
 
 pub type Draft {
@@ -82,11 +81,6 @@ pub fn Draft.has_opening(self, id: CustomerId, driver: DriverId, day: Day) -> Bo
   @route(driver, day).best_opening(Stop(id, @company.customers[id])) is not none
 }
 
-pub fn Draft.has_broken_changeover(self, id: CustomerId) -> Bool {
-  service = @services[id] else return false
-  continuity_of(@company, id, service.driver, service.days).changeover_miss > 0
-}
-
 pub fn Draft.is_idle(self, driver: DriverId) -> Bool {
   every day in 0..cycle_days { @route(driver, day).stops.is_empty() }
 }
@@ -111,35 +105,6 @@ pub fn Draft.rounds(self, driver: DriverId) -> Rounds {
 // The stops that could be canceled.
 pub fn Draft.movable_stops(self, driver: DriverId, day: Day) -> List<CustomerId> {
   @route(driver, day).stops.filter(stop => not @is_pinned[stop.customer]).map(stop => stop.customer)
-}
-
-// Books the customer with whichever of these drivers, and on whichever days, add the least driving.
-// That's what brings neighbors together. A saved driver, saved days and the changeover gap come
-// before that. A detour in a round that has stops counts `detour_weight` times as much as the trip
-// for a new round. Returns false if there's no room.
-pub fn Draft.book(edit self, id: CustomerId, drivers: [DriverId], detour_weight: Int = 1) -> Bool {
-  require @services[id] is none
-
-  var best: (DriverId, Pattern)? = none, to_beat = Continuity {}
-  for driver in drivers {
-    pattern = @best_pattern(id, driver, detour_weight) else continue
-    continuity = continuity_of(@company, id, driver, pattern.days)
-    if best is some((_, chosen)) {
-      is_better = if continuity == to_beat {
-        pattern.cost < chosen.cost
-      } else {
-        continuity.is_better_than(to_beat)
-      }
-
-      if not is_better { continue }
-    }
-
-    (best, to_beat) = ((driver, pattern), continuity)
-  }
-
-  (driver, pattern) = best else return false
-  @book_on(id, driver, pattern.days)
-  true
 }
 
 // Puts each visit where it adds the least driving. Each of these days has to have room.
@@ -167,28 +132,6 @@ pub fn Draft.book_at(edit self, id: CustomerId, driver: DriverId, days: [Day], p
 pub fn Draft.pin(edit self, id: CustomerId) {
   @keep()
   @is_pinned[id] = true
-}
-
-fn Draft.best_pattern(edit self, id: CustomerId, driver: DriverId, detour_weight: Int) -> Pattern? {
-  require driver < @company.drivers.size
-  claim if result is some(pattern) { suits_customer(@company, id, driver, pattern.days) }
-
-  customer = @company.customers[id]
-  @work += cycle_days
-  if not customer.accepts(driver) { return none }
-
-  stop = Stop(id, customer)
-  var detours: DayCosts = [none; cycle_days]
-  for day in 0..cycle_days {
-    if not customer.contract.weekdays.has(weekday_of(day)) { continue }
-    route = @routes[route_index(driver, day)]
-    @work += route.stops.size
-    opening = route.best_opening(stop) else continue
-    detours[day] = opening.detour * if route.stops.is_empty() { 1 } else { detour_weight }
-  }
-
-  saved_pattern(@company, id, detours)
-    else cheapest_pattern(customer.contract, detours, @company.saved_customer(id)?.last_day())
 }
 
 // Takes all of the customer's visits out, if they have any.
@@ -279,14 +222,4 @@ fn Draft.set_service(edit self, id: CustomerId, take service: Service?) {
 
   before = replace(edit @services[id], service)
   if not @kept_services.has(id) { @kept_services[id] = before }
-}
-
-// The customer's saved days, if those still keep their contract and are all on offer.
-pub fn saved_pattern(company: Company, id: CustomerId, costs: DayCosts) -> Pattern? {
-  saved = try company.saved_customer(id)
-  if not company.customers[id].contract.allows(saved.days) { return none }
-
-  var cost = 0
-  for day in saved.days { cost += try costs[day] }
-  Pattern { days: saved.days, cost }
 }

@@ -1,5 +1,7 @@
 // Books the customers one at a time, in a few different orders, to give the search a start.
-import ./company { Company, CustomerId }
+import ./booking { book, book_cheapest, detours, fill }
+import ./calendar { cycle_days }
+import ./company { Company, CustomerId, DriverId }
 import ./draft { Draft }
 import ./neighbors { by_area }
 import ./search { Effort }
@@ -8,7 +10,10 @@ import ./search { Effort }
 const large_village_weight = 10
 
 // One way to make a first draft.
-data Approach { order: List<CustomerId>, detour_weight: Int = 1 }
+data Approach {
+  order: List<CustomerId>,
+  book_one: fn(edit Draft, CustomerId, [DriverId]) -> Bool = book,
+}
 
 // No one approach suits every company, so this tries each from each start. Ties go to the earlier.
 pub fn best_first_draft(
@@ -20,7 +25,7 @@ pub fn best_first_draft(
   var drafts = starts.flat_map(start => List.filled(approaches.size, start))
   drafts.parallel_each((at, edit draft) => {
     approach = approaches[at % approaches.size]
-    fill(edit draft, approach.order, approach.detour_weight)
+    fill(edit draft, approach.order, approach.book_one)
   })
 
   var best = 0
@@ -53,21 +58,21 @@ fn approaches_for(company: Company, candidates: [CustomerId], effort: Effort) ->
 
   // That lets a village's first few fill up the last one's rounds, which suits small villages. A
   // large one needs rounds of its own anyway, and the detour to it would be wasted.
-  approaches.push(Approach { order, detour_weight: large_village_weight })
+  approaches.push(Approach { order, book_one: book_favoring_new_rounds })
   approaches
 }
 
-// Tightens the routes and books whoever fits, until nobody else does.
-pub fn fill(edit draft: Draft, candidates: [CustomerId], detour_weight: Int = 1) {
-  drivers = draft.company.driver_ids()
-  loop {
-    draft.tighten_routes()
-    before = draft.score.accepted
-    for id in candidates {
-      if draft.services[id] is none { _ = draft.book(id, drivers, detour_weight) }
+// Like `book`, but a detour in a round that has stops counts for more than the trip for a new
+// round.
+fn book_favoring_new_rounds(edit draft: Draft, id: CustomerId, drivers: [DriverId]) -> Bool {
+  book_cheapest(edit draft, id, drivers, (edit same, driver) => {
+    var costs = detours(edit same, id, driver)
+    for day in 0..cycle_days {
+      if costs[day] is some(detour) and not same.route(driver, day).stops.is_empty() {
+        costs[day] = detour * large_village_weight
+      }
     }
 
-    draft.keep()
-    if draft.score.accepted == before { return }
-  }
+    costs
+  })
 }

@@ -1,9 +1,10 @@
 // Makes a plan for a company.
+import ./booking { book, fill }
 import ./calendar { Day, cycle_days }
 import ./company { Company, CustomerId }
 import ./contract { Contract }
 import ./draft { Draft }
-import ./first_draft { best_first_draft, fill }
+import ./first_draft { best_first_draft }
 import ./handover { handed_over }
 import ./patterns { DayCosts, cheapest_pattern }
 import ./pinning { pinned_draft }
@@ -88,9 +89,9 @@ fn planned(
 // repair moves people, which can open up room for any of the three, so they repeat until none has
 // work.
 fn settle(edit draft: Draft, candidates: [CustomerId]) {
-  fill(edit draft, candidates)
+  fill(edit draft, candidates, book)
   while make_way(edit draft, candidates) or mend_changeovers(edit draft, candidates) {
-    fill(edit draft, candidates)
+    fill(edit draft, candidates, book)
   }
 }
 

@@ -1,20 +1,26 @@
 // Mends what the search can leave wrong when there's a saved plan.
+import ./booking { book }
 import ./company { CustomerId }
 import ./draft { Draft }
-import ./score { Score }
+import ./score { Score, continuity_of }
 
 // Books again each customer whose changeover gap is broken, in case better days have room by now.
 // Returns false if nobody gained by it, and then nothing has changed.
 pub fn mend_changeovers(edit draft: Draft, candidates: [CustomerId]) -> Bool {
   at_first = draft.score.continuity
   for id in candidates {
-    if not draft.has_broken_changeover(id) { continue }
+    if not has_broken_changeover(draft, id) { continue }
     try_rebooking(edit draft, id, may_reorder: false, (before, after) => {
       after.continuity.is_better_than(before.continuity)
     })
   }
 
   draft.score.continuity.is_better_than(at_first)
+}
+
+fn has_broken_changeover(draft: Draft, id: CustomerId) -> Bool {
+  service = draft.services[id] else return false
+  continuity_of(draft.company, id, service.driver, service.days).changeover_miss > 0
 }
 
 // The search finds new orders for a round by canceling its stops, which it can't do to pinned ones.
@@ -41,7 +47,7 @@ fn try_rebooking(
   before = draft.score
   draft.cancel(id)
   if may_reorder { draft.make_room_for(id) }
-  if draft.book(id, draft.company.driver_ids()) and is_gain(before, draft.score) {
+  if book(edit draft, id, draft.company.driver_ids()) and is_gain(before, draft.score) {
     draft.keep()
   } else {
     draft.undo()
@@ -62,7 +68,7 @@ pub fn make_way(edit draft: Draft, candidates: [CustomerId]) -> Bool {
 
   drivers = company.driver_ids()
   for id in declined {
-    if not without_new.book(id, drivers) { continue }
+    if not book(edit without_new, id, drivers) { continue }
     service = without_new.services[id] else panic("they were just booked")
     for day in service.days {
       for other in draft.movable_stops(service.driver, day) {
@@ -70,7 +76,7 @@ pub fn make_way(edit draft: Draft, candidates: [CustomerId]) -> Bool {
       }
     }
 
-    if not draft.book(id, [service.driver]) { panic("those rounds have the same room") }
+    if not book(edit draft, id, [service.driver]) { panic("those rounds have the same room") }
     return true
   }
 

@@ -12,7 +12,7 @@ test "way is made for a returning customer whom only new ones keep out" {
   )
 
   var draft = Draft(business)
-  expect draft.book(1, [0]) and draft.book(2, [1])
+  expect book(edit draft, 1, [0]) and book(edit draft, 2, [1])
   expect make_way(edit draft, [0, 1, 2])
   expect draft.services.map(service => service?.driver) == [some(0), none, some(1)]
   expect not make_way(edit draft, [0, 1, 2])
@@ -28,7 +28,7 @@ test "a changeover gap is mended once better days have room" {
   )
 
   var draft = Draft(business)
-  expect draft.book(1, [0]) and draft.book(0, [0]) and draft.services[0]?.days == [14]
+  expect book(edit draft, 1, [0]) and book(edit draft, 0, [0]) and draft.services[0]?.days == [14]
   expect not mend_changeovers(edit draft, [0, 1])
   draft.cancel(1)
   expect mend_changeovers(edit draft, [0, 1]) and draft.services[0]?.days == [21]

@@ -2,6 +2,7 @@
 // again in another order, and keep the result if it's good enough. At first a slightly worse draft
 // will do, which lets the search out of dead ends, and that allowance shrinks in stages.
 import random
+import ./booking { book }
 import ./calendar { cycle_days }
 import ./company { CustomerId, DriverId }
 import ./draft { Draft }
@@ -111,7 +112,7 @@ fn Search.step(edit self, edit current: Draft, mean_allowance: F64) {
   }
 
   if is_waiting { group.sort_by(id => id != center) }
-  for id in group { _ = current.book(id, drivers) }
+  for id in group { _ = book(edit current, id, drivers) }
 
   allowance = (-mean_allowance * (1.0 - @rng.float()).ln()).to_int() else panic("it's finite")
   if current.score.is_as_good_as(before, allowance) { current.keep() } else { current.undo() }

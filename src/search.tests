@@ -296,7 +296,7 @@ test "a declined neighbor is fitted in with a distant driver who has time for bo
   business = samples.company(customers, drivers)
   empty = Draft(business)
   var current = Draft(business), search = Search(empty, [0, 1])
-  expect current.book(0, [0])
+  expect book(edit current, 0, [0])
 
   search.bring_together(edit current, 0)
   expect current.rounds(301)[4] == [0, 1]
@@ -307,13 +307,13 @@ test "canceling those in the way makes room for all eight visits of a declined c
   customers = List.filled(8, customer(place(1, 0), 1, 50)) + [customer(place(2, 0), 8, 20)]
   business = samples.company(customers, [driver(place(0, 0), [:monday, :thursday], 60)])
   var current = Draft(business)
-  for id in 0..8 { expect current.book(id, [0]) }
-  expect not current.book(8, [0])
+  for id in 0..8 { expect book(edit current, id, [0]) }
+  expect not book(edit current, 8, [0])
 
   empty = Draft(business)
   var search = Search(empty, List.filled_by(9, id => id))
   for id in search.in_the_way(current, [8, 0]) { current.cancel(id) }
-  expect current.book(8, [0])
+  expect book(edit current, 8, [0])
 }
 
 test "way is made with a distant driver, if the neighbors' driver works the wrong days" {
@@ -325,7 +325,9 @@ test "way is made with a distant driver, if the neighbors' driver works the wron
   )
 
   var current = Draft(business)
-  expect current.book(1, [0]) and current.book(2, [1]) and not current.book(0, [0, 1])
+  expect book(edit current, 1, [0])
+    and book(edit current, 2, [1])
+    and not book(edit current, 0, [0, 1])
 
   empty = Draft(business)
   var search = Search(empty, [0, 1, 2])

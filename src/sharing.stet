@@ -1,9 +1,10 @@
 // Moves a party of neighbors into shared rounds.
 import random
+import ./booking { book, saved_pattern }
 import ./calendar { Day, cycle_days, weekday_of }
 import ./company { Company, CustomerId, DriverId }
 import ./contract { Contract }
-import ./draft { Draft, saved_pattern }
+import ./draft { Draft }
 import ./patterns { DayCosts, Pattern, cheapest_pattern }
 import ./route { Stop }
 import ./travel { drive_seconds, squared_distance }
@@ -23,7 +24,7 @@ pub fn try_sharing(
   before = draft.score
   for id in party { draft.cancel(id) }
   if book_ahead_of(edit draft, party[0], party[1..], driver, edit rng) {
-    for id in party[1..] { _ = draft.book(id, drivers) }
+    for id in party[1..] { _ = book(edit draft, id, drivers) }
   }
 
   if before.is_as_good_as(draft.score) { draft.undo() } else { draft.keep() }

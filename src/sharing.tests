@@ -163,7 +163,7 @@ test "a party has everyone in the nearest rounds, and whoever shares their other
 
   business = samples.company(customers, [driver(place(0, 0), Weekday.all)])
   var draft = Draft(business)
-  for id in 0..5 { expect draft.book(id, [0]) }
+  for id in 0..5 { expect book(edit draft, id, [0]) }
 
   expect in_nearest_rounds(draft, 0, 1).sorted() == [0, 1, 2]
   expect in_nearest_rounds(draft, 0, 2).sorted() == [0, 1, 2, 4]
@@ -186,6 +186,6 @@ test "the roomiest driver is near, and has time to spare on an allowed day" {
 
   var draft = Draft(business)
   expect roomiest_driver(draft, 0) == 2
-  expect draft.book(1, [2])
+  expect book(edit draft, 1, [2])
   expect roomiest_driver(draft, 0) == 1
 }
