@@ -13,6 +13,9 @@ pub const long_round_seconds = 4 * 3600
 pub type CustomerId = Size
 pub type DriverId = Size
 
+// One driver's stops on each day of the cycle, in order.
+pub type Rounds = [List<CustomerId>; cycle_days]
+
 pub type VisitMinutes = Int where 1 <= it <= day_minutes
 pub type BreakMinutes = Int where 0 <= it <= 120
 pub type MinuteOfDay = Int where 0 <= it <= day_minutes
@@ -27,6 +30,8 @@ pub data Customer {
 }
 
 pub data Shift { start: MinuteOfDay, end: MinuteOfDay } where start < end
+
+pub fn Shift.seconds(self) -> Size { (@end - @start) * 60 }
 
 // `shifts` begins with Monday, and has none for a day off. A break of 0 minutes is no break.
 pub data Driver { name: Text, home: Place, shifts: [Shift?; 7], break_minutes: BreakMinutes = 0 }
@@ -54,7 +59,7 @@ pub data SavedPlan {
 
   // The returning customers in each round, in saved order. It's by `driver_key`, as it includes the
   // drivers who have gone.
-  rounds: Map<Text, [List<CustomerId>; cycle_days]> = Map(),
+  rounds: Map<Text, Rounds> = Map(),
 }
 
 pub data Company {
@@ -78,7 +83,7 @@ pub fn Driver.shift_on(self, day: Day) -> Shift? { @shifts[day % 7] }
 // The most that a round's drives and visits can take in these hours. A long round has to leave time
 // for the break, but one that isn't long needs none.
 pub fn Driver.max_work_seconds(self, shift: Shift) -> Size {
-  seconds = (shift.end - shift.start) * 60
+  seconds = shift.seconds()
   max(seconds - @break_minutes * 60, min(seconds, long_round_seconds))
 }
 

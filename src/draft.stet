@@ -4,8 +4,8 @@
 part proofs/draft
 
 import ./calendar { Day, cycle_days, weekday_of }
-import ./company { Company, CustomerId, Driver, DriverId }
-import ./plan { Rounds, Service, is_home_in_time, suits_customer }
+import ./company { Company, CustomerId, Driver, DriverId, Rounds }
+import ./plan { Service, is_home_in_time, suits_customer }
 import ./route { Route, Stop, customers_of, driving, visiting }
 import ./score { Score, continuity_of }
 import ./timetable

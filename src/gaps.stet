@@ -2,7 +2,7 @@
 // other customer can loosen them.
 import ./calendar { Day, Weekday, cycle_days }
 import ./contract { Contract, Gap, Visits, can_be_kept, default_gaps }
-import ./patterns { cheapest_pattern }
+import ./patterns { has_pattern }
 
 // What a customer's row asks for. A gap is none if it's left blank.
 pub data Request { visits: Visits, weekdays: List<Weekday>, min_gap: Gap?, max_gap: Gap? }
@@ -71,10 +71,4 @@ fn Request.filled_with(self, least: Gap, greatest: Gap) -> Contract {
     min_gap: @min_gap else least,
     max_gap: @max_gap else greatest,
   }
-}
-
-fn has_pattern(contract: Contract) -> Bool {
-  claim result == can_be_kept(contract)
-
-  cheapest_pattern(contract, [some(0); cycle_days]) is not none
 }

@@ -2,7 +2,7 @@
 part proofs/patterns
 
 import ./calendar { Day, cycle_days, falls_on, weekday_of }
-import ./contract { Contract, repeats_after }
+import ./contract { Contract, can_be_kept, repeats_after }
 
 // What a visit would cost on each day of the cycle, or none if there can't be one.
 pub type DayCosts = [Int?; cycle_days]
@@ -74,6 +74,13 @@ pub fn cheapest_pattern(contract: Contract, costs: DayCosts, last_saved: Day? = 
   days = chosen.over_cycle(contract)
   proof repeated_chain_is_pattern(contract, costs, repeated, chosen, days)
   Pattern { days, cost: chosen.cost }
+}
+
+// Whether any days at all keep the contract.
+pub fn has_pattern(contract: Contract) -> Bool {
+  claim result == can_be_kept(contract)
+
+  cheapest_pattern(contract, [some(0); cycle_days]) is not none
 }
 
 // The chain's days, and the same days in each later period.

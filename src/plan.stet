@@ -1,19 +1,17 @@
 // A finished plan. The only way to get one is through the check here, so whatever the search does,
 // a plan that's printed keeps the rules.
 import ./calendar { Day, cycle_days }
-import ./company { Company, CustomerId, Driver, DriverId }
+import ./company { Company, CustomerId, Driver, DriverId, Rounds }
 import ./patterns { DayCosts, cheapest_pattern }
-import ./refusal {
-  Refusal, find_refusal, fits_in, fits_without_new, would_fit, would_fit_in, would_fit_without_new,
+import ./refusal { Refusal, find_refusal }
+import ./room {
+  fits_in_round, fits_without_new, would_fit, would_fit_in_round, would_fit_without_new,
 }
 import ./timetable { are_customers, seconds_away, timetable }
 
 pub data Service { driver: DriverId, days: List<Day> }
 
 pub type Outcome = accepted(Service) | declined(Refusal)
-
-// One driver's stops on each day of the cycle, in order.
-pub type Rounds = [List<CustomerId>; cycle_days]
 
 pub type Plan {
   pub readonly company: Company,
@@ -119,7 +117,7 @@ spec fn has_nearest_changeover(
   last_saved = saved.days[saved.days.size - 1]
   every days: List<Day> {
     if contract.is_kept_by(days) and every day in days {
-      service.days.has(day) or would_fit_in(company, person, day, of_driver[day], id)
+      service.days.has(day) or would_fit_in_round(company, person, day, of_driver[day], id)
     } {
       contract.days_outside(last_saved, first) <= contract.days_outside(last_saved, days[0])
     }
@@ -276,12 +274,15 @@ fn has_nearer_days(company: Company, rounds: [Rounds], id: CustomerId, service: 
   var costs: DayCosts = [none; cycle_days]
   for day in 0..cycle_days {
     invariant every other in 0..day {
-      if service.days.has(other) or would_fit_in(company, person, other, of_driver[other], id) {
+      if service.days.has(other)
+          or would_fit_in_round(company, person, other, of_driver[other], id) {
         costs[other] is not none
       }
     }
 
-    if service.days.has(day) or fits_in(company, person, day, of_driver[day], id) { costs[day] = 0 }
+    if service.days.has(day) or fits_in_round(company, person, day, of_driver[day], id) {
+      costs[day] = 0
+    }
   }
 
   nearest = cheapest_pattern(contract, costs, last_saved) else return false
@@ -356,5 +357,5 @@ fn fits_shift(company: Company, person: Driver, day: Day, stops: [CustomerId]) -
 
   if stops.is_empty() { return true }
   shift = person.shift_on(day) else return false
-  timetable(company, person, stops).back_home <= (shift.end - shift.start) * 60
+  timetable(company, person, stops).back_home <= shift.seconds()
 }

@@ -1,14 +1,14 @@
 // Makes a plan for a company.
 import ./booking { book, fill }
 import ./calendar { Day, cycle_days }
-import ./company { Company, CustomerId }
+import ./company { Company, CustomerId, Rounds }
 import ./contract { Contract }
 import ./draft { Draft }
 import ./first_draft { best_first_draft }
 import ./handover { handed_over }
 import ./patterns { DayCosts, cheapest_pattern }
 import ./pinning { pinned_draft }
-import ./plan { Outcome, Plan, Rounds }
+import ./plan { Outcome, Plan }
 import ./refusal { Refusal, find_refusal }
 import ./repairs { make_way, mend_changeovers, squeeze_in }
 import ./search { Effort, improve }

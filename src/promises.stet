@@ -2,7 +2,7 @@
 import ./calendar { Day }
 import ./company { CustomerId, DriverId }
 import ./plan { Plan }
-import ./refusal { an_idle_driver_has_room, suits_alone }
+import ./room { an_idle_driver_has_room, suits_alone }
 
 // How often this driver stops at the customer, over the cycle's first days.
 spec fn stops_by(plan: Plan, driver: Int, customer: CustomerId, day_count: Int) -> Int {

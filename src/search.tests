@@ -1,8 +1,7 @@
 import ./best_plan { best_possible_score, fits_in_day, with_booking }
 import ./calendar { Day, Weekday, weekday_of }
-import ./company { Company, Customer, Driver, Shift }
+import ./company { Company, Customer, Driver, Rounds, Shift }
 import ./contract { Visits }
-import ./plan { Rounds }
 import ./planner { make_plan }
 import ./samples { customer, driver, place }
 import ./score { Score }

@@ -1,8 +1,7 @@
 import ./calendar { Weekday, cycle_days, weekday_of }
-import ./company { Company, Customer, Driver, Shift }
+import ./company { Company, Customer, Driver, Rounds, Shift }
 import ./contract { Visits }
 import ./patterns { DayCosts, cheapest_pattern }
-import ./plan { Rounds }
 import ./planner { make_plan }
 import ./samples { customer, driver, place }
 import ./timetable { work_seconds }
