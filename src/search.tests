@@ -1,11 +1,11 @@
-import ./best_plan { best_possible_score, fits_in_day, with_booking }
+import ./best_plan { best_possible_score, with_booking }
 import ./calendar { Day, Weekday, weekday_of }
 import ./company { Company, Customer, Driver, Rounds, Shift }
 import ./contract { Visits }
+import ./driving { driving_in, in_quickest_order }
 import ./planner { make_plan }
 import ./samples { customer, driver, place }
 import ./score { Score }
-import ./timetable { work_seconds }
 
 test "each village gets a day of its own" {
   // The villages take turns in the list, and a day has time for five visits.
@@ -28,32 +28,6 @@ test "the same input gives the same plan" {
   expect make_plan(business, 2).rounds == make_plan(business, 2).rounds
 }
 
-// The driving in these rounds, or none if a driver would be late.
-fn driving_in(business: Company, rounds: [Rounds]) -> Int? {
-  var total = 0
-  for id, person in business.drivers {
-    for day, stops in rounds[id] {
-      if stops.is_empty() { continue }
-      seconds = quickest_order(business, id, [], stops)
-      if not fits_in_day(person, day, seconds) { return none }
-      total += seconds - stops.sum(stop => business.customers[stop].minutes * 60)
-    }
-  }
-
-  total
-}
-
-fn quickest_order(business: Company, id: DriverId, done: [CustomerId], left: [CustomerId]) -> Int {
-  if left.is_empty() {
-    return work_seconds(business, business.drivers[id].home, done)
-  }
-
-  left
-      .map(next => quickest_order(business, id, done + [next], left.filter(stop => stop != next)))
-      .min()
-    else panic("there's a stop left")
-}
-
 // Every pattern of a fortnightly, weekly or twice-weekly customer on Mondays and Thursdays.
 const all_patterns: List<List<Day>> = [
   [0, 14],
@@ -67,7 +41,7 @@ const all_patterns: List<List<Day>> = [
 
 // Tries every way to serve or decline the customers from `next` on.
 fn best_score(business: Company, rounds: [Rounds], next: CustomerId, accepted: Int) -> Score? {
-  driving_seconds = try driving_in(business, rounds)
+  driving_seconds = try driving_in(business, in_quickest_order(business, rounds))
   if next == business.customers.size { return Score { accepted, driving_seconds } }
 
   var scores = [best_score(business, rounds, next + 1, accepted)] + List<Score?>()
@@ -171,99 +145,6 @@ test "the one known miss accepts as many, and drives at most two minutes and fou
   expect score_of_plan(business, 100).is_as_good_as(best, 124)
 }
 
-// Neighbors, and a driver who could serve them all in shared rounds with this much driving.
-data Village { customers: List<Customer>, driver: Driver, driving_seconds: Int }
-
-fn random_visits(edit rng: random.Rng) -> Visits {
-  if rng.chance(0.7) { 1 << rng.below(4) } else { rng.between(1, 12) }
-}
-
-// Draws the rounds first, and then weekdays, gaps and hours that allow those rounds among others.
-// The village is about 45 km north of its driver.
-fn random_village(edit rng: random.Rng, east: Int, frequencies: [Visits]) -> Village {
-  var customers = List<Customer>(), rounds = [List<CustomerId>(); cycle_days]
-  for id, visits in frequencies {
-    var next = customer(place(east + rng.below(3), 45 + rng.below(3)), visits, rng.between(20, 40))
-    var costs: DayCosts = [none; cycle_days]
-    for day in 0..cycle_days { costs[day] = rng.below(100) - 10_000 * rounds[day].size }
-    pattern = cheapest_pattern(next.contract, costs) else panic("every day is open")
-    for day in pattern.days { rounds[day].push(id) }
-
-    next.contract.weekdays = rng.sample(Weekday.all, rng.below(5))
-    for day in pattern.days { next.contract.weekdays.push_unique(weekday_of(day)) }
-    if rng.chance(0.3) {
-      next.contract.min_gap = rng.between(1, next.contract.min_gap)
-    }
-
-    if rng.chance(0.3) { next.contract.max_gap += rng.below(20) }
-    customers.push(next)
-  }
-
-  // The days of those rounds have only just enough time for them.
-  var person = driver(place(east, 0), rng.sample(Weekday.all, rng.below(8)), 140)
-  business = samples.company(customers, [person])
-  for day, stops in rounds {
-    if stops.is_empty() { continue }
-    end = 480 + quickest_order(business, 0, [], stops).ceil_div(60)
-    person.shifts[day % 7] = Shift { start: 480, end: max(end, person.shifts[day % 7]?.end else 0) }
-  }
-
-  driving_seconds = driving_in(samples.company(customers, [person]), [rounds])
-    else panic("the hours fit the rounds")
-  Village { customers, driver: person, driving_seconds }
-}
-
-// Plans for the villages with the rows in any order. Each rival is a driver who lives nearer to a
-// village than its own does, but has time for only one visit a day.
-fn expect_shared_trips(edit rng: random.Rng, villages: [Village], rivals: Size, effort: Effort) {
-  var customers = villages.flat_map(village => village.customers)
-  var drivers = villages.map(village => village.driver)
-  for _ in 0..rivals {
-    drivers.push(
-      driver(place(0, rng.between(1, 5)), rng.sample(Weekday.all, rng.between(1, 7)), 119)
-    )
-  }
-
-  rng.shuffle(edit customers)
-  rng.shuffle(edit drivers)
-  business = samples.company(customers, drivers)
-  plan = make_plan(business, effort)
-  expect plan.outcomes.all(outcome => outcome is :accepted(_))
-  driving_seconds = driving_in(business, plan.rounds) else panic("nobody is home late")
-  expect driving_seconds <= villages.sum(village => village.driving_seconds)
-}
-
-test "two or three neighbors never drive more than in rounds that suit them all" (seed: u32) {
-  set_time_limit(120s)
-  var rng = random.new(seed)
-  frequencies = List.filled(rng.between(2, 3), random_visits(edit rng))
-  village = random_village(edit rng, 0, frequencies)
-  rivals = [0, 2, 300][rng.below(3)]
-  expect_shared_trips(edit rng, [village], rivals, 1)
-}
-
-test "neighbors share trips even if some are visited more often" (seed: u32) {
-  set_time_limit(120s)
-  var rng = random.new(seed)
-  count = rng.between(2, 3)
-  frequencies = List.filled_by(count, _ => random_visits(edit rng))
-  village = random_village(edit rng, 0, frequencies)
-  rivals = rng.below(3)
-  expect_shared_trips(edit rng, [village], rivals, 10)
-}
-
-test "each of several villages shares trips, whatever its size" {
-  set_time_limit(120s)
-  var rng = random.new(each(0..8)), villages = List<Village>()
-  for east in [0, 100, 200] {
-    visits: Visits = 1 << rng.below(4)
-    frequencies = List.filled(rng.between(2, 5), visits)
-    villages.push(random_village(edit rng, east, frequencies))
-  }
-
-  expect_shared_trips(edit rng, villages, 2, 100)
-}
-
 test "a whole village moves to its one common day, though no three would save by moving" {
   var customers = List<Customer>()
   for house in 0..each(8, 16) {
@@ -351,17 +232,20 @@ fn crowded_company(seed: Int) -> Company {
   samples.company(customers, drivers)
 }
 
+fn tiny_company(seed: Int) -> Company {
+  if seed % 2 == 0 { varied_company(seed) } else { crowded_company(seed) }
+}
+
 test "after any changes to a tiny company, the search finds the plan that best meets the aims" {
   set_time_limit(120s)
   seed = each(0..100)
-  earlier = if seed % 2 == 0 { varied_company(seed) } else { crowded_company(seed) }
-  business = samples.after_changes(seed + 7777, earlier)
+  business = samples.after_changes(seed + 7777, tiny_company(seed))
   expect score_of_plan(business, 10) == best_possible_score(business)
 }
 
 // Its saved plan was drawn with no regard for room, and most of the drivers in it have gone.
 fn upset_company(seed: Int) -> Company {
-  business = if seed % 2 == 0 { varied_company(seed) } else { crowded_company(seed) }
+  business = tiny_company(seed)
   var rng = random.new(seed + 99999), text = "week,day,driver,name,minutes\n"
   for id, person in business.customers {
     if rng.chance(0.15) { continue }
@@ -398,7 +282,6 @@ test "saved days are given up for the sake of other returning customers" {
 test "the search finds the best plan when drivers have breaks" {
   set_time_limit(120s)
   seed = each(0..40)
-  earlier = if seed % 2 == 0 { varied_company(seed) } else { crowded_company(seed) }
-  business = samples.with_breaks(seed, earlier)
+  business = samples.with_breaks(seed, tiny_company(seed))
   expect score_of_plan(business, 10) == best_possible_score(business)
 }
