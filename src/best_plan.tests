@@ -55,12 +55,12 @@ pub fn who_stays_put(company: Company) -> List<CustomerId> {
   for is_longer in [false, true] {
     for id, customer in company.customers {
       saved = plan.returning.get(id) else continue
-      driver = saved.driver else continue
+      driver = saved.driver.id else continue
       if (customer.minutes > saved.minutes) != is_longer { continue }
       if customer.required_driver is some(required) and required != driver { continue }
       if not patterns_from(customer.contract, []).has(saved.days.map(day => Int(day))) { continue }
       fits = saved.days.all(day => {
-        rounds = plan.rounds.get(saved.driver_key) else panic("they have this customer")
+        rounds = plan.rounds.get(saved.driver.key) else panic("they have this customer")
         fits_in_order(
           company,
           driver,
@@ -137,7 +137,7 @@ pub fn with_booking(
   score.accepted += 1
   saved = company.saved_customer(id) else return score
   score.continuity.returning_accepted += 1
-  if saved.driver == driver { score.continuity.same_driver += 1 }
+  if saved.driver.id == driver { score.continuity.same_driver += 1 }
   if saved.days.map(day => Int(day)) == days { score.continuity.same_days += 1 }
 
   limits = company.customers[id].contract

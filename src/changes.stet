@@ -20,7 +20,7 @@ spec fn is_served(plan: Plan, id: CustomerId) -> Bool {
 spec fn comes_as_saved(plan: Plan, id: CustomerId, saved: SavedCustomer) -> Bool {
   every driver in 0..plan.rounds.size {
     every day in 0..28 {
-      plan.rounds[driver][day].has(id) == (saved.driver == driver and saved.days.has(day))
+      plan.rounds[driver][day].has(id) == (saved.driver.id == driver and saved.days.has(day))
     }
   }
 }

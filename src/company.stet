@@ -38,13 +38,18 @@ pub data Driver { name: Text, home: Place, shifts: [Shift?; 7], break_minutes: B
 
 pub type SavedDays = List<Day> where it.size > 0 and every at in 1..it.size { it[at - 1] < it[at] }
 
+// A driver as a saved plan names them.
+pub data SavedDriver {
+  name: Text,
+  key: Text,      // This is the same however the name is capitalized.
+  id: DriverId?,  // This is none if the driver has gone.
+}
+
 // What a saved plan says of one customer.
 pub data SavedCustomer {
   name: Text,
   address: Text,
-  driver_name: Text,
-  driver_key: Text,   // This is the same however the name is capitalized.
-  driver: DriverId?,  // This is none if the driver has gone.
+  driver: SavedDriver,
   days: SavedDays,
   dates: List<time.Date>,  // Those that aren't blank.
   minutes: VisitMinutes,
@@ -57,8 +62,8 @@ pub data SavedPlan {
   returning: Map<CustomerId, SavedCustomer> = Map(),
   gone: List<SavedCustomer> = [],  // In saved order.
 
-  // The returning customers in each round, in saved order. It's by `driver_key`, as it includes the
-  // drivers who have gone.
+  // The returning customers in each round, in saved order. It's by the driver's key, as it includes
+  // the drivers who have gone.
   rounds: Map<Text, Rounds> = Map(),
 }
 

@@ -41,8 +41,8 @@ pub fn handed_over(pinned: Draft) -> Draft? {
 fn vacancies_in(company: Company) -> List<Vacancy> {
   var by_driver = Map<Text, List<CustomerId>>()
   for id in 0..company.customers.size {
-    if company.saved_customer(id) is some(saved) and saved.driver is none {
-      by_driver.get_or_insert(saved.driver_key, []).push(id)
+    if company.saved_customer(id) is some(saved) and saved.driver.id is none {
+      by_driver.get_or_insert(saved.driver.key, []).push(id)
     }
   }
 

@@ -22,7 +22,7 @@ pub fn pinned_draft(company: Company) -> Draft {
 // Gives a returning customer their saved driver and days for good, if those suit them and fit
 // beside the others who are pinned, with the stops in saved order. Nobody else may be booked yet.
 fn try_pinning(edit draft: Draft, id: CustomerId) {
-  driver = draft.company.saved_customer(id)?.driver else return
+  driver = draft.company.saved_customer(id)?.driver.id else return
   if book_as_saved(edit draft, id, driver) { draft.pin(id) }
 }
 
@@ -37,7 +37,7 @@ pub fn book_as_saved(edit draft: Draft, id: CustomerId, driver: DriverId) -> Boo
   if not customer.accepts(driver) or not customer.contract.allows(saved.days) { return false }
 
   stop = Stop(id, customer)
-  positions = saved.days.map(day => saved_position(draft, id, saved.driver_key, day))
+  positions = saved.days.map(day => saved_position(draft, id, saved.driver.key, day))
   for at, day in saved.days {
     if not draft.route(driver, day).fits_at(positions[at], stop) { return false }
   }

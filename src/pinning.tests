@@ -51,7 +51,7 @@ test "just those whom the rule names are pinned, and they keep their driver and 
   for id in staying {
     saved = business.saved_customer(id) else panic("they're returning")
     expect plan.outcomes[id] is :accepted(service)
-      and saved.driver == service.driver
+      and saved.driver.id == service.driver
       and saved.days == service.days
   }
 }

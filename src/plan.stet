@@ -95,10 +95,10 @@ pub spec fn suits_customer(company: Company, id: Int, driver: DriverId, days: [D
 // The saved rounds are timed as things are now, without the customers who have gone.
 spec fn is_undisturbed(company: Company, id: CustomerId) -> Bool {
   saved = company.saved_customer(id) else return false
-  driver = saved.driver else return false
+  driver = saved.driver.id else return false
   person = company.drivers.get(driver) else return false
   suits_customer(company, id, driver, saved.days) and every day in saved.days {
-    is_home_in_time(company, person, day, company.saved_round(saved.driver_key, day))
+    is_home_in_time(company, person, day, company.saved_round(saved.driver.key, day))
   }
 }
 
@@ -127,7 +127,7 @@ spec fn has_nearest_changeover(
 pub fn Outcome.is_as_saved(self, company: Company, id: CustomerId) -> Bool {
   self is :accepted(service)
     and company.saved_customer(id) is some(saved)
-    and saved.driver == service.driver
+    and saved.driver.id == service.driver
     and saved.days == service.days
 }
 
@@ -233,12 +233,12 @@ fn could_stay(company: Company, id: CustomerId) -> Bool {
   claim result == is_undisturbed(company, id)
 
   saved = company.saved_customer(id) else return false
-  driver = saved.driver else return false
+  driver = saved.driver.id else return false
   (customer, person) = (company.customers[id], company.drivers[driver])
   if not customer.accepts(driver) or not customer.contract.allows(saved.days) { return false }
 
   for day in saved.days {
-    if not fits_shift(company, person, day, company.saved_round(saved.driver_key, day)) {
+    if not fits_shift(company, person, day, company.saved_round(saved.driver.key, day)) {
       return false
     }
   }

@@ -103,7 +103,7 @@ fn warning(changeover: Changeover) -> Text {
 }
 
 fn what_it_was(saved: SavedCustomer) -> Text {
-  "It was {saved.driver_name}, {in_words(RegularDays(saved.days))}."
+  "It was {saved.driver.name}, {in_words(RegularDays(saved.days))}."
 }
 
 fn explanation(company: Company, customer: Customer, refusal: Refusal) -> Text {

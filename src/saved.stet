@@ -4,12 +4,24 @@ import time
 import unicode
 import ./calendar { Day, StartDate, cycle_days, date_of, week_of, weekday_of }
 import ./cells { parse_weekday }
-import ./company { Company, CustomerId, DriverId, SavedCustomer, SavedPlan }
+import ./company {
+  Company, CustomerId, DriverId, SavedCustomer, SavedDriver, SavedPlan, VisitMinutes,
+}
 import ./input { customer_key, ids_by_name, read_minutes, read_name }
 import ./plan { Plan }
 import ./sheet { Row, read_rows }
 
 type Week = Int where 1 <= it <= 4
+
+// One row of the file.
+data SavedVisit {
+  day: Day,
+  date: time.Date?,
+  driver: SavedDriver,
+  name: Text,
+  address: Text,
+  minutes: VisitMinutes,
+}
 
 // The rows are in the order of the printed rounds.
 pub fn saved_text(plan: Plan, start: StartDate?) -> Text uses nothing {
@@ -46,17 +58,17 @@ pub fn read_saved(text: Str, company: Company, start: StartDate?) -> SavedPlan {
 
   var saved = SavedPlan {}, customers = Map<(Text, Text), SavedCustomer>()
   for row in read_rows(text, ["week", "day", "driver", "name", "minutes"], ["date", "address"]) {
-    (day, date) = read_day(row, start)
-    visit = read_visit(row, day, date, driver_ids)
+    visit = read_visit(row, start, driver_ids)
     key = customer_key(visit.name, visit.address)
     if customer_ids.get(key) is some(id) {
-      saved.rounds.get_or_insert(visit.driver_key, [List<CustomerId>(); cycle_days])[day].push(id)
+      saved.rounds.get_or_insert(visit.driver.key, [List<CustomerId>(); cycle_days])[visit.day]
+        .push(id)
     }
 
     if edit customers.get(key) is some(earlier) {
       add_visit(edit earlier, visit, row)
     } else {
-      customers[key] = visit
+      customers[key] = first_seen_in(visit)
     }
   }
 
@@ -69,6 +81,18 @@ pub fn read_saved(text: Str, company: Company, start: StartDate?) -> SavedPlan {
   }
 
   saved
+}
+
+fn read_visit(row: Row, start: StartDate?, driver_ids: Map<Text, DriverId>) -> SavedVisit {
+  (day, date) = read_day(row, start)
+  SavedVisit {
+    day,
+    date,
+    driver: read_driver(row, driver_ids),
+    name: read_name(row),
+    address: row.text("address") else "",
+    minutes: read_minutes(row),
+  }
 }
 
 // A start that's out of step with the saved dates would move visits that seem to be kept.
@@ -89,38 +113,30 @@ fn read_day(row: Row, start: StartDate?) -> (Day, time.Date?) {
   (day, date)
 }
 
-// The customer, as far as this one row tells.
-fn read_visit(
-  row: Row,
-  day: Day,
-  date: time.Date?,
-  driver_ids: Map<Text, DriverId>,
-) -> SavedCustomer {
-  driver_name = row.text("driver") else fail row.mistake("driver is blank")
-  driver_key = unicode.name_key(driver_name)
-  SavedCustomer {
-    name: read_name(row),
-    address: row.text("address") else "",
-    driver_name,
-    driver_key,
-    driver: driver_ids.get(driver_key),
-    days: [day],
-    dates: if date is some(given) { [given] } else { [] },
-    minutes: read_minutes(row),
-  }
+fn read_driver(row: Row, driver_ids: Map<Text, DriverId>) -> SavedDriver {
+  name = row.text("driver") else fail row.mistake("driver is blank")
+  key = unicode.name_key(name)
+  SavedDriver { name, id: driver_ids.get(key), key }
 }
 
-fn add_visit(edit earlier: SavedCustomer, visit: SavedCustomer, row: Row) {
-  day = visit.days[0]
+// The customer, from the first of their rows.
+fn first_seen_in(take visit: SavedVisit) -> SavedCustomer {
+  SavedVisit { day, date, driver, name, address, minutes } = take visit
+  dates: List<time.Date> = if date is some(given) { [given] } else { [] }
+  SavedCustomer { name, address, driver, days: [day], dates, minutes }
+}
+
+fn add_visit(edit earlier: SavedCustomer, visit: SavedVisit, row: Row) {
+  day = visit.day
   if earlier.days.has(day) {
     fail row.mistake(
       "{visit.name} is listed twice on {weekday_of(day).long} of week {week_of(day)}"
     )
   }
 
-  if visit.driver_key != earlier.driver_key {
+  if visit.driver.key != earlier.driver.key {
     fail row.mistake(
-      "{visit.name}'s driver is {visit.driver_name} here, but {earlier.driver_name} above"
+      "{visit.name}'s driver is {visit.driver.name} here, but {earlier.driver.name} above"
     )
   }
 
@@ -130,5 +146,5 @@ fn add_visit(edit earlier: SavedCustomer, visit: SavedCustomer, row: Row) {
 
   // allow(slow-guard): there are at most 28 days.
   earlier.days = (earlier.days + [day]).sorted()
-  earlier.dates += visit.dates
+  if visit.date is some(date) { earlier.dates.push(date) }
 }

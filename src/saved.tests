@@ -23,7 +23,7 @@ test "customers are matched by name and address, in either case, and rows may be
   )
   expect saved.returning.keys() == [1, 2] and saved.gone.is_empty()
   expect saved.returning.get(1) is some(cafe)
-    and cafe.driver == 1
+    and cafe.driver.id == 1
     and cafe.days == [4, 18]
     and cafe.minutes == 20
   expect saved.rounds.get("bilal") is some(rounds) and rounds[4] == [2, 1] and rounds[18] == [1]
@@ -33,7 +33,7 @@ test "a customer or a driver who has gone is no mistake" {
   saved =
     read_visits("1,Mon,,Ann,Inn,,5\n1,Mon,,Ann,Café,,5\n1,Mon,,Cy,School,,5\n3,Mon,,Ann,Inn,,5\n")
   expect saved.gone.map(gone => gone.name) == ["Inn", "Café"] and saved.rounds.keys() == ["cy"]
-  expect saved.returning.get(2) is some(school) and school.driver is none
+  expect saved.returning.get(2) is some(school) and school.driver.id is none
 }
 
 test "a saved plan may have no rows, dates or addresses, and may have direction marks" {
@@ -80,7 +80,7 @@ test "a saved plan reads back as the same rounds" (seed: u32) {
   start: StartDate = time.Date.of(2028, 2, 14) else panic("it's a date")
   saved = read_saved(saved_text(plan, start), business, start)
   for id, outcome in plan.outcomes {
-    expect saved.returning.get(id).map(was => (was.driver, copy was.days))
+    expect saved.returning.get(id).map(was => (was.driver.id, copy was.days))
       == if outcome is :accepted(service) { (some(service.driver), service.days) } else { none }
   }
 

@@ -40,7 +40,7 @@ pub fn continuity_of(
   saved = company.saved_customer(id) else return Continuity {}
   Continuity {
     returning_accepted: 1,
-    same_driver: Int(saved.driver == driver),
+    same_driver: Int(saved.driver.id == driver),
     same_days: Int(saved.days == days),
     changeover_miss: company.customers[id].contract.changeover_miss(saved.last_day(), days[0]),
   }

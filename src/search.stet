@@ -270,7 +270,7 @@ fn Search.drivers_for(edit self, current: Draft, group: [CustomerId]) -> List<Dr
   for id in group {
     own = current.services[id]?.driver else current.company.customers[id].required_driver
     if own is some(driver) { drivers.push_unique(driver) }
-    if current.company.saved_customer(id)?.driver is some(driver) { drivers.push_unique(driver) }
+    if current.company.saved_customer(id)?.driver.id is some(driver) { drivers.push_unique(driver) }
 
     nearby = @area_around(id)
     if current.services[nearby[@rng.below(nearby.size)]] is some(service) {
