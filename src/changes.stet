@@ -1,6 +1,7 @@
 // What has changed for each customer since the saved plan, before it's put in words.
-import ./calendar { Day, StartDate, cycle_days }
+import ./calendar { Day, StartDate }
 import ./company { CustomerId, SavedCustomer }
+import ./contract { changeover_gap }
 import ./notice { is_visited_on }
 import ./plan { Plan }
 
@@ -98,9 +99,12 @@ pub fn change_for(plan: Plan, id: CustomerId, start: StartDate?) -> Change? {
     return :moved(was, :unknown)
   }
 
-  limits = plan.company.customers[id].contract
-  gap = service.days[0] + cycle_days - was.last_day()
-  :moved(was, if limits.min_gap <= gap <= limits.max_gap { :within_limits } else { :broken(gap) })
+  (last_saved, first_new) = (was.last_day(), service.days[0])
+  miss = plan.company.customers[id].contract.changeover_miss(last_saved, first_new)
+  :moved(
+    was,
+    if miss == 0 { :within_limits } else { :broken(changeover_gap(last_saved, first_new)) },
+  )
 }
 
 proof fn rounds_follow_outcome(plan: Plan, id: CustomerId) {

@@ -51,10 +51,15 @@ pub spec fn Contract.days_outside(self, last_saved: Int, first_new: Int) -> Int 
   if gap < @min_gap { @min_gap - gap } else if gap > @max_gap { gap - @max_gap } else { 0 }
 }
 
+// The days from a saved plan's last visit to the first of the plan that follows it.
+pub fn changeover_gap(last_saved: Day, first_new: Day) -> Int {
+  first_new + cycle_days - last_saved
+}
+
 pub fn Contract.changeover_miss(self, last_saved: Day, first_new: Day) -> Int {
   claim result == @days_outside(last_saved, first_new)
 
-  gap = first_new + cycle_days - last_saved
+  gap = changeover_gap(last_saved, first_new)
   if gap < @min_gap { @min_gap - gap } else { max(gap - @max_gap, 0) }
 }
 
