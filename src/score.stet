@@ -26,8 +26,9 @@ pub fn Score.is_as_good_as(self, other: Score, allowance: Int = 0) -> Bool {
 }
 
 pub fn Continuity.is_better_than(self, other: Continuity) -> Bool {
-  (@returning_accepted, @same_driver, @same_days, -@changeover_miss)
-    > (other.returning_accepted, other.same_driver, other.same_days, -other.changeover_miss)
+  ours = (@returning_accepted, @same_driver, @same_days)
+  theirs = (other.returning_accepted, other.same_driver, other.same_days)
+  if ours != theirs { ours > theirs } else { @changeover_miss < other.changeover_miss }
 }
 
 // What one customer's booking counts for.

@@ -110,6 +110,8 @@ fn leading_pattern(
   costs: DayCosts,
   prefers_saved: Bool,
 ) -> Pattern? {
+  claim if result is some(pattern) { company.customers[id].contract.is_kept_by(pattern.days) }
+
   if prefers_saved and saved_pattern(company, id, costs) is some(pattern) { return pattern }
 
   contract = company.customers[id].contract
