@@ -7,6 +7,14 @@ import ./plan { suits_customer }
 import ./route { Stop }
 import ./score { Continuity, continuity_of }
 
+// What a booking may choose from, and how it prices a day.
+pub data Booker {
+  drivers: [DriverId],
+
+  // How many times a detour in a round that has stops counts, against the trip for a new round.
+  detour_weight: Int = 1,
+}
+
 // The best days that one driver has for a customer.
 data Offer { driver: DriverId, pattern: Pattern, continuity: Continuity }
 
@@ -18,24 +26,19 @@ fn Offer.is_better_than(self, other: Offer) -> Bool {
 // Books the customer with whichever of these drivers, and on whichever days, add the least driving.
 // That's what brings neighbors together. Returns false if there's no room.
 pub fn book(edit draft: Draft, id: CustomerId, drivers: [DriverId]) -> Bool {
-  book_cheapest(edit draft, id, drivers, (edit same, driver) => detours(edit same, id, driver))
+  Booker { drivers }.book(edit draft, id)
 }
 
-// The same, by any costs of a driver's days, so long as each day that has one has room. A saved
-// driver, saved days and the changeover gap come before the cost. Ties go to the earlier driver.
-pub fn book_cheapest(
-  edit draft: Draft,
-  id: CustomerId,
-  drivers: [DriverId],
-  costs_with: fn(edit Draft, DriverId) -> DayCosts,
-) -> Bool {
+// A saved driver, saved days and the changeover gap come before the cost. Ties go to the earlier
+// driver.
+pub fn Booker.book(self, edit draft: Draft, id: CustomerId) -> Bool {
   require draft.services[id] is none
 
   var best: Offer? = none
-  for driver in drivers {
+  for driver in @drivers {
     draft.add_work(cycle_days)
     if not draft.company.customers[id].accepts(driver) { continue }
-    costs = costs_with(edit draft, driver)
+    costs = @day_costs(edit draft, id, driver)
     offer = best_offer(draft.company, id, driver, costs) else continue
     if best is some(chosen) and not offer.is_better_than(chosen) { continue }
     best = offer
@@ -46,8 +49,22 @@ pub fn book_cheapest(
   true
 }
 
-// The driving that the customer would add to this driver's round, on each allowed day with room.
-pub fn detours(edit draft: Draft, id: CustomerId, driver: DriverId) -> DayCosts {
+// Tightens the routes and books whoever fits, until nobody else does.
+pub fn Booker.fill(self, edit draft: Draft, candidates: [CustomerId]) {
+  loop {
+    draft.tighten_routes()
+    before = draft.score.accepted
+    for id in candidates {
+      if draft.services[id] is none { _ = @book(edit draft, id) }
+    }
+
+    draft.keep()
+    if draft.score.accepted == before { return }
+  }
+}
+
+// The cost of adding the customer to this driver's round, on each allowed day that has room.
+fn Booker.day_costs(self, edit draft: Draft, id: CustomerId, driver: DriverId) -> DayCosts {
   customer = draft.company.customers[id]
   stop = Stop(id, customer)
   var costs: DayCosts = [none; cycle_days], positions = 0
@@ -56,7 +73,7 @@ pub fn detours(edit draft: Draft, id: CustomerId, driver: DriverId) -> DayCosts 
     route = draft.route(driver, day)
     positions += route.stops.size
     opening = route.best_opening(stop) else continue
-    costs[day] = opening.detour
+    costs[day] = opening.detour * if route.stops.is_empty() { 1 } else { @detour_weight }
   }
 
   draft.add_work(positions)
@@ -85,23 +102,4 @@ pub fn saved_pattern(company: Company, id: CustomerId, costs: DayCosts) -> Patte
   var cost = 0
   for day in saved.days { cost += try costs[day] }
   Pattern { days: saved.days, cost }
-}
-
-// Tightens the routes and books whoever fits, until nobody else does.
-pub fn fill(
-  edit draft: Draft,
-  candidates: [CustomerId],
-  book_one: fn(edit Draft, CustomerId, [DriverId]) -> Bool,
-) {
-  drivers = draft.company.driver_ids()
-  loop {
-    draft.tighten_routes()
-    before = draft.score.accepted
-    for id in candidates {
-      if draft.services[id] is none { _ = book_one(edit draft, id, drivers) }
-    }
-
-    draft.keep()
-    if draft.score.accepted == before { return }
-  }
 }

@@ -1,3 +1,4 @@
+import ./calendar { Day }
 import ./plan { Service }
 import ./samples { customer, driver, place }
 import ./score { Score }
@@ -12,6 +13,20 @@ test "a customer is booked on a neighbor's day, with the neighbor's driver" {
   var draft = Draft(business)
   expect book(edit draft, 0, [0, 1]) and book(edit draft, 1, [0, 1])
   expect draft.services[1] == Service { driver: 1, days: [3, 17] }
+}
+
+test "with a weight on detours, a customer in another village starts a new round" {
+  (detour_weight, day): (Int, Day) = each((1, 0), (10, 1))
+  customers = [place(20, 0), place(20, 10), place(20, 1)].map(house => customer(house, 1))
+  business = samples.company(customers, [driver(place(0, 0), [:monday, :tuesday])])
+  drivers = business.driver_ids()
+
+  var draft = Draft(business)
+  for id in 0..3 {
+    expect Booker { drivers, detour_weight }.book(edit draft, id)
+  }
+
+  expect draft.services[1]?.days == [day] and draft.services[2]?.days == [0]
 }
 
 test "one full day rules out a weekly customer, until it's freed" {

@@ -1,6 +1,5 @@
 // Books the customers one at a time, in a few different orders, to give the search a start.
-import ./booking { book, book_cheapest, detours, fill }
-import ./calendar { cycle_days }
+import ./booking { Booker }
 import ./company { Company, CustomerId, DriverId }
 import ./draft { Draft }
 import ./neighbors { by_area }
@@ -10,10 +9,7 @@ import ./search { Effort }
 const large_village_weight = 10
 
 // One way to make a first draft.
-data Approach {
-  order: List<CustomerId>,
-  book_one: fn(edit Draft, CustomerId, [DriverId]) -> Bool = book,
-}
+data Approach { order: List<CustomerId>, booker: Booker }
 
 // No one approach suits every company, so this tries each from each start. Ties go to the earlier.
 pub fn best_first_draft(
@@ -21,11 +17,12 @@ pub fn best_first_draft(
   candidates: [CustomerId],
   effort: Effort,
 ) -> Draft {
-  approaches = approaches_for(starts[0].company, candidates, effort)
+  drivers = starts[0].company.driver_ids()
+  approaches = approaches_for(starts[0].company, candidates, drivers, effort)
   var drafts = starts.flat_map(start => List.filled(approaches.size, start))
   drafts.parallel_each((at, edit draft) => {
     approach = approaches[at % approaches.size]
-    fill(edit draft, approach.order, approach.book_one)
+    approach.booker.fill(edit draft, approach.order)
   })
 
   var best = 0
@@ -36,14 +33,21 @@ pub fn best_first_draft(
   drafts.remove(best)
 }
 
-fn approaches_for(company: Company, candidates: [CustomerId], effort: Effort) -> List<Approach> {
+fn approaches_for(
+  company: Company,
+  candidates: [CustomerId],
+  drivers: [DriverId],
+  effort: Effort,
+) -> List<Approach> {
   // Frequent customers are the hardest to fit, so they should go first if there's room for
   // everyone. If there isn't, more get in when those who take the least time go first.
   customers = company.customers
+  booker = Booker { drivers }
   var approaches: List<Approach> = [
-    Approach { order: candidates.sorted_by(id => -customers[id].contract.visits) },
+    Approach { order: candidates.sorted_by(id => -customers[id].contract.visits), booker },
     Approach {
       order: candidates.sorted_by(id => customers[id].minutes * customers[id].contract.visits),
+      booker,
     },
   ]
 
@@ -54,25 +58,14 @@ fn approaches_for(company: Company, candidates: [CustomerId], effort: Effort) ->
   places = candidates.map(id => customers[id].place)
   var order = by_area(places, company.drivers[0].home).map(at => candidates[at])
   order.sort_by(id => -customers[id].contract.visits)
-  approaches.push(Approach { order })
+  approaches.push(Approach { order, booker })
 
   // That lets a village's first few fill up the last one's rounds, which suits small villages. A
   // large one needs rounds of its own anyway, and the detour to it would be wasted.
-  approaches.push(Approach { order, book_one: book_favoring_new_rounds })
-  approaches
-}
-
-// Like `book`, but a detour in a round that has stops counts for more than the trip for a new
-// round.
-fn book_favoring_new_rounds(edit draft: Draft, id: CustomerId, drivers: [DriverId]) -> Bool {
-  book_cheapest(edit draft, id, drivers, (edit same, driver) => {
-    var costs = detours(edit same, id, driver)
-    for day in 0..cycle_days {
-      if costs[day] is some(detour) and not same.route(driver, day).stops.is_empty() {
-        costs[day] = detour * large_village_weight
-      }
-    }
-
-    costs
+  approaches.push(Approach {
+    order,
+    booker: Booker { drivers, detour_weight: large_village_weight },
   })
+
+  approaches
 }

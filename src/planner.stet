@@ -1,5 +1,5 @@
 // Makes a plan for a company.
-import ./booking { book, fill }
+import ./booking { Booker }
 import ./calendar { Day, cycle_days }
 import ./company { Company, CustomerId, Rounds }
 import ./contract { Contract }
@@ -89,9 +89,11 @@ fn planned(
 // repair moves people, which can open up room for any of the three, so they repeat until none has
 // work.
 fn settle(edit draft: Draft, candidates: [CustomerId]) {
-  fill(edit draft, candidates, book)
+  drivers = draft.company.driver_ids()
+  booker = Booker { drivers }
+  booker.fill(edit draft, candidates)
   while make_way(edit draft, candidates) or mend_changeovers(edit draft, candidates) {
-    fill(edit draft, candidates, book)
+    booker.fill(edit draft, candidates)
   }
 }
 
