@@ -3,7 +3,7 @@
 import ./calendar { Day }
 import ./company { Company, CustomerId, Driver, DriverId }
 import ./contract { Contract }
-import ./score { Continuity, Score }
+import ./score { Score }
 import ./travel { Place, drive_seconds }
 
 // Every pattern that keeps the contract and begins with these days.

@@ -1,6 +1,6 @@
 // Settles the gaps that a customer leaves blank. Only their own row has a say, so no driver or
 // other customer can loosen them.
-import ./calendar { Day, Weekday, cycle_days }
+import ./calendar { Weekday, cycle_days }
 import ./contract { Contract, Gap, Visits, can_be_kept, default_gaps }
 import ./patterns { has_pattern }
 

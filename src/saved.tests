@@ -1,4 +1,3 @@
-import ./calendar { Weekday }
 import ./input { read_customers, read_drivers }
 import ./planner { make_plan }
 import ./samples { customer, driver, place }
