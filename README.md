@@ -1,137 +1,71 @@
 # Recurring Service Rounds
 
-Gives repeat customers regular visiting days over a four-week cycle, with one driver each and compact
-daily rounds. It prints the rounds, a notice for each customer, and the reason for anyone declined.
+This command plans the work of a company that visits the same customers again and again, such as a
+cleaner or a linen service. You give it a list of customers and a list of drivers. It gives each
+customer one driver and regular days in a four-week cycle, and puts neighbors on the same day to save
+driving. It then prints each day's rounds, a notice for each customer, and the reason for anyone whom
+it had to decline.
 
-    stet build -o tmp/rounds
-    tmp/rounds example/customers.csv example/drivers.csv
-    tmp/rounds example/customers.csv example/drivers.csv --start 2027-01-11 --speed 30
+## Making a plan
+Run these commands from the top of the project. The first builds the program, and the second plans for
+the company in example/. A `$` marks what you type, and `...` stands for lines that are left out here.
 
-A round and a notice look like this:
+    $ stet build -o tmp/rounds
+    ...
+    $ tmp/rounds example/customers.csv example/drivers.csv
+    Accepted 12 of 12 customers.
+    Each cycle has 46 visits in 16 rounds, with 8 h 37 min of driving.
 
+    == ROUNDS ==
+    ...
     Week 1, Tuesday: Bilal, until 14:00
       09:00          Leave home
       09:01  75 min  Abbey Hotel, 3 North Parade, Bath
       10:16          Back home
+    ...
+    == NOTICES ==
 
     Harbour Cafe, 2 Quay Street, Bristol
       Your driver is Ann.
       We come every Monday and Thursday.
       That's 8 visits in each four-week cycle.
+    ...
 
-| Option | Meaning |
+To plan for your own company, copy those two files and edit them as "The two files" describes. The
+planner aims first to accept as many customers as it can, and then to drive as little as it can.
+
+| Option | What it does |
 |-|-|
-| `--start DATE` | The Monday of week 1. Rounds and notices then have dates. |
-| `--speed KMH` | The average speed, 40 by default. A road is taken to be 1.3 times the straight line. |
-| `--effort N` | How long to search, 100 by default. That takes a few seconds for 300 customers and a few minutes for 10,000, or up to ten times as long if most have a large odd number of visits. More tends to fit more customers, with less driving. With 0 there's no search, so neighbors may get separate trips, and rounds may sprawl unless the list is sorted by place. |
-| `--save FILE` | Also writes the plan as CSV, for a later `--keep`. |
-| `--keep FILE` | Plans from a saved file, so that customers keep their days and drivers. |
+| `--start DATE` | This gives the Monday of week 1, such as 2027-01-11. Rounds and notices then have dates. |
+| `--speed KMH` | This sets the average speed, which is 40 by default. A road is taken to be 1.3 times the straight line. |
+| `--effort N` | This sets how long to search, from 0 to 10000. The default of 100 usually takes a few seconds for 300 customers, and a few minutes for 10,000. More effort tends to fit more customers, with less driving. With 0 there's no search, so neighbors may get separate trips, and rounds may sprawl unless the list is sorted by place. |
+| `--save FILE` | This also writes the plan as CSV, for a later `--keep`. |
+| `--keep FILE` | This plans from a saved file, so that customers keep their days and drivers. |
 
-It exits with 0 if everyone is accepted, 1 if the plan leaves someone out, 2 for a mistake in the
-command or a file, and 3 if the output or the saved plan couldn't be written.
-
-## When the list changes
-Save the first plan. From then on, edit the two files as customers and drivers come and go, and plan
-from the saved one, starting a whole number of four-week cycles later:
-
-    tmp/rounds customers.csv drivers.csv --start 2027-01-11 --save plan.csv
-    tmp/rounds customers.csv drivers.csv --start 2027-02-08 --keep plan.csv --save plan.csv
-
-Leave out `--save` to try a change first. The summary has a third line, and only those under CHANGES
-need to be told anything:
-
-    Since the saved plan: 9 kept, 1 moved, 1 new, 1 stopped.
-
-    == CHANGES ==
-
-    Farm Shop
-      Moved. It was Ann, every Friday.
-      The changeover gap is 3 days, outside their limits.
-
-    School
-      New.
-
-    Village Inn
-      Stopped. It was Ann, on Friday of weeks 2 and 4.
-
-Kept means the same driver and days. New counts only those accepted, and stopped means declined or
-gone. The new plan takes over at the start of a cycle, so someone who's moved may have one gap that
-breaks their limits, from their last saved visit to their first new one. Ring them.
-
-If a customer's days move, and any of their saved dates is on or after `--start`, the file can't give
-their last real visit. That happens when you save twice before a cycle begins. Their entry then ends
-with this line instead, so check their last visit yourself:
-
-    The changeover gap is unknown, as the saved plan may not have begun.
-
-With earlier dates, blank ones or no `--start`, the saved plan is taken to be the one in use until the
-new one starts. If it never was, a broken gap can go unreported.
-
-**Who stays put.** A customer is *returning* if their name and address are in the saved file, in either
-case. They're taken in the order of the customers' file, with those whose visits are now longer last.
-Each keeps their driver and days if those still suit their row, and fit beside those already kept with
-the stops in saved order. They're then never moved, even to share a trip or let someone in, though a
-round's stops may be reordered.
-
-**Everyone else** is planned around them. The aims, in order, are to accept the most returning
-customers, leave the most with their driver, leave the most with their days, break changeover gaps by
-the fewest days in all, accept the most new customers, and drive least. So keeping a gap can cost a
-separate trip or a new customer, and driving can creep up over many changes. To see by how much, run
-without either option.
-
-**Replacing drivers.** If drivers are renamed, or replaced by others with the same home, hours and
-break, and nothing else changes but customers joining or leaving, then no returning customer is stopped
-or changes days. That holds at any effort, with the drivers in any order. Those who get another driver
-count as moved. A name that's in both the saved file and the drivers' file is taken to be the same
-driver, so don't pass one driver's name to another.
-
-**The saved file** has a row for each visit, in the order of the printed rounds. The date is blank
-without `--start`.
-
-    week,day,date,driver,name,address,minutes
-    1,Fri,2027-01-15,Ann,Farm Shop,,30
-
-It's written after the plan is printed, whole or not at all, even if someone is declined. It can't be
-the customers' or drivers' file. It's read as those are, with `date` and `address` optional. It's a
-mistake if a customer's rows repeat a day or differ in driver or minutes, or if a date isn't a whole
-number of cycles from the one that `--start` gives that row.
+The program exits with 0 if everyone is accepted, 1 if the plan leaves someone out, 2 for a mistake in
+the command or a file, and 3 if the output or the saved plan couldn't be written.
 
 ## The two files
-Both are UTF-8 CSV with a heading row, as in example/. They're read as though the invisible direction
-marks in pasted text weren't there: U+061C, U+200E, U+200F, U+202A to U+202E, and U+2066 to U+2069.
+Both files are UTF-8 CSV with a heading row. They're read as though the invisible direction marks in
+pasted text weren't there: U+061C, U+200E, U+200F, U+202A to U+202E, and U+2066 to U+2069.
 
-| Customers' column | Meaning |
+| Customers' column | What it holds |
 |-|-|
-| `name`, `latitude`, `longitude` | Who and where, in degrees. |
-| `minutes` | The length of a visit. |
-| `visits` | How many in four weeks, from 1 to 28: 1 is monthly, 2 every other week, 4 weekly and 8 twice a week. |
-| `address` (optional) | Printed beside the name. |
-| `days` (optional) | The allowed weekdays, such as `Mon-Thu` or `Tue Fri`. Blank allows any. |
-| `min_gap`, `max_gap` (optional) | The fewest and most days from one visit to the next. See below for a blank one. |
-| `driver` (optional) | The driver whom this customer has to have. |
+| `name`, `latitude`, `longitude` | These say who the customer is, and where, in degrees. |
+| `minutes` | This is the length of a visit. |
+| `visits` | This is the number in four weeks, from 1 to 28. So 1 is monthly, 2 is every other week, 4 is weekly and 8 is twice a week. |
+| `address` (optional) | This is printed beside the name. |
+| `days` (optional) | These are the allowed weekdays, such as `Mon-Thu` or `Tue Fri`. A blank allows any. |
+| `min_gap`, `max_gap` (optional) | These are the fewest and most days from one visit to the next. "Blank gaps" says what a blank means. |
+| `driver` (optional) | This names the driver whom the customer has to have. |
 
-| Drivers' column | Meaning |
+| Drivers' column | What it holds |
 |-|-|
-| `name`, `latitude`, `longitude` | Who, and the home or depot where their rounds start and end. |
-| `mon` to `sun` (optional) | That day's hours, such as `08:00-16:30`. Blank or `off` is a day off. |
-| `break` (optional) | The break in a long round, in whole minutes from 0 to 120. Blank or 0 means none. |
+| `name`, `latitude`, `longitude` | These say who the driver is, and where their rounds start and end. |
+| `mon` to `sun` (optional) | These are each day's hours, such as `08:00-16:30`. A blank or `off` is a day off. |
+| `break` (optional) | This is the break in a long round, in whole minutes from 0 to 120. A blank or 0 means none. |
 
-## Breaks
-A round is *long* if its drives and visits, with the trip home, come to more than four hours, counted
-to the second. A driver who has a break takes it once in each long round, and in no other. It starts as
-soon as a visit ends: the last one to end within four hours of leaving home, where exactly four hours
-counts, or the first if none ends that soon.
-
-    09:45  75 min  Village Inn
-    11:00          Break for 30 min
-    11:49  90 min  Old Mill
-
-The break comes out of the driver's hours, so they're still home in time. That leaves less room for
-visits. If a customer's visit and trip would fit a driver's hours but for the break, the reason for
-declining them says so. With `--keep`, a new or longer break can move or stop someone whose saved round
-no longer fits. Breaks aren't in the summary, the notices or a saved plan.
-
-## Blank gaps
+### Blank gaps
 A stated gap never moves. A blank gap starts at its default, whether or not the other is stated. By
 default, 1, 2, 4, 8 and 12 visits are as evenly spaced as whole days allow, so twice a week is 3 or 4
 days apart. Other numbers get one more day each way, so 3 visits are 8 to 11 days apart.
@@ -145,12 +79,124 @@ Only the customer's own row decides this. Gaps never widen to suit a driver's wo
 room or to save driving. So stating both gaps, as wide as the customer will accept, leaves the planner
 freer.
 
-## What's checked, and how
+### Breaks
+A round is *long* if its drives and visits, with the trip home, come to more than four hours, counted
+to the second. A driver who has a break takes it once in each long round, and in no other. It starts as
+soon as a visit ends. That visit is the last one to end within four hours of leaving home, where exactly
+four hours counts, or the first if none ends that soon. Here Ann has a break of 30 minutes:
+
+    $ tmp/rounds example/customers.csv example/drivers_with_break.csv
+    ...
+      10:27  40 min  Harbour Cafe, 2 Quay Street, Bristol
+      11:07          Break for 30 min
+      11:53  45 min  Station Vets, 4 High Street, Keynsham
+      12:53          Back home
+    ...
+
+The break comes out of the driver's hours, so they're still home in time. That leaves less room for
+visits, though the planner doesn't try to avoid a break or to choose its time. If a customer's visit
+and trip would fit a driver's hours but for the break, the reason for declining them says so. With
+`--keep`, a new or longer break can move or stop someone whose saved round no longer fits. Breaks aren't
+in the summary, the notices or a saved plan.
+
+## When the list changes
+Without `--keep`, each run plans afresh, so one new customer can change other people's days. To avoid
+that, save the first plan:
+
+    $ tmp/rounds example/customers.csv example/drivers.csv --start 2027-01-11 --save tmp/plan.csv
+    ...
+
+From then on, edit the two files as customers and drivers come and go. Plan from the saved file, with a
+start that's a whole number of four-week cycles later. In example/later_customers.csv, one customer has
+left, one has joined, and the bakery now allows only Monday and Tuesday:
+
+    $ tmp/rounds example/later_customers.csv example/drivers.csv --start 2027-02-08 --keep tmp/plan.csv
+    Accepted 12 of 12 customers.
+    Each cycle has 49 visits in 16 rounds, with 9 h 5 min of driving.
+    Since the saved plan: 10 kept, 1 moved, 1 new, 1 stopped.
+
+    == CHANGES ==
+
+    Weir Bakery, 6 Silver Street, Bradford-on-Avon
+      Moved. It was Bilal, every Friday.
+      The changeover gap is 4 days, outside their limits.
+
+    Hillside School, 7 Church Road, Bath
+      New.
+
+    Mr Lewis, 5 Beach Road, Portishead
+      Stopped. It was Ann, on Thursday of week 2.
+    ...
+
+That only tries the change. When you're happy with it, run it again with `--save tmp/plan.csv` added.
+Only those under CHANGES need to be told anything. A customer is kept if they have the same driver and
+days, new if they're accepted and weren't in the saved plan, and stopped if they were in it and are now
+declined or gone.
+
+**The changeover gap** runs from a customer's last saved visit to their first new one. The new plan
+takes over at the start of a cycle, so for someone who's moved, that one gap may break their limits.
+Ring them if it does.
+
+If a customer's days move, and any of their saved dates is on or after `--start`, the file can't give
+their last real visit. That happens when you save twice before a cycle begins. Their entry then ends
+with "The changeover gap is unknown, as the saved plan may not have begun.", so check their last visit
+yourself. With earlier dates, blank ones or no `--start`, the saved plan is taken to be the one in use
+until the new one starts. If it never was, a broken gap can go unreported.
+
+**Most customers stay put.** A customer is *returning* if their name and address are in the saved file,
+in either case. They're taken in the order of the customers' file, with those whose visits are now
+longer last. Each keeps their driver and days if those still suit their row, and fit beside those
+already kept with the stops in saved order. They're then never moved, even to share a trip or let
+someone in, though a round's stops may be reordered.
+
+**Everyone else** is planned around them. The aims, in order, are to accept the most returning
+customers, leave the most with their driver, leave the most with their days, break changeover gaps by
+the fewest days in all, accept the most new customers, and drive least. So keeping a gap can cost a
+separate trip or a new customer, and driving can creep up over many changes. To see by how much, run
+without `--keep` or `--save`.
+
+**Drivers can be replaced.** If drivers are given new names, or replaced by others with new names and
+the same home, hours and break, and nothing else changes but customers joining or leaving, then no
+returning customer is stopped or changes days. That holds at any effort, with the drivers in any order.
+Those who get another driver count as moved. A name that's in the saved plan always means the same
+driver, even if two have swapped names, so don't pass one driver's name to another.
+
+**The saved file** has a row for each visit, in the order of the printed rounds. The date is blank
+without `--start`.
+
+    $ head -3 tmp/plan.csv
+    week,day,date,driver,name,address,minutes
+    1,Mon,2027-01-11,Ann,Redland Nursery,"8 Elm Lane, Bristol",60
+    1,Mon,2027-01-11,Ann,Mrs Okafor,"31 Hill View, Bristol",30
+
+It's written once the plan is printed, whole or not at all, even if someone is declined. It can't be
+the customers' or drivers' file. It's read as those are, with `date` and `address` optional. It's a
+mistake if a customer's rows repeat a day or differ in driver or minutes, or if a date isn't a whole
+number of cycles from the one that `--start` gives that row.
+
+## Limits
+- A large odd number of visits can be very slow to plan, and take far more than ten times as long as an
+  even number. One company of 300 customers took 56 s with 13 visits each, and 2.7 s with 12.
+- A customer whose name or address changes is stopped and new, and may get other days with no warning of
+  the gap. That happens even if the change is only a no-break space, or Turkish capitals such as `IŞIK`
+  for `Işık`. To keep their days, make the same change in the saved file.
+- A saved plan doesn't hold `--speed`, so give the same speed on each run.
+- Saving without `--start` drops the saved dates. A later start that's out of step then goes unnoticed.
+- A customer whose place changes can push out one who's listed later, even if that one hasn't changed.
+- A saved file that's cut short at the end of a row is believed, so customers whose rows were lost count
+  as moved or new.
+- `--save` replaces what was there without asking, so copy the old plan if you may want it back.
+- Runs of spaces in a cell become one space.
+- Ditto marks (`"`) are read as CSV quotes. Two on successive rows can join those rows, so that the
+  second customer is neither accepted nor declined. Write each cell out instead.
+
+## What's proved, and what's only tested
 The proofs cover what happens after the files are read, and before the plan is put in words and its
 times are rounded. Reading and printing are only tested.
 
-**Checked on every run.** The search's plan goes through a check before anything is printed, and the
-program stops if that fails. It's proved that in any plan that passes:
+### Checked on every run
+The search's plan goes through a check before anything is printed, and the program stops if that fails.
+It's proved that in any plan that passes:
 - Each accepted customer has exactly the contracted number of visits, all from one driver, who is the
   one they asked for if they named one. A declined customer has none.
 - The visits are on allowed weekdays, and repeat each week or fortnight if their number divides that way.
@@ -170,7 +216,7 @@ program stops if that fails. It's proved that in any plan that passes:
 - If a returning customer is moved, no other days with room in their driver's finished rounds would
   bring their changeover gap nearer their limits. Room means with the other stops left in their order.
 
-**Proved, with no check at run time:**
+### Proved, with no check at run time
 - A stated gap is never changed. Blank gaps are their defaults, widened by the fewest days that leave
   a pattern, or to 1 and 28 if there's none.
 - The days that are picked for a customer keep their contract, and such days are found whenever
@@ -196,31 +242,48 @@ program stops if that fails. It's proved that in any plan that passes:
 The compiler also sees to it that planning and reporting use no clock, file or outside randomness, so
 the same input gives the same plan.
 
-**Only tested:**
-- That the search's plan passes the check. It isn't proved that its rounds have each booked visit
-  just once, that it books everyone who fits and gives the right reasons, or that it never panics. A
-  slip there would stop the run, and couldn't print a plan that breaks the rules above.
-- Reading the files, including that direction marks are ignored, and the distance between two places.
-- What a saved file holds, that it's written whole, and matching it with today's customers and
-  drivers, which includes finding those who have gone.
-- Who stays put when a saved round no longer fits. The tests compare that with a plain version of
-  the rule.
-- That everyone keeps their days when drivers are replaced by others just like them.
-- That a customer who states no gap has a pattern just when their weekdays are at least a quarter of
-  their visits. The test tries every number of visits on every set of weekdays.
-- The printed text, including its dates, the break's line and the wording of notices and reasons.
-  test/audit.py checks the printed rounds, breaks, notices and changes with its own arithmetic, and
-  slow/largest.sh does so for 10,000 customers.
-- That the days picked are the cheapest, and that neighbors share trips. The tests draw shared rounds
-  for 2 to 100 neighbors, make up contracts and hours that allow them, and expect the plan to drive no
-  more than those would.
-- That rounds are compact in any order of rows. The tests mix the rows of companies with three or four
-  large villages, and expect everyone to be accepted, with at most a tenth more driving than if each
-  round went to one village. slow/villages.sh does so at the default effort.
+### Only tested
+- It's only tested that the search's plan passes the check. It isn't proved that its rounds have each
+  booked visit just once, that it books everyone who fits and gives the right reasons, or that it never
+  panics. A slip there would stop the run, and couldn't print a plan that breaks the rules above.
+- Tests cover reading the files, including that direction marks are ignored, and the distance between
+  two places.
+- They cover what a saved file holds, that it's written whole, and how it's matched with today's
+  customers and drivers, which includes finding those who have gone.
+- They compare who stays put, when a saved round no longer fits, with a plain version of the rule.
+- They expect everyone to keep their days when drivers are replaced by others just like them.
+- One tries every number of visits on every set of weekdays. It expects a customer who states no gap to
+  have a pattern just when their weekdays are at least a quarter of their visits.
+- The printed text is only tested, including its dates, the break's line and the wording of notices and
+  reasons. test/audit.py checks the printed rounds, breaks, notices and changes with its own arithmetic,
+  and slow/largest.sh does so for 10,000 customers.
+- It's only tested that the days picked are the cheapest, and that neighbors share trips. The tests draw
+  shared rounds for 2 to 100 neighbors, make up contracts and hours that allow them, and expect the plan
+  to drive no more than those would.
+- It's only tested that rounds are compact in any order of rows. The tests mix the rows of companies
+  with three or four large villages, and expect everyone to be accepted, with at most a tenth more
+  driving than if each round went to one village. slow/villages.sh does so at the default effort.
 
-**Not promised:** the best possible plan. The tests find it by trying every plan of 142 tiny
+### Not promised
+The plan may not be the best possible one. The tests find the best by trying every plan of 142 tiny
 companies, 102 of them drawn with monthly to twice-weekly visits, allowed weekdays, stated gaps, required
 drivers and uneven hours. The search matches it in all but one, which is kept as a known miss and
 drives 2% more. They do the same for 142 more that have a saved plan, and for 40 with breaks, with no
 miss. In other companies, even tiny ones, it may drive more than that, or decline or move someone, or
 break a changeover gap, where another arrangement wouldn't have.
+
+## Working on the program
+NOTES.md has the rules that must always hold. `stet prove --thorough` proves the claims, and
+`stet test --thorough --scripts` runs the tests, including the examples on this page. The scripts in
+slow/ are run by hand.
+
+| Files in src/ | What they do |
+|-|-|
+| main, input, saved | They read the command and the files, and write the saved plan. |
+| company, contract, gaps, patterns | They say what was asked for, and which days keep a contract. |
+| planner | Its `make_plan` runs the stages: pinning, handover, first_draft, search and repairs. |
+| draft, route, score | They hold a plan that's being worked on, and say how good it is. |
+| booking, sharing | They choose the driver and days for one customer, or for a party of neighbors. |
+| plan, room, refusal, timetable | They check the finished plan, whatever the search did. |
+| notice, changes, report | They work out what to tell people, and put it in words. |
+| end_to_end/ | These tests run the whole program, with a file for each topic. |
