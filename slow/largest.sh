@@ -1,7 +1,7 @@
 #!/bin/sh
-# Audits a plan for 10,000 customers and 330 drivers, at the default effort, and one that keeps to a
-# saved plan of that size, each with and without breaks. It takes several minutes. Set PROGRAM to the
-# built program's full path.
+# Audits plans for 10,000 customers and 330 drivers, at the default effort: a fresh one and one that
+# keeps to a saved plan, each with and without breaks, and one in which every driver is replaced. It
+# takes about 20 minutes. Set PROGRAM to the built program's full path.
 set -e
 
 audit=$(cd "$(dirname "$0")/../test" && pwd)/audit.py
